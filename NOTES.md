@@ -1,0 +1,19 @@
+# Notes
+
+## Open questions about the spec
+- **What does a floor do?** Here every eligible action gets the floor first, and the scores share out
+  what's left. The other reading lifts only the actions that would fall below the floor.
+- **What do scores mean?** The spec doesn't say, so a policy chooses: the best score wins, or the
+  chances are proportional to the scores. Scores are whole numbers, so the fractions stay exact.
+- **Can a receipt earn several rewards?** Here it can, as when two items of a list are clicked, and they
+  add up. So a reward has an id of its own, by which a repeat is known.
+- **What is a receipt with no reward worth?** Here it's 0, as for a view with no click. Leaving those
+  receipts out would make every policy look better than it is.
+
+## Rules that must always hold
+1. The chance on a receipt is exactly the chance that the draw had, after floors and exclusions.
+2. An excluded action is never shown, and no action is shown twice in one list.
+3. No eligible action's chance is below the floor. A floor that can't be met is refused.
+4. Each reward counts once, and only for its own receipt, however often either is delivered.
+5. A policy that might show something that the logger never could is flagged, and gets no estimate.
+6. Any other policy's reweighted estimate is right on average, over all the ways the draws could go.
