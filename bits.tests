@@ -1,0 +1,42 @@
+import random
+
+const all_ones: u64 = 0xffff_ffff_ffff_ffff
+
+// 2^126 leaves 1 when it's divided by 3, so just the last pattern is left over.
+test ticket_for {
+  0, 3                               => 0
+  5, 3                               => 2
+  ticket_limit - 2, 3                => 2
+  ticket_limit - 1, 3                => none
+  ticket_limit - 1, 4                => 3
+  ticket_limit - 1, ticket_limit - 1 => none
+}
+
+expect ticket_for(ticket_limit - 1, ticket_limit) == ticket_limit - 1
+
+test "a pattern that's left over is replaced by a fresh one" {
+  words = [all_ones, all_ones, 0, 2]
+  var used = 0
+  ticket = random_ticket(3, () => {
+    used += 1
+    words[used - 1]
+  })
+
+  expect ticket == 1 and used == 4
+}
+
+test "a stuck source fails, and doesn't hang" {
+  expect random_ticket(3, () => all_ones) fails BitsNotRandom {}
+  expect "{BitsNotRandom {}}" == "the random bits were unusable 128 times in a row"
+}
+
+// With a plain remainder, the lower half of these tickets would win two thirds of the time.
+test "a total near the limit is drawn evenly" {
+  total = ticket_limit / 3 * 2
+  var rng = random.new(1), lower = 0
+  for _ in 0..10_000 {
+    if random_ticket(total, () => rng.next()) < total / 2 { lower += 1 }
+  }
+
+  expect 4800 < lower < 5200
+}
