@@ -1,0 +1,59 @@
+// An exact probability. A list's chance is a product of fractions, which soon outgrows an i128.
+import big
+
+// It's always in lowest terms, so equal chances are `==`.
+pub type Chance { pub readonly numerator: big.Integer, pub readonly denominator: big.Integer }
+  claim 0 <= @numerator.value() <= @denominator.value() and @denominator.value() >= 1
+
+pub Chance is Equal
+
+pub Chance is Shown {
+  fn text(self) -> Text { "{@numerator}/{@denominator}" }
+}
+
+pub spec fn Chance.is_exactly(self, part: Int, whole: Int) -> Bool {
+  whole >= 1 and @numerator.value() * whole == part * @denominator.value()
+}
+
+pub fn Chance.new(part: i128, whole: i128) -> Chance {
+  require 0 <= part <= whole and whole >= 1
+  claim result.is_exactly(part, whole)
+
+  in_lowest_terms(big.Integer.from_i128(part), big.Integer.from_i128(whole))
+}
+
+pub fn Chance.times(self, other: Chance) -> Chance {
+  claim result.is_exactly(
+    @numerator.value() * other.numerator.value(),
+    @denominator.value() * other.denominator.value(),
+  )
+
+  in_lowest_terms(@numerator.mul(other.numerator), @denominator.mul(other.denominator))
+}
+
+pub fn Chance.is_zero(self) -> Bool {
+  claim result == (@numerator.value() == 0)
+
+  @numerator.is_zero()
+}
+
+// Returns the nearest float.
+pub fn Chance.to_float(self) -> F64 {
+  @numerator.divide_to_float(@denominator) else panic("a chance is from 0 to 1")
+}
+
+fn in_lowest_terms(part: big.Integer, whole: big.Integer) -> Chance {
+  proved require 0 <= part.value() <= whole.value() and whole.value() >= 1
+  claim result.is_exactly(part.value(), whole.value())
+
+  common = part.magnitude.gcd(whole.magnitude).to_integer()
+  Chance { numerator: divide_evenly(part, common), denominator: divide_evenly(whole, common) }
+}
+
+fn divide_evenly(number: big.Integer, factor: big.Integer) -> big.Integer {
+  claim factor.value() != 0 and result.value() * factor.value() == number.value()
+
+  division = number.div_rem_floor(factor) else panic("a common factor isn't 0")
+  if not division.remainder.is_zero() { panic("a common factor divides both numbers") }
+  division.quotient
+}
