@@ -36,25 +36,23 @@ pub spec fn total_merit(scores: [Int], rule: Rule) -> Int {
   scores.sum(score => merit(scores, rule, score))
 }
 
-// Whether the fraction held / total is floor + (1 - scores.size * floor) * merit / total merit.
-pub spec fn is_due(
-  held: Int,
-  total: Int,
-  score: Int,
-  scores: [Int],
-  rule: Rule,
-  floor: Floor,
-) -> Bool {
+// A score's chance is floor + (1 - scores.size * floor) * merit / total merit, which is
+// tickets_due / tickets_in_all.
+pub spec fn tickets_due(scores: [Int], rule: Rule, floor: Floor, score: Int) -> Int {
   spare = floor.denominator - scores.size * floor.numerator
-  total == floor.denominator * total_merit(scores, rule)
-    and held == floor.numerator * total_merit(scores, rule) + spare * merit(scores, rule, score)
+  floor.numerator * total_merit(scores, rule) + spare * merit(scores, rule, score)
+}
+
+pub spec fn tickets_in_all(scores: [Int], rule: Rule, floor: Floor) -> Int {
+  floor.denominator * total_merit(scores, rule)
 }
 
 pub fn Lottery.new(scores: [Int], rule: Rule, floor: Floor) -> Lottery {
   proved require can_rank(scores, rule) and scores.size * floor.numerator <= floor.denominator
   claim result.tickets.size == scores.size
+  claim result.total == tickets_in_all(scores, rule, floor)
   claim every at, score in scores {
-    is_due(result.tickets[at], result.total, score, scores, rule, floor)
+    result.tickets[at] == tickets_due(scores, rule, floor, score)
   }
 
   // Nobody's chance is below the floor.

@@ -1,0 +1,133 @@
+// What a policy would do in one situation, and the exact chance that it gives each list.
+import ./chance { Chance }
+import ./floor { Floor }
+import ./lottery { Lottery, Rule }
+
+// An excluded action is never drawn, gets no floor, and has no effect on the others' chances.
+pub data Action { id: Text, score: Int, is_excluded: Bool = false }
+
+// A list is drawn one position at a time. At each, the floor and the rule apply afresh to the
+// eligible actions that aren't in the list yet.
+pub data Policy { actions: List<Action>, floor: Floor, rule: Rule = :best }
+
+pub type PolicyError =
+  | duplicate_action(Text)
+  | too_few_actions(eligible: Int, slots: Int)
+  | floor_too_high(eligible: Int)
+  | negative_score(Text)
+  | scores_too_large
+
+pub PolicyError is Shown {
+  fn text(self) -> Text {
+    match self {
+      :duplicate_action(id) => "the action {id} is listed twice"
+      :too_few_actions(eligible, slots) =>
+        "{eligible.with_noun("eligible action", "eligible actions")} can't fill a list of {slots}"
+      :floor_too_high(eligible) => "the floors of {eligible} eligible actions add up to more than 1"
+      :negative_score(id) => "the action {id} has a negative score, which can't be a proportion"
+      :scores_too_large => "the sum of the scores doesn't fit in an Int"
+    }
+  }
+}
+
+// Returns the chance that this policy draws exactly this list, when it's asked for one of that
+// size.
+pub fn Policy.chance_of(self, list: [Text]) -> Chance fails PolicyError {
+  var pool = Pool(self, list.size), chance = Chance(1, 1)
+  for id in list {
+    at = pool.find(id) else return Chance(0, 1)
+    lottery = pool.lottery()
+    chance = chance.times(Chance(lottery.tickets[at], lottery.total))
+    _ = pool.remove(at)
+  }
+
+  chance
+}
+
+// The actions that can still be drawn for a list.
+pub type Pool {
+  pub readonly actions: List<Action>,
+  pub readonly floor: Floor,
+  pub readonly rule: Rule,
+}
+  claim are_distinct(@actions)
+  claim @actions.size * @floor.numerator <= @floor.denominator
+  claim @rule == :best or are_proportions(@actions)
+
+pub fn Pool.new(policy: Policy, slots: Int) -> Pool fails PolicyError {
+  claim succeeds == policy.can_fill(slots)
+  claim if succeeds {
+    result.actions == policy.eligible()
+      and result.floor == policy.floor
+      and result.rule == policy.rule
+  }
+
+  check_distinct(policy.actions)
+  actions = policy.actions.filter(action => not action.is_excluded)
+  if actions.size < slots { fail PolicyError.too_few_actions(actions.size, slots) }
+
+  // Lowering the floor to fit would break its promise without anyone knowing.
+  if not policy.floor.fits(actions.size) { fail PolicyError.floor_too_high(actions.size) }
+  if policy.rule == :proportional { check_proportions(actions) }
+  Pool { actions, floor: policy.floor, rule: policy.rule }
+}
+
+fn check_distinct(actions: [Action]) fails PolicyError {
+  claim succeeds == are_distinct(actions)
+
+  var seen = Set<Str>()
+  for at, action in actions {
+    invariant every id in seen {
+      any i in 0..at { actions[i].id == id }
+    }
+
+    if seen.has(action.id) { fail :duplicate_action(action.id) }
+    seen.add(action.id)
+  }
+}
+
+fn check_proportions(actions: [Action]) fails PolicyError {
+  claim succeeds == are_proportions(actions)
+
+  var total = 0
+  for action in actions {
+    if action.score < 0 { fail :negative_score(action.id) }
+    total = total.checked_add(action.score) else fail :scores_too_large
+  }
+}
+
+// Returns the lottery for the next position, with the actions' tickets in the pool's order.
+pub fn Pool.lottery(self) -> Lottery {
+  require not @actions.is_empty()
+
+  Lottery(@actions.map(action => action.score), @rule, @floor)
+}
+
+pub fn Pool.find(self, id: Str) -> Size? { @actions.find_where(action => action.id == id) }
+
+// Takes an action out, and returns its id.
+pub fn Pool.remove(edit self, at: Size) -> Text {
+  require at < @actions.size
+
+  @actions.remove(at).id
+}
+
+pub spec fn Policy.eligible(self) -> [Action] { @actions.filter(action => not action.is_excluded) }
+
+pub spec fn Policy.can_fill(self, slots: Int) -> Bool {
+  are_distinct(@actions)
+    and @eligible().size >= slots
+    and @eligible().size * @floor.numerator <= @floor.denominator
+    and (@rule == :best or are_proportions(@eligible()))
+}
+
+spec fn are_distinct(actions: [Action]) -> Bool {
+  every i in 0..actions.size {
+    every j in 0..i { actions[i].id != actions[j].id }
+  }
+}
+
+spec fn are_proportions(actions: [Action]) -> Bool {
+  (every action in actions { action.score >= 0 })
+    and actions.sum(action => action.score) <= Int.max_value()
+}

@@ -1,0 +1,92 @@
+// A slow, plain account of a policy's chances, and small worlds to compare the package with it in.
+// It uses the package's records, and none of its functions.
+import odds { Action, Floor, Policy, Rule }
+
+pub const names: List<Text> = ["a", "b", "c", "d"]
+
+pub data Fraction { top: Int, bottom: Int }
+
+pub fn fraction(top: Int, bottom: Int) -> Fraction {
+  common = Int(top.gcd(bottom))
+  Fraction { top: top / common, bottom: bottom / common }
+}
+
+pub fn Fraction.plus(self, other: Fraction) -> Fraction {
+  fraction(@top * other.bottom + other.top * @bottom, @bottom * other.bottom)
+}
+
+pub fn Fraction.times(self, other: Fraction) -> Fraction {
+  fraction(@top * other.top, @bottom * other.bottom)
+}
+
+pub fn Fraction.float(self) -> F64 { F64(@top) / F64(@bottom) }
+
+// The policy either explores, with each action as likely as the floor, or follows its rule.
+fn next_chance(policy: Policy, earlier: [Text], id: Str) -> Fraction {
+  left = policy.actions.filter(action => not action.is_excluded and not earlier.has(action.id))
+  mine = left.first_where(action => action.id == id) else return fraction(0, 1)
+  by_rule = match policy.rule {
+    :best => if left.any(action => action.score > mine.score) {
+      fraction(0, 1)
+    } else {
+      fraction(1, left.count(action => action.score == mine.score))
+    }
+    :proportional => {
+      sum = left.sum(action => action.score)
+      if sum == 0 { fraction(1, left.size) } else { fraction(mine.score, sum) }
+    }
+  }
+
+  floor = fraction(policy.floor.numerator, policy.floor.denominator)
+  follows_rule = fraction(1, 1).plus(floor.times(fraction(-left.size, 1)))
+  floor.plus(follows_rule.times(by_rule))
+}
+
+pub fn chance(policy: Policy, list: [Text]) -> Fraction {
+  var product = fraction(1, 1)
+  for at, id in list { product = product.times(next_chance(policy, list[..at], id)) }
+  product
+}
+
+// Every list of this size, including those that repeat a name.
+pub fn all_lists(size: Int) -> List<List<Text>> {
+  if size == 0 { return [[]] }
+  all_lists(size - 1).flat_map(list => names.map(name => list + [name]))
+}
+
+// With so few scores, ties and zeros are common.
+table Offer | score: Int | is_excluded: Bool {
+  zero      | 0          | false
+  one       | 1          | false
+  three     | 3          | false
+  excluded  | 2          | true
+  unlisted  | 0          | true
+}
+
+table SmallFloor | numerator: Int | denominator: Int {
+  no_floor       | 0              | 1
+  two_ninths     | 2              | 9
+  quarter        | 1              | 4
+}
+
+pub type Sketch { offers: [Offer; 4], floor: SmallFloor, rule: Rule, is_reversed: Bool }
+
+pub fn Sketch.policy(self) -> Policy {
+  var actions = List<Action>()
+  for at, offer in @offers {
+    if offer == :unlisted { continue }
+    actions.push(Action { id: names[at], score: offer.score, is_excluded: offer.is_excluded })
+  }
+
+  if @is_reversed { actions.reverse() }
+  floor = Floor { numerator: @floor.numerator, denominator: @floor.denominator }
+  Policy { actions, floor, rule: @rule }
+}
+
+pub fn Sketch.eligible(self) -> Int { @offers.count(offer => not offer.is_excluded) }
+
+// A policy over a, b and so on, with these scores.
+pub fn scored(scores: [Int], floor: Floor, rule: Rule = :best) -> Policy {
+  actions = List.filled_by(scores.size, at => Action { id: names[at], score: scores[at] })
+  Policy { actions, floor, rule }
+}
