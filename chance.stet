@@ -23,10 +23,7 @@ pub fn Chance.new(part: i128, whole: i128) -> Chance {
 }
 
 pub fn Chance.times(self, other: Chance) -> Chance {
-  claim result.is_exactly(
-    @numerator.value() * other.numerator.value(),
-    @denominator.value() * other.denominator.value(),
-  )
+  claim result.is_product(self, other)
 
   in_lowest_terms(@numerator.mul(other.numerator), @denominator.mul(other.denominator))
 }
@@ -56,4 +53,44 @@ fn divide_evenly(number: big.Integer, factor: big.Integer) -> big.Integer {
   division = number.div_rem_floor(factor) else panic("a common factor isn't 0")
   if not division.remainder.is_zero() { panic("a common factor divides both numbers") }
   division.quotient
+}
+
+pub spec fn Chance.is_product(self, a: Chance, b: Chance) -> Bool {
+  @is_exactly(
+    a.numerator.value() * b.numerator.value(),
+    a.denominator.value() * b.denominator.value(),
+  )
+}
+
+// A product stands for the product of any fractions that its factors stand for.
+pub proof fn product_is_exact(
+  product: Chance,
+  a: Chance,
+  a_part: Int,
+  a_whole: Int,
+  b: Chance,
+  b_part: Int,
+  b_whole: Int,
+) {
+  require product.is_product(a, b)
+    and a.is_exactly(a_part, a_whole)
+    and b.is_exactly(b_part, b_whole)
+  claim product.is_exactly(a_part * b_part, a_whole * b_whole)
+
+  top = a.numerator.value() * b.numerator.value()
+  bottom = a.denominator.value() * b.denominator.value()
+  prove top * (a_whole * b_whole) == a_part * b_part * bottom
+  same_fraction(
+    product.numerator.value(),
+    product.denominator.value(),
+    top,
+    bottom,
+    a_part * b_part,
+    a_whole * b_whole,
+  )
+}
+
+proof fn same_fraction(a: Int, b: Int, c: Int, d: Int, e: Int, f: Int) {
+  require d >= 1 and a * d == c * b and c * f == e * d
+  claim a * f == e * b
 }

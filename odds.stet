@@ -3,14 +3,31 @@
 
 pub module
 
+import ./bits
 import ./chance
 import ./floor
 import ./lottery
 import ./policy
+import ./receipt
+
+pub type Slots = receipt.Slots
 
 pub type Action = policy.Action
+pub type BitsNotRandom = bits.BitsNotRandom
 pub type Chance = chance.Chance
 pub type Floor = floor.Floor
 pub type Policy = policy.Policy
 pub type PolicyError = policy.PolicyError
+pub type Receipt = receipt.Receipt
+pub type Request = receipt.Request
 pub type Rule = lottery.Rule
+
+// Draws a list of request.slots actions, and returns its receipt.
+//
+// next_bits has to return 64 fresh, evenly random bits each time. It's usually called twice for
+// each slot, and not at all if the policy is refused. The same request and bits give the same
+// receipt.
+pub fn draw(take request: Request, next_bits: fn() -> u64) -> Receipt
+    fails PolicyError | BitsNotRandom {
+  receipt.draw(request, next_bits)
+}

@@ -1,7 +1,7 @@
 // What a policy would do in one situation, and the exact chance that it gives each list.
-import ./chance { Chance }
+import ./chance { Chance, product_is_exact }
 import ./floor { Floor }
-import ./lottery { Lottery, Rule }
+import ./lottery { Lottery, Rule, tickets_due, tickets_in_all }
 
 // An excluded action is never drawn, gets no floor, and has no effect on the others' chances.
 pub data Action { id: Text, score: Int, is_excluded: Bool = false }
@@ -33,12 +33,21 @@ pub PolicyError is Shown {
 // Returns the chance that this policy draws exactly this list, when it's asked for one of that
 // size.
 pub fn Policy.chance_of(self, list: [Text]) -> Chance fails PolicyError {
+  claim succeeds == @can_fill(list.size)
+  claim if succeeds and not result.is_zero() { @gives(list, result) }
+
   var pool = Pool(self, list.size), chance = Chance(1, 1)
-  for id in list {
+  for position, id in list {
+    invariant pool.follows(self, list[..position]) and @gives(list[..position], chance)
+
     at = pool.find(id) else return Chance(0, 1)
     lottery = pool.lottery()
-    chance = chance.times(Chance(lottery.tickets[at], lottery.total))
+    spec before = chance
+    step = Chance(lottery.tickets[at], lottery.total)
+    chance = chance.times(step)
+    proof one_more_position(self, list[..position], pool, at, before, step, chance)
     _ = pool.remove(at)
+    prove list[..position + 1] == list[..position] + [id]
   }
 
   chance
@@ -99,6 +108,11 @@ fn check_proportions(actions: [Action]) fails PolicyError {
 // Returns the lottery for the next position, with the actions' tickets in the pool's order.
 pub fn Pool.lottery(self) -> Lottery {
   require not @actions.is_empty()
+  claim result.tickets.size == @actions.size
+  claim result.total == tickets_in_all(scores_of(@actions), @rule, @floor)
+  claim every at, action in @actions {
+    result.tickets[at] == tickets_due(scores_of(@actions), @rule, @floor, action.score)
+  }
 
   Lottery(@actions.map(action => action.score), @rule, @floor)
 }
@@ -108,11 +122,51 @@ pub fn Pool.find(self, id: Str) -> Size? { @actions.find_where(action => action.
 // Takes an action out, and returns its id.
 pub fn Pool.remove(edit self, at: Size) -> Text {
   require at < @actions.size
+  claim result == (old @actions)[at].id and @actions.size == old @actions.size - 1
+  claim @actions == (old @actions).filter(action => action.id != result)
+  claim @floor == old @floor and @rule == old @rule
 
   @actions.remove(at).id
 }
 
 pub spec fn Policy.eligible(self) -> [Action] { @actions.filter(action => not action.is_excluded) }
+
+// The actions that could follow these in a list.
+pub spec fn Policy.left_after(self, list: [Text]) -> [Action] {
+  claim every action in result {
+    @actions.has(action) and not action.is_excluded and not list.has(action.id)
+  }
+
+  last = list.last() else return @eligible()
+  @left_after(list[..list.size - 1]).filter(action => action.id != last)
+}
+
+// A list's chance is the product of its positions' chances, each given the actions before it.
+pub spec fn Policy.gives(self, list: [Text], chance: Chance) -> Bool {
+  chance.is_exactly(@winning_ways(list), @all_ways(list))
+}
+
+pub spec fn Policy.winning_ways(self, list: [Text]) -> Int {
+  last = list.last() else return 1
+  earlier = list[..list.size - 1]
+  left = @left_after(earlier)
+  winner = left.first_where(action => action.id == last) else return 0
+  @winning_ways(earlier) * tickets_due(scores_of(left), @rule, @floor, winner.score)
+}
+
+pub spec fn Policy.all_ways(self, list: [Text]) -> Int {
+  if list.is_empty() { return 1 }
+  earlier = list[..list.size - 1]
+  @all_ways(earlier) * tickets_in_all(scores_of(@left_after(earlier)), @rule, @floor)
+}
+
+pub spec fn scores_of(actions: [Action]) -> [Int] { actions.map(action => action.score) }
+
+pub spec fn Policy.allows(self, id: Str) -> Bool {
+  (any action in @actions { action.id == id }) and every action in @actions {
+    if action.id == id { not action.is_excluded }
+  }
+}
 
 pub spec fn Policy.can_fill(self, slots: Int) -> Bool {
   are_distinct(@actions)
@@ -130,4 +184,47 @@ spec fn are_distinct(actions: [Action]) -> Bool {
 spec fn are_proportions(actions: [Action]) -> Bool {
   (every action in actions { action.score >= 0 })
     and actions.sum(action => action.score) <= Int.max_value()
+}
+
+pub spec fn Pool.follows(self, policy: Policy, list: [Text]) -> Bool {
+  @actions == policy.left_after(list) and @floor == policy.floor and @rule == policy.rule
+}
+
+pub proof fn one_more_position(
+  policy: Policy,
+  list: [Text],
+  pool: Pool,
+  at: Int,
+  so_far: Chance,
+  step: Chance,
+  product: Chance,
+) {
+  require pool.follows(policy, list) and policy.gives(list, so_far) and 0 <= at < pool.actions.size
+  require product.is_product(so_far, step)
+  require step.is_exactly(
+    tickets_due(scores_of(pool.actions), pool.rule, pool.floor, pool.actions[at].score),
+    tickets_in_all(scores_of(pool.actions), pool.rule, pool.floor),
+  )
+
+  claim policy.gives(list + [pool.actions[at].id], product)
+
+  winner = pool.actions[at]
+  held = tickets_due(scores_of(pool.actions), pool.rule, pool.floor, winner.score)
+  total = tickets_in_all(scores_of(pool.actions), pool.rule, pool.floor)
+  prove policy.winning_ways(list + [winner.id]) == policy.winning_ways(list) * held
+  prove policy.all_ways(list + [winner.id]) == policy.all_ways(list) * total
+  product_is_exact(
+    product,
+    so_far,
+    policy.winning_ways(list),
+    policy.all_ways(list),
+    step,
+    held,
+    total,
+  )
+}
+
+pub proof fn left_is_allowed(policy: Policy, list: [Text], action: Action) {
+  require policy.can_fill(0) and policy.left_after(list).has(action)
+  claim policy.allows(action.id) and not list.has(action.id)
 }

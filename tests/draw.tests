@@ -1,0 +1,78 @@
+import odds { BitsNotRandom, Chance, Floor, PolicyError, Receipt, Request, Rule }
+import random
+import ./model { Sketch, all_lists, scored }
+
+// Draws with bits that spell these numbers, one for each slot.
+fn draw_with(request: Request, numbers: [Int]) -> Receipt {
+  words = numbers.flat_map(number => [0, 2 * number])
+  var used = 0
+  odds.draw(request, () => {
+    used += 1
+    u64(words[used - 1])
+  })
+}
+
+test "a receipt has the request, the list and its chance" {
+  request = Request {
+    id: "r1",
+    policy: scored([5, 9, -2], Floor(1, 10)),
+    slots: 2,
+    context: "home",
+  }
+
+  receipt = draw_with(request, [3, 9])
+  expect receipt.request == request
+  expect receipt.shown == ["b", "c"] and receipt.chance == Chance(8, 100)
+}
+
+// Every lottery here has a total that divides 48, so these bits cover all of its tickets evenly.
+test "over all the bits, each list comes up exactly as often as its receipt says" {
+  scores = each([3, 1, 0], [1, 1, 0], [0, 0, 0])
+  var policy = scored(scores + [9], each(Floor(0, 1), Floor(1, 4)), each(Rule.all))
+  policy.actions[3].is_excluded = true
+  request = Request { id: "r", policy, slots: 2 }
+  var counts = Map<List<Text>, Int>(), stated = Map<List<Text>, Chance>()
+  for first in 0..48 {
+    for second in 0..48 {
+      receipt = draw_with(request, [first, second])
+      counts.increment(receipt.shown)
+      expect stated.get_or_insert(receipt.shown, receipt.chance) == receipt.chance
+    }
+  }
+
+  for list, count in counts { expect stated.get(list) == Chance(count, 48 * 48) }
+}
+
+test "a draw is one that the model allows, at the model's chance" (sketch: Sketch, seed: Int) {
+  var rng = random.new(seed)
+  policy = sketch.policy()
+  for slots in 1..=sketch.eligible() {
+    receipt = odds.draw(Request { id: "r", policy, slots }, () => rng.next())
+    expected = model.chance(policy, receipt.shown)
+    expect receipt.shown.size == slots and expected.top > 0
+    expect "{receipt.chance}" == "{expected.top}/{expected.bottom}"
+  }
+}
+
+test "with a real generator, lists of three come up about as often as they should" {
+  policy = scored([6, 3, 1, 0], Floor(1, 10), :proportional)
+  var rng = random.new(7), counts = Map<List<Text>, Int>()
+  for _ in 0..20_000 {
+    counts.increment(odds.draw(Request { id: "r", policy, slots: 3 }, () => rng.next()).shown)
+  }
+
+  for list in all_lists(3) {
+    expected = 20_000.0 * model.chance(policy, list).float()
+    expect (F64(counts.get(list) else 0) - expected).abs() <= 4.0 * expected.sqrt()
+  }
+}
+
+test "a list that can't be filled is refused before any bits are used" {
+  request = Request { id: "r", policy: scored([1, 2], Floor(0, 1)), slots: 3 }
+  expect draw_with(request, []) fails PolicyError.too_few_actions(2, 3)
+}
+
+test "stuck bits give no receipt" {
+  request = Request { id: "r", policy: scored([1, 2], Floor(1, 3)) }
+  expect odds.draw(request, () => u64.max_value()) fails BitsNotRandom {}
+}
