@@ -175,6 +175,12 @@ pub spec fn Policy.can_fill(self, slots: Int) -> Bool {
     and (@rule == :best or are_proportions(@eligible()))
 }
 
+pub spec fn has_no_repeats(ids: [Text]) -> Bool {
+  every i in 0..ids.size {
+    every j in 0..i { ids[i] != ids[j] }
+  }
+}
+
 spec fn are_distinct(actions: [Action]) -> Bool {
   every i in 0..actions.size {
     every j in 0..i { actions[i].id != actions[j].id }
@@ -224,7 +230,15 @@ pub proof fn one_more_position(
   )
 }
 
-pub proof fn left_is_allowed(policy: Policy, list: [Text], action: Action) {
-  require policy.can_fill(0) and policy.left_after(list).has(action)
-  claim policy.allows(action.id) and not list.has(action.id)
+// A list that has any chance at all has only eligible actions, and none of them twice.
+pub proof fn possible_list_is_allowed(policy: Policy, list: [Text]) {
+  require policy.can_fill(0) and policy.winning_ways(list) != 0
+  claim every id in list { policy.allows(id) }
+  claim has_no_repeats(list)
+
+  if list.last() is some(last) {
+    earlier = list[..list.size - 1]
+    possible_list_is_allowed(policy, earlier)
+    prove policy.allows(last) and not earlier.has(last)
+  }
 }

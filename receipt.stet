@@ -1,7 +1,11 @@
 // Draws a list, and issues the receipt for it. A receipt can only be made here.
+import bytes { Bytes }
+import json { Json }
 import ./bits { BitsNotRandom, random_ticket }
 import ./chance { Chance }
-import ./policy { Policy, PolicyError, Pool, left_is_allowed, one_more_position }
+import ./policy {
+  Policy, PolicyError, Pool, has_no_repeats, one_more_position, possible_list_is_allowed,
+}
 
 pub type Slots = Int where it >= 1
 
@@ -45,7 +49,6 @@ pub fn draw(take request: Request, next_bits: fn() -> u64) -> Receipt
     invariant shown.size == position and pool.actions.size >= request.slots - position
     invariant pool.follows(request.policy, shown) and request.policy.gives(shown, chance)
     invariant chance.numerator.value() > 0
-    invariant has_no_repeats(shown) and every id in shown { request.policy.allows(id) }
 
     lottery = pool.lottery()
     winner = lottery.holder(random_ticket(lottery.total, next_bits))
@@ -53,15 +56,30 @@ pub fn draw(take request: Request, next_bits: fn() -> u64) -> Receipt
     spec before = chance
     chance = chance.times(step)
     proof one_more_position(request.policy, shown, pool, winner, before, step, chance)
-    proof left_is_allowed(request.policy, shown, pool.actions[winner])
     shown.push(pool.remove(winner))
   }
 
+  proof possible_list_is_allowed(request.policy, shown)
   Receipt { request, shown, chance }
 }
 
-spec fn has_no_repeats(ids: [Text]) -> Bool {
-  every i in 0..ids.size {
-    every j in 0..i { ids[i] != ids[j] }
+// The chance is written as text, such as "3/20", since many JSON readers would round a long number.
+pub data SavedReceipt is Json, Bytes { request: Request, shown: List<Text>, chance: Text }
+
+pub Receipt is StandIn {
+  rejection = "must show a list that its policy could draw, with that list's chance"
+
+  fn stand_in(self) -> SavedReceipt {
+    SavedReceipt { request: @request, shown: @shown, chance: "{@chance}" }
+  }
+
+  // A wrong chance would skew every estimate and never be noticed, so it's worked out again.
+  fn from_stand_in(take saved: SavedReceipt) -> Receipt? {
+    SavedReceipt { request, shown, chance: stated } = take saved
+    if shown.size != request.slots { return none }
+    chance = request.policy.chance_of(shown) catch _ { return none }
+    if chance.is_zero() or "{chance}" != stated { return none }
+    proof possible_list_is_allowed(request.policy, shown)
+    Receipt { request, shown, chance }
   }
 }
