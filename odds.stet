@@ -6,6 +6,7 @@ pub module
 import ./bits
 import ./chance
 import ./floor
+import ./ledger
 import ./lottery
 import ./policy
 import ./receipt
@@ -16,10 +17,13 @@ pub type Action = policy.Action
 pub type BitsNotRandom = bits.BitsNotRandom
 pub type Chance = chance.Chance
 pub type Floor = floor.Floor
+pub type Ledger = ledger.Ledger
+pub type LedgerError = ledger.LedgerError
 pub type Policy = policy.Policy
 pub type PolicyError = policy.PolicyError
 pub type Receipt = receipt.Receipt
 pub type Request = receipt.Request
+pub type Reward = ledger.Reward
 pub type Rule = lottery.Rule
 
 // Draws a list of request.slots actions, and returns its receipt.

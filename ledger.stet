@@ -1,0 +1,114 @@
+// Joins rewards to receipts. Logs and queues often deliver a record twice, so a repeat is harmless.
+import bytes { Bytes }
+import json { Json }
+import ./receipt { Receipt }
+
+// Something that followed from a draw, such as a click or a sale. A receipt may earn several, which
+// add up. If it can earn only one, the receipt's id will do for both ids.
+pub data Reward is Json, Bytes { id: Text, receipt_id: Text, value: F64 }
+
+// Each case holds the id of the receipt or the reward that it names.
+pub type LedgerError =
+  | conflicting_receipt(Text)
+  | conflicting_reward(Text)
+  | unknown_receipt(Text)
+  | reward_not_finite(Text)
+
+pub LedgerError is Shown {
+  fn text(self) -> Text {
+    match self {
+      :conflicting_receipt(id) => "a different receipt already has the id {id}"
+      :conflicting_reward(id) => "a different reward already has the id {id}"
+      :unknown_receipt(id) => "no receipt has the id {id}"
+      :reward_not_finite(id) => "the value of the reward {id} isn't a finite number"
+    }
+  }
+}
+
+pub type Ledger {
+  pub readonly receipts: Map<Text, Receipt>,
+  pub readonly rewards: Map<Text, Reward>,
+}
+  // Each is kept under its own id, so none can be here twice.
+  claim every id, receipt in @receipts { receipt.request.id == id }
+  claim every id, reward in @rewards { reward.id == id }
+  claim every _, reward in @rewards {
+    @receipts.has(reward.receipt_id) and reward.value.is_finite()
+  }
+
+pub fn Ledger.new() -> Ledger {
+  claim result.receipts.is_empty() and result.rewards.is_empty()
+
+  Ledger { receipts: Map(), rewards: Map() }
+}
+
+// Adds a receipt, unless it's here already. Add those that earned nothing too, since they count
+// as 0.
+pub fn Ledger.add_receipt(edit self, take receipt: Receipt) fails LedgerError {
+  spec new = old receipt
+  spec known = (old @receipts).get(new.request.id)
+
+  claim fails == (known is some(other) and other != new)
+  claim if succeeds { @receipts.get(new.request.id) == new }
+  claim if known is not none { identical(self, old self) }
+  claim every id: Text {
+    id == new.request.id or @receipts.get(id) == (old @receipts).get(id)
+  }
+
+  claim identical(@rewards, old @rewards)
+
+  id = copy receipt.request.id
+  if @receipts.get(id) is some(kept) {
+    if kept != receipt { fail :conflicting_receipt(id) }
+    return
+  }
+
+  @receipts[id] = receipt
+}
+
+// Adds a reward, unless it's here already. Its receipt has to be added first.
+pub fn Ledger.add_reward(edit self, reward: Reward) fails LedgerError {
+  spec known = (old @rewards).get(reward.id)
+
+  claim succeeds
+    == (reward.value.is_finite()
+      and @receipts.has(reward.receipt_id)
+      and (known is none or known == reward))
+  claim identical(@receipts, old @receipts)
+  claim if fails or known is not none { identical(self, old self) }
+
+  // A new reward is earned once, by its own receipt and no other.
+  claim if succeeds and known is none {
+    @rewards.has(reward.id) and every id: Text {
+      identical(
+        @earned_by(id),
+        (old self).earned_by(id) + if id == reward.receipt_id { [reward.value] } else { [] },
+      )
+    }
+  }
+
+  if not reward.value.is_finite() { fail :reward_not_finite(reward.id) }
+  if @rewards.get(reward.id) is some(kept) {
+    if kept != reward { fail :conflicting_reward(reward.id) }
+    return
+  }
+
+  if not @receipts.has(reward.receipt_id) { fail :unknown_receipt(reward.receipt_id) }
+  @rewards[reward.id] = reward
+}
+
+// Returns the values of each receipt's rewards, by the receipt's id. One that has none is left out.
+internal fn Ledger.earnings(self) -> Map<Str, List<F64>> {
+  claim every id: Text { identical(result.get(id) else [], @earned_by(id)) }
+
+  var earnings = Map<Str, List<F64>>()
+  for _, reward in @rewards {
+    earnings.get_or_insert(reward.receipt_id, []).push(reward.value)
+  }
+
+  earnings
+}
+
+pub spec fn Ledger.earned_by(self, id: Str) -> [F64] {
+  @rewards.values().filter(reward => reward.receipt_id == id).map(reward => reward.value)
+}

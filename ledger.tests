@@ -1,0 +1,56 @@
+import ./floor { Floor }
+import ./policy { Action, Policy }
+import ./receipt { Request, draw }
+
+fn receipt_for(id: Str, action: Str = "a") -> Receipt {
+  policy = Policy { actions: [Action { id: action, score: 1 }], floor: Floor(0, 1) }
+  draw(Request { id, policy }, () => 0)
+}
+
+fn ledger_with_click() -> Ledger {
+  var ledger = Ledger()
+  ledger.add_receipt(receipt_for("r1"))
+  ledger.add_receipt(receipt_for("r2"))
+  ledger.add_reward(Reward { id: "click", receipt_id: "r1", value: 1.0 })
+  ledger
+}
+
+test "a repeat changes nothing, but a second reward is added" {
+  var ledger = ledger_with_click()
+  ledger.add_receipt(receipt_for("r1"))
+  ledger.add_reward(Reward { id: "click", receipt_id: "r1", value: 1.0 })
+  expect ledger == ledger_with_click()
+
+  ledger.add_reward(Reward { id: "another click", receipt_id: "r1", value: 1.0 })
+  expect ledger.earnings().get("r1") == [1.0, 1.0] and not ledger.earnings().has("r2")
+}
+
+fn refusal(id: Str, receipt_id: Str, value: F64) -> Text {
+  var ledger = ledger_with_click()
+  ledger.add_reward(Reward { id, receipt_id, value }) catch e {
+    return if ledger == ledger_with_click() { "{e}" } else { "changed" }
+  }
+
+  "accepted"
+}
+
+test refusal {
+  "refund", "r1", -5.0         => "accepted"
+  "click", "r1", 2.0           => "a different reward already has the id click"
+  "click", "r2", 1.0           => "a different reward already has the id click"
+  "sale", "r3", 1.0            => "no receipt has the id r3"
+  "sale", "r1", F64.infinity() => "the value of the reward sale isn't a finite number"
+  "sale", "r1", 0.0 / 0.0      => "the value of the reward sale isn't a finite number"
+}
+
+test "two draws can't share an id" {
+  var ledger = ledger_with_click()
+  expect ledger.add_receipt(receipt_for("r1", "b")) fails LedgerError.conflicting_receipt("r1")
+  expect ledger == ledger_with_click()
+  expect "{LedgerError.conflicting_receipt("r1")}" == "a different receipt already has the id r1"
+}
+
+test "a reward is saved as JSON" {
+  reward = Reward { id: "sale", receipt_id: "r1", value: 2.5 }
+  expect json.encode(reward) == `{"id":"sale","receipt_id":"r1","value":2.5}`
+}
