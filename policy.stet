@@ -117,6 +117,19 @@ pub fn Pool.lottery(self) -> Lottery {
   Lottery(@actions.map(action => action.score), @rule, @floor)
 }
 
+// Returns the ids that have any chance at the next position.
+pub fn Pool.possible(self) -> List<Str> {
+  require not @actions.is_empty()
+
+  lottery = @lottery()
+  var ids = List<Str>()
+  for at, action in @actions {
+    if lottery.tickets[at] > 0 { ids.push(action.id) }
+  }
+
+  ids
+}
+
 pub fn Pool.find(self, id: Str) -> Size? { @actions.find_where(action => action.id == id) }
 
 // Takes an action out, and returns its id.
