@@ -1,0 +1,93 @@
+// Turns reweighted rewards into estimates, with measures of how far to trust them.
+import math { exact_sum }
+
+// What one receipt says about a policy. The weight is the policy's chance of showing the same list,
+// divided by the chance on the receipt.
+pub data Sample { weight: F64, reward: F64 } where weight >= 0.0
+
+// A mean reward per draw. The standard error takes the draws to be independent, and is none if
+// fewer than two receipts are behind it.
+pub data Mean { value: F64, standard_error: F64? }
+
+pub data Estimate {
+  // The mean of weight * reward, or inverse propensity score. It's right on average.
+  reweighted: Mean,
+  // The same sum over the sum of the weights. It's usually steadier, but is a little biased.
+  normalized: Mean,
+  // What the logger itself earned, to compare with.
+  logged: Mean,
+  evidence: Evidence,
+}
+
+pub data Evidence {
+  receipts: Int,
+  // How many receipts have a list that the policy might have shown too.
+  matching: Int,
+  // How many of those earned something other than 0. If few did, distrust the standard errors.
+  rewarded: Int,
+  // About how many draws by the policy itself the receipts are worth, from 1 to `matching`.
+  effective_size: F64,
+  // This is 1 on average. Far from 1, it means that there are too few receipts, or some are
+  // missing.
+  mean_weight: F64,
+  // The heaviest receipt's part of the total weight, from 0 to 1.
+  largest_share: F64,
+}
+
+// Returns none if no sample has any weight. A figure that overflows isn't finite.
+pub fn summarize(samples: [Sample]) -> Estimate? {
+  claim (result is none) == samples.all(sample => sample.weight == 0.0)
+
+  matching = samples.filter(sample => sample.weight > 0.0)
+  heaviest = (try matching.max_by(sample => sample.weight)).weight
+
+  // With the heaviest scaled to 1, the sum of the squares can't overflow or vanish.
+  weights = matching.map(sample => sample.weight / heaviest)
+  total = exact_sum(weights)
+  Estimate {
+    reweighted: mean(samples.map(sample => sample.weight * sample.reward), matching.size),
+    normalized: weighted_mean(matching.map(sample => sample.reward), weights, samples.size),
+    logged: mean(samples.map(sample => sample.reward), samples.size),
+    evidence: Evidence {
+      receipts: samples.size,
+      matching: matching.size,
+      rewarded: matching.count(sample => sample.reward != 0.0),
+      effective_size: total * total / math.exact_dot(weights, weights),
+      mean_weight: total / F64(samples.size) * heaviest,
+      largest_share: 1.0 / total,
+    },
+  }
+}
+
+fn mean(values: [F64], informative: Int) -> Mean {
+  size = F64(values.size)
+  value = exact_sum(values) / size
+  if informative < 2 { return Mean { value, standard_error: none } }
+  Mean {
+    value,
+    standard_error: standard_error(values.map(each => (each - value) / size), values.size),
+  }
+}
+
+fn weighted_mean(values: [F64], weights: [F64], draws: Int) -> Mean {
+  require values.size == weights.size
+
+  total = exact_sum(weights)
+  value = math.exact_dot(values, weights) / total
+  if values.size < 2 { return Mean { value, standard_error: none } }
+  pulls = List.filled_by(values.size, at => (values[at] - value) * (weights[at] / total))
+  Mean { value, standard_error: standard_error(pulls, draws) }
+}
+
+// A pull is how far one draw moves the mean. hypot adds their squares without overflowing.
+fn standard_error(pulls: [F64], draws: Int) -> F64 {
+  var length = 0.0
+  for pull in pulls { length = length.hypot(pull) }
+  length * (F64(draws) / F64(draws - 1)).sqrt()
+}
+
+internal fn Estimate.is_finite(self) -> Bool {
+  [@reweighted, @normalized, @logged].all(each => {
+    each.value.is_finite() and (each.standard_error is not some(error) or error.is_finite())
+  })
+}

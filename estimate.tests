@@ -1,0 +1,66 @@
+fn summary(pairs: [(F64, F64)]) -> Estimate {
+  summarize(pairs.map(((weight, reward)) => Sample { weight, reward })) else panic("no weight")
+}
+
+fn is_near(actual: F64?, expected: F64) -> Bool {
+  actual is some(number) and (number - expected).abs() <= 1e-12 * expected.abs()
+}
+
+test "an example that was worked out by hand" {
+  estimate = summary([(2.0, 1.0), (0.0, 5.0), (0.5, 4.0), (2.5, 0.0)])
+
+  // The terms are 2, 0, 2 and 0, whose sample variance is 4/3.
+  expect estimate.reweighted.value == 1.0
+  expect is_near(estimate.reweighted.standard_error, (1.0 / 3.0).sqrt())
+
+  // Each weight times its reward's distance from 0.8 is 0.4, 0, 1.6 and -2.
+  expect is_near(estimate.normalized.value, 0.8)
+  expect is_near(estimate.normalized.standard_error, (6.72 * 4.0 / 3.0).sqrt() / 5.0)
+
+  expect estimate.logged.value == 2.5
+  expect is_near(estimate.logged.standard_error, (17.0 / 12.0).sqrt())
+
+  evidence = estimate.evidence
+  expect evidence.receipts == 4 and evidence.matching == 3 and evidence.rewarded == 2
+  expect is_near(evidence.effective_size, 25.0 / 10.5)
+  expect is_near(evidence.mean_weight, 1.25) and is_near(evidence.largest_share, 0.5)
+}
+
+test "with no weight there's no estimate" {
+  expect summarize([]) is none
+  expect summarize([Sample { weight: 0.0, reward: 1.0 }]) is none
+}
+
+test "one matching receipt gives no standard error, rather than a perfect one" {
+  estimate = summary([(3.0, 2.0), (0.0, 1.0), (0.0, 1.0)])
+  expect estimate.reweighted == Mean { value: 2.0, standard_error: none }
+  expect estimate.normalized == Mean { value: 2.0, standard_error: none }
+  expect estimate.evidence.effective_size == 1.0
+  expect summary([(1.0, 2.0)]).logged.standard_error is none
+}
+
+test "weights whose squares don't fit in a float still give sound figures" {
+  weight = each(1e-200, 1e200)
+  estimate = summary([(weight, 1.0), (weight, 3.0)])
+  expect estimate.is_finite() and estimate.evidence.effective_size == 2.0
+  expect is_near(estimate.reweighted.standard_error, weight)
+  expect estimate.normalized.value == 2.0 and is_near(estimate.normalized.standard_error, 1.0)
+}
+
+test "a small reward isn't lost beside large ones that cancel" {
+  expect summary([(1.0, 1e20), (1.0, 3.0), (1.0, -1e20)]).reweighted.value == 1.0
+}
+
+test "the evidence is never overstated" (pairs: List<(u32, i16)>) {
+  samples =
+    pairs.map(((weight, reward)) => Sample { weight: F64(weight) / 7.0, reward: F64(reward) })
+  estimate = summarize(samples) else return
+  evidence = estimate.evidence
+  expect 1.0 <= evidence.effective_size <= F64(evidence.matching) * (1.0 + 1e-12)
+  expect samples.any(
+    sample => sample.weight > 0.0 and sample.reward >= estimate.normalized.value - 1e-9
+  )
+  expect samples.any(
+    sample => sample.weight > 0.0 and sample.reward <= estimate.normalized.value + 1e-9
+  )
+}
