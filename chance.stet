@@ -39,6 +39,15 @@ pub fn Chance.to_float(self) -> F64 {
   @numerator.divide_to_float(@denominator) else panic("a chance is from 0 to 1")
 }
 
+// Returns this chance divided by the other, rounded once, which is infinite if it's too large.
+internal fn Chance.ratio_to(self, other: Chance) -> F64 {
+  require not other.is_zero()
+
+  top = @numerator.mul(other.denominator)
+  bottom = @denominator.mul(other.numerator)
+  top.divide_to_float(bottom) else F64.infinity()
+}
+
 fn in_lowest_terms(part: big.Integer, whole: big.Integer) -> Chance {
   proved require 0 <= part.value() <= whole.value() and whole.value() >= 1
   claim result.is_exactly(part.value(), whole.value())

@@ -37,6 +37,7 @@ pub data Evidence {
 // Returns none if no sample has any weight. A figure that overflows isn't finite.
 pub fn summarize(samples: [Sample]) -> Estimate? {
   claim (result is none) == samples.all(sample => sample.weight == 0.0)
+  claim if result is some(estimate) { estimate.evidence.receipts == samples.size }
 
   matching = samples.filter(sample => sample.weight > 0.0)
   heaviest = (try matching.max_by(sample => sample.weight)).weight

@@ -5,6 +5,8 @@ pub module
 
 import ./bits
 import ./chance
+import ./estimate
+import ./evaluation
 import ./floor
 import ./ledger
 import ./lottery
@@ -16,9 +18,15 @@ pub type Slots = receipt.Slots
 pub type Action = policy.Action
 pub type BitsNotRandom = bits.BitsNotRandom
 pub type Chance = chance.Chance
+pub type Estimate = estimate.Estimate
+pub type Evaluation = evaluation.Evaluation
+pub type EvaluationError = evaluation.EvaluationError
+pub type Evidence = estimate.Evidence
 pub type Floor = floor.Floor
+pub type Gap = evaluation.Gap
 pub type Ledger = ledger.Ledger
 pub type LedgerError = ledger.LedgerError
+pub type Mean = estimate.Mean
 pub type Policy = policy.Policy
 pub type PolicyError = policy.PolicyError
 pub type Receipt = receipt.Receipt
@@ -34,4 +42,14 @@ pub type Rule = lottery.Rule
 pub fn draw(take request: Request, next_bits: fn() -> u64) -> Receipt
     fails PolicyError | BitsNotRandom {
   receipt.draw(request, next_bits)
+}
+
+// Estimates the mean reward per draw that another policy would have earned on the ledger's
+// requests.
+//
+// policy_for is called once for each receipt, and says what that policy would have done. It gets
+// the request and not the receipt, since a policy that saw what was drawn would bias the estimate.
+pub fn evaluate<E>(log: Ledger, policy_for: fn(Request) -> Policy fails E) -> Evaluation
+    fails EvaluationError | E {
+  evaluation.evaluate(log, policy_for)
 }

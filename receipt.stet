@@ -10,7 +10,7 @@ import ./policy {
 pub type Slots = Int where it >= 1
 
 // Everything that's known before a draw.
-pub data Request {
+pub data Request is Json {
   // Rewards name their receipt by this, so give each draw its own.
   id: Text,
   policy: Policy,

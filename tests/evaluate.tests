@@ -1,0 +1,178 @@
+import json
+import odds {
+  Action, Estimate, EvaluationError, Floor, Gap, Ledger, Policy, Receipt, Request, Reward,
+}
+import random
+import ./model { Sketch, all_lists, names, scored }
+
+const no_floor = Floor(0, 1)
+
+// The receipt that a draw of this list would have had.
+fn receipt_of(id: Str, policy: Policy, list: List<Text>) -> Receipt {
+  request = json.encode(Request { id, policy, slots: list.size })
+  chance = policy.chance_of(list)
+  json.decode<Receipt>(
+    "\{\"request\":{request},\"shown\":{json.encode(list)},\"chance\":\"{chance}\"}"
+  )
+}
+
+fn ledger_of(logger: Policy, draws: [(Str, F64)]) -> Ledger {
+  var ledger = Ledger()
+  for at, (action, value) in draws {
+    ledger.add_receipt(receipt_of("r{at}", logger, [action]))
+    if value != 0.0 {
+      ledger.add_reward(Reward { id: "first {at}", receipt_id: "r{at}", value })
+    }
+  }
+
+  ledger
+}
+
+fn estimate_of(ledger: Ledger, target: Policy) -> Estimate {
+  :estimated(estimate) = odds.evaluate(ledger, _ => target) else panic("there's no estimate")
+  estimate
+}
+
+// It shows a three times in four.
+fn usual() -> Policy { scored([1, 0], Floor(1, 4)) }
+
+test "a rare draw counts for more, and one with no reward counts as 0" {
+  ledger = ledger_of(usual(), [("a", 1.0), ("a", 0.0), ("a", 0.0), ("b", 2.0)])
+  estimate = estimate_of(ledger, scored([0, 1], no_floor))
+  expect estimate.reweighted.value == 2.0 and estimate.normalized.value == 2.0
+  expect estimate.logged.value == 0.75
+  expect estimate.evidence.receipts == 4 and estimate.evidence.matching == 1
+  expect estimate.evidence.mean_weight == 1.0
+}
+
+test "the logger's own estimate is what it earned, with all the evidence" {
+  estimate = estimate_of(ledger_of(usual(), [("a", 1.0), ("b", 0.0), ("b", 5.0)]), usual())
+  expect estimate.reweighted == estimate.logged and estimate.normalized.value == 2.0
+  expect estimate.evidence.effective_size == 3.0
+}
+
+test "a receipt's rewards add up, and a log that's delivered twice counts once" {
+  var ledger = ledger_of(usual(), [("a", 1.0), ("b", 0.0)])
+  ledger.add_reward(Reward { id: "second", receipt_id: "r0", value: 5.0 })
+  once = copy ledger
+  for _, receipt in once.receipts { ledger.add_receipt(receipt) }
+  for _, reward in once.rewards { ledger.add_reward(reward) }
+  expect estimate_of(ledger, usual()).reweighted.value == 3.0
+  expect estimate_of(ledger, usual()) == estimate_of(once, usual())
+}
+
+test "only the receipts whose logger couldn't show the action are flagged" {
+  var sold_out = usual()
+  sold_out.actions[1].is_excluded = true
+  var ledger = ledger_of(usual(), [("b", 1.0)])
+  ledger.add_receipt(receipt_of("excluded", sold_out, ["a"]))
+  ledger.add_receipt(receipt_of("unlisted", scored([1], Floor(1, 4)), ["a"]))
+  ledger.add_receipt(receipt_of("greedy", scored([1, 0], no_floor), ["a"]))
+  gaps = ["excluded", "unlisted", "greedy"].map(receipt_id => Gap { receipt_id, list: ["b"] })
+  expect odds.evaluate(ledger, _ => scored([0, 1], no_floor)) == :unsupported(gaps)
+}
+
+test "a policy that no receipt matches has no evidence, rather than a reward of 0" {
+  target = scored([0, 1], no_floor)
+  expect odds.evaluate(ledger_of(usual(), [("a", 1.0)]), _ => target) == :no_evidence
+  expect odds.evaluate(Ledger(), _ => target) == :no_evidence
+}
+
+data UnknownContext {}
+
+test "a policy that's refused, or fails, stops the evaluation" {
+  ledger = ledger_of(usual(), [("a", 1.0)])
+  expect odds.evaluate(ledger, _ => scored([], no_floor)) fails EvaluationError.bad_policy(
+    "r0",
+    :too_few_actions(0, 1),
+  )
+
+  expect "{EvaluationError.bad_policy("r0", :duplicate_action("a"))}"
+    == "the policy for the receipt r0 is refused: the action a is listed twice"
+
+  expect odds.evaluate(ledger, request => {
+    if request.context == "" { fail UnknownContext {} }
+    request.policy
+  }) fails UnknownContext {}
+}
+
+test "a reward or a weight that overflows is reported" {
+  ledger = ledger_of(usual(), [("b", F64.max_value())])
+  expect odds.evaluate(ledger, _ => scored([0, 1], no_floor)) fails EvaluationError.too_large
+
+  // The logger's least likely order is the target's only one.
+  rising = List.filled_by(20, n => Action { id: "{n}", score: n })
+  logger = Policy { actions: rising, floor: Floor(1, Int.max_value()) }
+  target = Policy {
+    actions: rising.map(each => Action { ..each, score: -each.score }),
+    floor: no_floor,
+  }
+
+  var unlikely = Ledger()
+  unlikely.add_receipt(receipt_of("r", logger, rising.map(action => action.id)))
+  expect odds.evaluate(unlikely, _ => target) fails EvaluationError.too_large
+}
+
+// Every list has a reward of its own, which isn't a sum over its actions.
+fn reward_for(list: [Text]) -> F64 {
+  var code = 1
+  for id in list {
+    code = code * 5 + (names.find(id) else panic("no such name"))
+  }
+
+  F64(code * code % 101 - 30)
+}
+
+test "over all the draws that the logger could make, the estimate is the true reward" (
+  logged: Sketch,
+  tried: Sketch,
+) {
+  logger = logged.policy()
+  target = tried.policy()
+  for slots in 1..=min(logged.eligible(), tried.eligible()) {
+    lists = all_lists(slots)
+    is_supported =
+      lists.all(list => model.chance(logger, list).top > 0 or model.chance(target, list).top == 0)
+    var truth = 0.0, expected = 0.0
+    for list in lists {
+      truth += model.chance(target, list).float() * reward_for(list)
+      chance = model.chance(logger, list).float()
+      if chance == 0.0 { continue }
+      var ledger = Ledger()
+      ledger.add_receipt(receipt_of("r", logger, list))
+      ledger.add_reward(Reward { id: "r", receipt_id: "r", value: reward_for(list) })
+      evaluation = odds.evaluate(ledger, _ => target)
+      expect (evaluation is :unsupported(_)) == not is_supported
+      if evaluation is :estimated(estimate) { expected += chance * estimate.reweighted.value }
+    }
+
+    if is_supported { expect (expected - truth).abs() < 1e-9 }
+  }
+}
+
+test "the truth is within two standard errors about 95 times in 100" {
+  logger = scored([3, 2, 1], Floor(1, 6))
+  target = scored([1, 2, 3], Floor(1, 10))
+  click_rates = Map.of_pairs([("a", 0.2), ("b", 0.4), ("c", 0.6)])
+  truth = 0.1 * 0.2 + 0.1 * 0.4 + 0.8 * 0.6
+  var rng = random.new(11), covered = [0, 0]
+  for _ in 0..200 {
+    var ledger = Ledger()
+    for n in 0..300 {
+      receipt = odds.draw(Request { id: "{n}", policy: logger }, () => rng.next())
+      is_clicked = rng.chance(click_rates[receipt.shown[0]])
+      ledger.add_receipt(receipt)
+      if is_clicked {
+        ledger.add_reward(Reward { id: "{n}", receipt_id: "{n}", value: 1.0 })
+      }
+    }
+
+    estimate = estimate_of(ledger, target)
+    for at, mean in [estimate.reweighted, estimate.normalized] {
+      error = mean.standard_error else panic("too few receipts matched")
+      if (mean.value - truth).abs() <= 2.0 * error { covered[at] += 1 }
+    }
+  }
+
+  expect covered.all(count => 180 <= count <= 198)
+}
