@@ -2,9 +2,10 @@
 import math
 import ./estimate { Estimate, Sample, summarize }
 import ./ledger { Ledger }
-import ./policy { Policy, PolicyError, Pool }
+import ./policy { Policy, PolicyError }
 import ./receipt { Receipt, Request }
 import ./support { find_gap }
+import ./tiers { supports }
 
 pub type Evaluation =
   | estimated(Estimate)
@@ -30,6 +31,13 @@ pub EvaluationError is Shown {
 
 pub fn evaluate<E>(ledger: Ledger, policy_for: fn(Request) -> Policy fails E) -> Evaluation
     fails EvaluationError | E {
+  // A policy is flagged exactly when it might show something that some receipt's logger couldn't.
+  claim if succeeds {
+    (result is not :unsupported(_)) == every _, receipt in ledger.receipts {
+      supports(receipt.request.policy, policy_for(receipt.request), receipt.request.slots)
+    }
+  }
+
   // No receipt is left out, and none is counted twice.
   claim if succeeds and result is :estimated(estimate) {
     estimate.evidence.receipts == ledger.receipts.size
@@ -58,8 +66,13 @@ pub fn evaluate<E>(ledger: Ledger, policy_for: fn(Request) -> Policy fails E) ->
 type Finding = gap(List<Text>) | weight(F64)
 
 fn examine(receipt: Receipt, target: Policy) -> Finding fails PolicyError {
-  slots = receipt.request.slots
-  logger = Pool(receipt.request.policy, slots) catch _ { panic("a receipt's policy drew its list") }
-  if find_gap(logger, Pool(target, slots), slots) is some(list) { return :gap(list) }
+  claim if succeeds {
+    (result is :weight(_)) == supports(receipt.request.policy, target, receipt.request.slots)
+  }
+
+  if find_gap(receipt.request.policy, target, receipt.request.slots) is some(list) {
+    return :gap(list)
+  }
+
   :weight(target.chance_of(receipt.shown).ratio_to(receipt.chance))
 }

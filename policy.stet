@@ -120,10 +120,18 @@ pub fn Pool.lottery(self) -> Lottery {
 // Returns the ids that have any chance at the next position.
 pub fn Pool.possible(self) -> List<Str> {
   require not @actions.is_empty()
+  claim not result.is_empty()
+  claim every id: Text { result.has(id) == @has_tickets(id) }
 
   lottery = @lottery()
   var ids = List<Str>()
   for at, action in @actions {
+    invariant ids.is_empty() == (lottery.tickets[..at].sum() == 0)
+      and lottery.tickets[..at].sum() >= 0
+    invariant every id: Text {
+      ids.has(id) == any i in 0..at { @actions[i].id == id and lottery.tickets[i] > 0 }
+    }
+
     if lottery.tickets[at] > 0 { ids.push(action.id) }
   }
 
@@ -207,6 +215,12 @@ spec fn are_proportions(actions: [Action]) -> Bool {
 
 pub spec fn Pool.follows(self, policy: Policy, list: [Text]) -> Bool {
   @actions == policy.left_after(list) and @floor == policy.floor and @rule == policy.rule
+}
+
+pub spec fn Pool.has_tickets(self, id: Text) -> Bool {
+  any action in @actions {
+    action.id == id and tickets_due(scores_of(@actions), @rule, @floor, action.score) > 0
+  }
 }
 
 pub proof fn one_more_position(

@@ -27,7 +27,7 @@ pub type Receipt {
   // The chance of drawing exactly that list.
   pub readonly chance: Chance,
 }
-  claim @shown.size == @request.slots
+  claim @shown.size == @request.slots and @request.policy.can_fill(@request.slots)
   claim @request.policy.gives(@shown, @chance)
 
   // An estimate divides by it.

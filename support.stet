@@ -1,27 +1,55 @@
 // Finds out whether a policy might show a list that the logger never could. Receipts say nothing
 // about such a list, so an estimate would quietly count it as earning 0.
-import ./policy { Pool }
+import ./policy { Policy, PolicyError, Pool, possible_list_is_allowed }
+import ./tiers {
+  is_safe_so_far, one_list_is_enough, one_more_id, possible_can_follow, stays_safe, supports,
+}
 
 // Returns the start of a list that the target could draw and the logger couldn't, if there is one.
 //
-// It's enough to follow one of the target's lists. Every policy sorts its actions into tiers, and
-// can draw any action that's left in its top tier. So if the logger can start on the target's next
-// tier with any of its actions, they're all in one tier of the logger's, and can follow in any
-// order. A new Rule has to keep that property.
-pub fn find_gap(take logger: Pool, take target: Pool, slots: Int) -> List<Text>? {
-  require slots <= logger.actions.size and slots <= target.actions.size
+// It's enough to follow one of the target's lists. Every policy can draw any action that's left in
+// its top tier. So if the logger can start on the target's next tier with any of its actions,
+// they're all in one tier of the logger's, and can follow in any order.
+pub fn find_gap(logger: Policy, target: Policy, slots: Int) -> List<Text>? fails PolicyError {
+  proved require slots >= 1 and logger.can_fill(slots)
+  claim succeeds == target.can_fill(slots)
+  claim if succeeds and result is none { supports(logger, target, slots) }
+  claim if succeeds and result is some(gap) {
+    gap.size <= slots and target.winning_ways(gap) != 0 and logger.winning_ways(gap) == 0
+  }
 
-  var list = List<Text>()
-  for _ in 0..slots {
-    allowed = Set.of(logger.possible())
-    wanted = target.possible()
-    if wanted.first_where(id => not allowed.has(id)) is some(id) { return list + [id] }
+  var logger_pool = Pool(logger, slots), target_pool = Pool(target, slots), list = List<Text>()
+  for position in 0..slots {
+    invariant list.size == position and target.winning_ways(list) != 0
+    invariant logger_pool.follows(logger, list) and target_pool.follows(target, list)
+    invariant logger_pool.actions.size >= slots - position
+      and target_pool.actions.size >= slots - position
+    invariant is_safe_so_far(logger, target, list)
+
+    proof possible_can_follow(logger, list, logger_pool)
+    proof possible_can_follow(target, list, target_pool)
+    allowed = Set.of(logger_pool.possible())
+    wanted = target_pool.possible()
+    if wanted.first_where(id => not allowed.has(id)) is some(id) {
+      proof one_more_id(logger, list, id)
+      proof one_more_id(target, list, id)
+      return list + [id]
+    }
 
     next: Text = wanted[0]
-    for_logger = logger.find(next) else panic("the logger could draw it")
-    for_target = target.find(next) else panic("the target could draw it")
-    _ = logger.remove(for_logger)
-    list.push(target.remove(for_target))
+    proof one_more_id(target, list, next)
+    proof stays_safe(logger, target, list, next)
+    for_logger = logger_pool.find(next) else panic("the logger could draw it")
+    for_target = target_pool.find(next) else panic("the target could draw it")
+    _ = logger_pool.remove(for_logger)
+    list.push(target_pool.remove(for_target))
+  }
+
+  proof possible_list_is_allowed(target, list)
+  prove every other: [Text] {
+    if other.size <= slots and target.winning_ways(other) != 0 { logger.winning_ways(other) != 0 }
+  } by {
+    one_list_is_enough(logger, target, list, other)
   }
 
   none

@@ -1,26 +1,21 @@
 import ./floor { Floor }
 import ./lottery { Rule }
-import ./policy { Policy }
 import ./tests/model { Sketch, all_lists, scored }
-
-fn gap(logger: Policy, target: Policy, slots: Int) -> List<Text>? {
-  find_gap(Pool(logger, slots), Pool(target, slots), slots)
-}
 
 const no_floor = Floor(0, 1)
 
 test "a logger with a floor supports any policy over its eligible actions" {
   logger = scored([9, 5, 1], Floor(1, 1_000_000))
-  expect gap(logger, scored([1, 5, 9], no_floor), 3) is none
-  expect gap(logger, scored([4, 3, 2, 1], no_floor), 3) is none
-  expect gap(logger, scored([4, 3, 2, 1], Floor(1, 1_000_000)), 1) == ["d"]
+  expect find_gap(logger, scored([1, 5, 9], no_floor), 3) is none
+  expect find_gap(logger, scored([4, 3, 2, 1], no_floor), 3) is none
+  expect find_gap(logger, scored([4, 3, 2, 1], Floor(1, 1_000_000)), 1) == ["d"]
 }
 
 test "an order can be unsupported, though the logger shows all of its actions" {
   logger = scored([9, 5, 1], no_floor)
-  expect gap(logger, scored([9, 1, 5], no_floor), 1) is none
-  expect gap(logger, scored([9, 1, 5], no_floor), 3) == ["a", "c"]
-  expect gap(logger, scored([9, 9, 1], no_floor), 2) == ["b"]
+  expect find_gap(logger, scored([9, 1, 5], no_floor), 1) is none
+  expect find_gap(logger, scored([9, 1, 5], no_floor), 3) == ["a", "c"]
+  expect find_gap(logger, scored([9, 9, 1], no_floor), 2) == ["b"]
 }
 
 fn can_draw(policy: Policy, list: [Text]) -> Bool { model.chance(policy, list).top > 0 }
@@ -29,7 +24,7 @@ test "a gap is real, and none is missed" (logged: Sketch, tried: Sketch) {
   logger = logged.policy()
   target = tried.policy()
   for slots in 1..=min(logged.eligible(), tried.eligible()) {
-    if gap(logger, target, slots) is some(list) {
+    if find_gap(logger, target, slots) is some(list) {
       expect list.size <= slots and can_draw(target, list) and not can_draw(logger, list)
     } else {
       expect all_lists(slots).all(list => can_draw(logger, list) or not can_draw(target, list))
@@ -62,7 +57,7 @@ test "every pair of small policies is flagged exactly when it should be" {
   lists = policies.map(policy => Set.of(all_lists(slots).filter(list => can_draw(policy, list))))
   for i, logger in policies {
     for j, target in policies {
-      expect (gap(logger, target, slots) is none) == lists[i].has_all(lists[j])
+      expect (find_gap(logger, target, slots) is none) == lists[i].has_all(lists[j])
     }
   }
 }
