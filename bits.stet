@@ -13,9 +13,11 @@ pub BitsNotRandom is Shown {
 }
 
 // Returns a ticket from 0 to total - 1. Each try takes two words of 64 bits.
-pub fn random_ticket(total: i128, next_bits: fn() -> u64) -> i128 fails BitsNotRandom {
+pub fn random_ticket<E>(total: i128, next_bits: fn() -> u64 fails E) -> i128
+    fails BitsNotRandom | E {
   proved require 1 <= total <= ticket_limit
   claim if succeeds { 0 <= result < total }
+  claim if succeeds { last ticket_for(_, total) returned some(result) }
 
   for _ in 0..max_tries {
     high = next_bits()

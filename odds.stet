@@ -13,8 +13,6 @@ import ./lottery
 import ./policy
 import ./receipt
 
-pub type Slots = receipt.Slots
-
 pub type Action = policy.Action
 pub type BitsNotRandom = bits.BitsNotRandom
 pub type Chance = chance.Chance
@@ -33,14 +31,15 @@ pub type Receipt = receipt.Receipt
 pub type Request = receipt.Request
 pub type Reward = ledger.Reward
 pub type Rule = lottery.Rule
+pub type Slots = receipt.Slots
 
 // Draws a list of request.slots actions, and returns its receipt.
 //
 // next_bits has to return 64 fresh, evenly random bits each time. It's usually called twice for
 // each slot, and not at all if the policy is refused. The same request and bits give the same
-// receipt.
-pub fn draw(take request: Request, next_bits: fn() -> u64) -> Receipt
-    fails PolicyError | BitsNotRandom {
+// receipt. If next_bits fails, so does the draw.
+pub fn draw<E>(take request: Request, next_bits: fn() -> u64 fails E) -> Receipt
+    fails PolicyError | BitsNotRandom | E {
   receipt.draw(request, next_bits)
 }
 

@@ -39,8 +39,8 @@ pub type Receipt {
 
 pub Receipt is Equal
 
-pub fn draw(take request: Request, next_bits: fn() -> u64) -> Receipt
-    fails PolicyError | BitsNotRandom {
+pub fn draw<E>(take request: Request, next_bits: fn() -> u64 fails E) -> Receipt
+    fails PolicyError | BitsNotRandom | E {
   claim if succeeds { result.request == old request }
   claim (fails PolicyError) == not (old request).policy.can_fill((old request).slots)
 

@@ -76,3 +76,11 @@ test "stuck bits give no receipt" {
   request = Request { id: "r", policy: scored([1, 2], Floor(1, 3)) }
   expect odds.draw(request, () => u64.max_value()) fails BitsNotRandom {}
 }
+
+data OutOfBits {}
+
+test "a source that runs out passes its own failure on" {
+  request = Request { id: "r", policy: scored([1, 2], Floor(1, 3)), slots: 2 }
+  var words: List<u64> = [1, 2, 3]
+  expect odds.draw(request, () => words.pop() else fail OutOfBits {}) fails OutOfBits {}
+}
