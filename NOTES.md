@@ -1,14 +1,14 @@
 # Notes
 
 ## Open questions about the spec
-- **What does a floor do?** Here every eligible action gets the floor first, and the scores share out
-  what's left. The other reading lifts only the actions that would fall below the floor.
+- **What does a floor do?** Here every eligible action gets the floor first, and the scores share
+  out what's left. The other reading lifts only the actions that would fall below the floor.
 - **What do scores mean?** The spec doesn't say, so a policy chooses: the best score wins, or the
   chances are proportional to the scores. Scores are whole numbers, so the fractions stay exact.
-- **Can a receipt earn several rewards?** Here it can, as when two items of a list are clicked, and they
-  add up. So a reward has an id of its own, by which a repeat is known.
-- **What is a receipt with no reward worth?** Here it's 0, as for a view with no click. Leaving those
-  receipts out would make every policy look better than it is.
+- **Can a receipt earn several rewards?** Here it can, as when two items of a list are clicked, and
+  they add up. So a reward has an id of its own, by which a repeat is known.
+- **What is a receipt with no reward worth?** Here it's 0, as for a view with no click. Leaving
+  those receipts out would make every policy look better than it is.
 
 ## Rules that must always hold
 1. The chance on a receipt is exactly the chance that the draw had, after floors and exclusions.
@@ -17,3 +17,15 @@
 4. Each reward counts once, and only for its own receipt, however often either is delivered.
 5. A policy that might show something that the logger never could is flagged, and gets no estimate.
 6. Any other policy's reweighted estimate is right on average, over all the ways the draws could go.
+
+## Other rules
+- If every proportional score that's left is 0, those actions share evenly.
+- A list is never cut short, and a floor is never lowered to fit. The policy is refused instead.
+- If `evaluate` is given a policy that `draw` would refuse, it fails and names the receipt.
+- A draw fails with `BitsNotRandom` if 128 tries in a row are unusable, as when the bits are stuck
+  at all ones.
+- A reward's id is unique in the whole ledger, so one reward can't be credited to two receipts.
+- A reward may be negative. It's refused if it isn't finite, or if its receipt hasn't been added
+  yet.
+- An estimate has no standard error if fewer than two receipts match.
+- A weight too small for an F64 counts as 0. If a figure is too large for one, `evaluate` fails.

@@ -1,3 +1,133 @@
 # odds
 Draws actions or short ranked lists with exploration floors, records their exact chances, and uses
-those records to estimate how a different policy would have done.
+those records to estimate how a different policy would have done. It uses no ports: you bring the
+random bits and keep the logs.
+
+Add it to a Stet project with `stet add PATH/TO/THIS/FOLDER you/odds`, and then:
+
+```stet
+import json
+import you/odds { Action, Floor, Ledger, Policy, Receipt, Request, Reward }
+
+fn main() {
+  // Show the best banner, but give every eligible one at least 1 chance in 10.
+  actions = [
+    Action { id: "red", score: 80 },
+    Action { id: "blue", score: 55 },
+    Action { id: "green", score: 99, is_excluded: true },
+  ]
+
+  policy = Policy { actions, floor: Floor(1, 10) }
+  var log = List<Text>(), clicks = List<Reward>()
+  for visit in 0..10_000 {
+    id = "visit-{visit}"
+    request = Request { id, policy: copy policy }
+    receipt = odds.draw(request, () => Random.bytes(8).load_le64(0))
+    log.push(json.encode(receipt))  // It ends with "shown":["red"],"chance":"9/10", or blue's 1/10.
+
+    // These visitors click on 30% of blue banners, and 10% of red ones.
+    if Random.below(100) < (if receipt.shown[0] == "blue" { 30 } else { 10 }) {
+      clicks.push(Reward { id: "click-{visit}", receipt_id: id, value: 1.0 })
+    }
+  }
+
+  // Later: how would it have gone if we'd always shown blue?
+  var ledger = Ledger()
+  for line in log { ledger.add_receipt(json.decode<Receipt>(line)) }
+  for click in clicks { ledger.add_reward(click) }
+  always_blue = Policy { actions: [Action { id: "blue", score: 1 }], floor: Floor(0, 1) }
+  match odds.evaluate(ledger, _request => always_blue) {
+    :estimated(estimate) => {
+      rate = estimate.normalized.value.to_fixed(2)
+      worth = estimate.evidence.effective_size.to_fixed(0)
+      Console.print("{rate} clicks a visit, on evidence worth {worth} visits")  // About 0.30 and 1000.
+    }
+    :unsupported(gaps) => Console.print("the logger could never show {gaps[0].list}")
+    :no_evidence => Console.print("no receipt matches yet")
+  }
+}
+```
+
+demo/main.stet goes further, with ranked lists, a policy that depends on the visitor, and an idea
+that's flagged. Build it with `stet build demo/main.stet -o tmp/demo`, and run `tmp/demo`.
+
+## Drawing
+`draw(request, next_bits)` returns a `Receipt`, which has the `request`, the ids that are to be
+`shown`, and the exact `chance` of that list. A request has an `id` of its own, a `policy`, the
+number of `slots` to fill (1 by default), and any `context` that a later policy may want to read.
+
+Each of the n eligible actions gets the floor, and the policy's `rule` shares out the other 1 − n ×
+floor. A list is filled one position at a time, in that way, from the actions that are left.
+
+| Rule | Who gets the rest | Scores 3, 1 and 0, with `Floor(1, 10)` |
+|-|-|-|
+| `:best`, the default | The highest score, and a tie splits it | 8/10, 1/10, 1/10 |
+| `:proportional` | Each score its part of their sum | 25/40, 11/40, 4/40 |
+
+Scores are Ints, so scale a model's floats first, as to parts per million. `policy.chance_of(list)`
+gives any list's chance without drawing. A policy fails with a `PolicyError` if its floors add up to
+more than 1, it has too few eligible actions for the slots, it lists an id twice, or it has
+proportional scores that are negative or whose sum doesn't fit in an Int.
+
+**Show what was drawn.** If you filter the list afterward, or draw again until you like it, the
+receipt's chance is no longer true. Exclude actions before the draw.
+
+Receipts and rewards can be saved with `json` or `bytes`. A receipt isn't read back unless its
+chance agrees with its policy and its list. That catches damage, but it isn't a signature.
+
+## Evaluating
+Put receipts in a `Ledger`, and then their rewards. Adding the same one again changes nothing, and a
+different one with the same id fails. A receipt's rewards add up, and **one with no reward counts as
+0**, so add every receipt of a period, once its rewards have had time to arrive.
+
+`evaluate(ledger, request => policy)` asks what your policy would have done with each request. Don't
+train that policy on the same rewards. The answer is one of these:
+- `:unsupported(gaps)`: the policy has some chance, however small, of a list that a receipt's logger
+  had no chance of. Each gap names such a receipt and how the list starts. Exclude those actions
+  from the policy, or log with a floor.
+- `:no_evidence`: it's supported, but no receipt has a list that it would show.
+- `:estimated(estimate)`, with the fields below. A receipt's *weight* is your policy's chance of its
+  list, divided by the chance on the receipt.
+
+| Field | What it is |
+|-|-|
+| `reweighted` | The mean of weight × reward (IPS). It's right on average. |
+| `normalized` | The same sum over the sum of the weights (SNIPS). It's usually steadier, but a little biased. |
+| `logged` | What the logger itself earned. |
+| `evidence.effective_size` | About how many draws by your policy the receipts are worth. |
+| `evidence.receipts`, `.matching`, `.rewarded` | How many receipts there are, how many of them have any weight, and how many of those earned something. |
+| `evidence.mean_weight` | It should be near 1. If not, there are too few receipts, or some are missing. |
+| `evidence.largest_share` | The heaviest receipt's part of all the weight. |
+
+The first three are rewards per draw, each with a `value` and a `standard_error`. The errors take
+draws to be independent, and tend to be too small when few matching receipts were rewarded. A list
+only matches as a whole and in order, so each extra slot needs far more receipts.
+
+A ledger is kept in memory. With 10 actions and 3 slots, a million receipts took 1 GB, about 3
+seconds to draw and 5 to evaluate. Both memory and time grow with the number of actions.
+bench/main.stet measures other sizes.
+
+## What's proved
+- Every receipt, whether drawn or read back, holds exactly the chance that the rule above gives its
+  list, after floors and exclusions, and that chance isn't 0.
+- A receipt's list fills its slots, has only eligible actions, and has none twice.
+- At each position, the chances add up to 1, and no eligible action that's left is below the floor.
+- A position is drawn by lottery. Each action wins on exactly its share of the tickets, and every
+  ticket has the same number of bit patterns.
+- `draw` refuses a policy only for the reasons above, and always for those.
+- A new reward is credited once, to its own receipt and no other. A repeat or a refusal changes
+  nothing.
+- A policy is flagged as unsupported exactly when, for some receipt, it might show a list that the
+  logger never could. That's for a function that gives the same policy whenever it's given the same
+  request.
+
+## What's only tested
+- That `draw` puts the lottery's steps together properly. For small policies, every ticket is tried,
+  and each list comes up exactly as often as its receipt says.
+- The weights, the sum of a receipt's rewards, and all of the statistics, which are floats. Against
+  a plain model, the reweighted estimate's average over every possible draw is the true reward. In a
+  simulation, the truth is within two standard errors about 95 times in 100.
+- That saved receipts and rewards read back, and that fractions are in lowest terms.
+
+That reducing a fraction leaves no remainder is checked on every call. A `Floor` outside 0 to 1, or
+fewer than 1 slot, panics where it's made. Nothing can check that your bits are random.
