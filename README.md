@@ -120,6 +120,8 @@ bench/main.stet measures other sizes.
 - A policy is flagged as unsupported exactly when, for some receipt, it might show a list that the
   logger never could. That's for a function that gives the same policy whenever it's given the same
   request.
+- In this package's own code, no index is out of range and no integer overflows, whatever the scores
+  and the floor.
 
 ## What's only tested
 - That `draw` puts the lottery's steps together properly. For small policies, every ticket is tried,
@@ -129,5 +131,6 @@ bench/main.stet measures other sizes.
   simulation, the truth is within two standard errors about 95 times in 100.
 - That saved receipts and rewards read back, and that fractions are in lowest terms.
 
-That reducing a fraction leaves no remainder is checked on every call. A `Floor` outside 0 to 1, or
-fewer than 1 slot, panics where it's made. Nothing can check that your bits are random.
+That reducing a fraction leaves no remainder, and that a weight isn't negative, are checked on every
+call. A `Floor` outside 0 to 1, or fewer than 1 slot, panics where it's made. Nothing can check that
+your bits are random.

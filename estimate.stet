@@ -3,7 +3,8 @@ import math { exact_sum }
 
 // What one receipt says about a policy. The weight is the policy's chance of showing the same list,
 // divided by the chance on the receipt.
-pub data Sample { weight: F64, reward: F64 } where weight >= 0.0
+pub data Sample { weight: Weight, reward: F64 }
+pub type Weight = F64 where it >= 0.0
 
 // A mean reward per draw. The standard error takes the draws to be independent, and is none if
 // fewer than two receipts are behind it.
@@ -70,7 +71,7 @@ fn mean(values: [F64], informative: Int) -> Mean {
   }
 }
 
-fn weighted_mean(values: [F64], weights: [F64], draws: Int) -> Mean {
+fn weighted_mean(values: [F64], weights: [F64], draws: Size) -> Mean {
   require values.size == weights.size
 
   total = exact_sum(weights)
@@ -81,7 +82,7 @@ fn weighted_mean(values: [F64], weights: [F64], draws: Int) -> Mean {
 }
 
 // A pull is how far one draw moves the mean. hypot adds their squares without overflowing.
-fn standard_error(pulls: [F64], draws: Int) -> F64 {
+fn standard_error(pulls: [F64], draws: Size) -> F64 {
   var length = 0.0
   for pull in pulls { length = length.hypot(pull) }
   length * (F64(draws) / F64(draws - 1)).sqrt()

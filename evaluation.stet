@@ -1,6 +1,6 @@
 // Replays a ledger under another policy.
 import math
-import ./estimate { Estimate, Sample, summarize }
+import ./estimate { Estimate, Sample, Weight, summarize }
 import ./ledger { Ledger }
 import ./policy { Policy, PolicyError }
 import ./receipt { Receipt, Request }
@@ -63,7 +63,7 @@ pub fn evaluate<E>(ledger: Ledger, policy_for: fn(Request) -> Policy fails E) ->
   :estimated(estimate)
 }
 
-type Finding = gap(List<Text>) | weight(F64)
+type Finding = gap(List<Text>) | weight(Weight)
 
 fn examine(receipt: Receipt, target: Policy) -> Finding fails PolicyError {
   claim if succeeds {
@@ -74,5 +74,6 @@ fn examine(receipt: Receipt, target: Policy) -> Finding fails PolicyError {
     return :gap(list)
   }
 
-  :weight(target.chance_of(receipt.shown).ratio_to(receipt.chance))
+  ratio = target.chance_of(receipt.shown).ratio_to(receipt.chance)
+  :weight(Weight.of(ratio) else panic("a ratio of chances isn't negative"))
 }

@@ -3,6 +3,9 @@
 
 pub module
 
+// No scores, floor or saved receipt may overflow a sum or index out of range.
+must only panic explicitly
+
 import ./bits
 import ./chance
 import ./estimate
