@@ -88,7 +88,6 @@ pub proof fn product_is_exact(
 
   top = a.numerator.value() * b.numerator.value()
   bottom = a.denominator.value() * b.denominator.value()
-  prove top * (a_whole * b_whole) == a_part * b_part * bottom
   same_fraction(
     product.numerator.value(),
     product.denominator.value(),

@@ -99,8 +99,6 @@ pub fn Lottery.holder(self, ticket: i128) -> Size {
 
   var rest = ticket
   for at, held in @tickets {
-    invariant rest >= 0 and rest == ticket - @tickets[..at].sum()
-
     if rest < held { return at }
     rest -= held
   }

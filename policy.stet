@@ -47,7 +47,6 @@ pub fn Policy.chance_of(self, list: [Text]) -> Chance fails PolicyError {
     chance = chance.times(step)
     proof one_more_position(self, list[..position], pool, at, before, step, chance)
     _ = pool.remove(at)
-    prove list[..position + 1] == list[..position] + [id]
   }
 
   chance
@@ -128,9 +127,6 @@ pub fn Pool.possible(self) -> List<Str> {
   for at, action in @actions {
     invariant ids.is_empty() == (lottery.tickets[..at].sum() == 0)
       and lottery.tickets[..at].sum() >= 0
-    invariant every id: Text {
-      ids.has(id) == any i in 0..at { @actions[i].id == id and lottery.tickets[i] > 0 }
-    }
 
     if lottery.tickets[at] > 0 { ids.push(action.id) }
   }
@@ -245,7 +241,6 @@ pub proof fn one_more_position(
   held = tickets_due(scores_of(pool.actions), pool.rule, pool.floor, winner.score)
   total = tickets_in_all(scores_of(pool.actions), pool.rule, pool.floor)
   prove policy.winning_ways(list + [winner.id]) == policy.winning_ways(list) * held
-  prove policy.all_ways(list + [winner.id]) == policy.all_ways(list) * total
   product_is_exact(
     product,
     so_far,

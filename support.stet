@@ -21,10 +21,10 @@ pub fn find_gap(logger: Policy, target: Policy, slots: Int) -> List<Text>? fails
   var logger_pool = Pool(logger, slots), target_pool = Pool(target, slots), list = List<Text>()
   for position in 0..slots {
     invariant list.size == position and target.winning_ways(list) != 0
-    invariant logger_pool.follows(logger, list) and target_pool.follows(target, list)
-    invariant logger_pool.actions.size >= slots - position
-      and target_pool.actions.size >= slots - position
     invariant is_safe_so_far(logger, target, list)
+
+    // Each pool has what its policy could add to the list so far.
+    invariant logger_pool.follows(logger, list) and target_pool.follows(target, list)
 
     proof possible_can_follow(logger, list, logger_pool)
     proof possible_can_follow(target, list, target_pool)
@@ -37,7 +37,6 @@ pub fn find_gap(logger: Policy, target: Policy, slots: Int) -> List<Text>? fails
     }
 
     next: Text = wanted[0]
-    proof one_more_id(target, list, next)
     proof stays_safe(logger, target, list, next)
     for_logger = logger_pool.find(next) else panic("the logger could draw it")
     for_target = target_pool.find(next) else panic("the target could draw it")

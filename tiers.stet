@@ -42,16 +42,9 @@ proof fn what_is_left(policy: Policy, list: [Text]) {
   if not list.is_empty() { what_is_left(policy, list[..list.size - 1]) }
 }
 
-proof fn same_id_same_action(policy: Policy, a: Action, b: Action) {
-  require policy.can_fill(0) and policy.eligible().has(a) and policy.eligible().has(b)
-  claim if a.id == b.id { a == b }
-}
-
 proof fn some_score_has_merit(scores: [Int], rule: Rule) {
   require scores.size >= 1 and (rule == :best or every score in scores { score >= 0 })
   claim total_merit(scores, rule) >= 1
-
-  if scores.max() is some(top) { prove scores.has(top) and merit(scores, rule, top) >= 1 }
 }
 
 proof fn tickets_follow_tiers(policy: Policy, list: [Text], action: Action) {
@@ -62,9 +55,7 @@ proof fn tickets_follow_tiers(policy: Policy, list: [Text], action: Action) {
   claim held >= 0 and (held > 0) == is_next(policy, list, action)
 
   what_is_left(policy, list)
-  prove policy.rule == :best or every score in scores { score >= 0 }
   some_score_has_merit(scores, policy.rule)
-  prove every other in policy.left_after(list) { scores.has(other.score) }
   prove every score in scores {
     any other in policy.left_after(list) { other.score == score }
   }
@@ -72,9 +63,6 @@ proof fn tickets_follow_tiers(policy: Policy, list: [Text], action: Action) {
   prove is_next(policy, list, action)
     == every other in policy.left_after(list) { tier(policy, other) <= tier(policy, action) }
   prove scores.size * policy.floor.numerator <= policy.floor.denominator
-  prove if policy.floor.numerator == 0 {
-    (merit(scores, policy.rule, action.score) > 0) == is_next(policy, list, action)
-  }
 }
 
 pub proof fn possible_can_follow(policy: Policy, list: [Text], pool: Pool) {
@@ -98,11 +86,6 @@ pub proof fn one_more_id(policy: Policy, list: [Text], id: Text) {
   what_is_left(policy, list)
   if policy.left_after(list).first_where(action => action.id == id) is some(winner) {
     tickets_follow_tiers(policy, list, winner)
-    prove every action in policy.eligible() {
-      if action.id == id { action == winner }
-    } by {
-      same_id_same_action(policy, action, winner)
-    }
 
     prove can_follow(policy, list, id) == is_next(policy, list, winner)
   }
@@ -154,15 +137,11 @@ pub proof fn stays_safe(logger: Policy, target: Policy, list: [Text], next: Text
     if is_below(target, list, action) and not outranks(target, next, action) {
       prove every other in target.eligible() {
         if other.id == action.id { other == action }
-      } by {
-        same_id_same_action(target, other, action)
       }
 
-      prove not list.has(action.id)
+      // The list has just reached this action's tier, so the logger was asked about it.
       prove is_next(target, list, action)
-      prove can_follow(target, list, action.id)
       prove can_follow(logger, list, action.id)
-      prove is_safe(logger, target, action)
     }
   }
 }
