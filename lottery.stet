@@ -105,3 +105,8 @@ pub fn Lottery.holder(self, ticket: i128) -> Size {
 
   panic("the tickets add up to the total")
 }
+
+pub proof fn some_score_has_merit(scores: [Int], rule: Rule) {
+  require scores.size >= 1 and (rule == :best or every score in scores { score >= 0 })
+  claim total_merit(scores, rule) >= 1
+}

@@ -1,7 +1,7 @@
 // What a policy would do in one situation, and the exact chance that it gives each list.
 import ./chance { Chance, product_is_exact }
 import ./floor { Floor }
-import ./lottery { Lottery, Rule, tickets_due, tickets_in_all }
+import ./lottery { Lottery, Rule, some_score_has_merit, tickets_due, tickets_in_all }
 
 // An excluded action is never drawn, gets no floor, and has no effect on the others' chances.
 pub data Action { id: Text, score: Int, is_excluded: Bool = false }
@@ -34,13 +34,17 @@ pub PolicyError is Shown {
 // size.
 pub fn Policy.chance_of(self, list: [Text]) -> Chance fails PolicyError {
   claim succeeds == @can_fill(list.size)
-  claim if succeeds and not result.is_zero() { @gives(list, result) }
+  claim if succeeds { @gives(list, result) }
 
   var pool = Pool(self, list.size), chance = Chance(1, 1)
   for position, id in list {
     invariant pool.follows(self, list[..position]) and @gives(list[..position], chance)
 
-    at = pool.find(id) else return Chance(0, 1)
+    at = pool.find(id) else {
+      proof no_way_back(self, list, position)
+      return Chance(0, 1)
+    }
+
     lottery = pool.lottery()
     spec before = chance
     step = Chance(lottery.tickets[at], lottery.total)
@@ -263,4 +267,44 @@ pub proof fn possible_list_is_allowed(policy: Policy, list: [Text]) {
     possible_list_is_allowed(policy, earlier)
     prove policy.allows(last) and not earlier.has(last)
   }
+}
+
+// A list has no chance if one of its ids isn't left when its turn comes.
+proof fn no_way_back(policy: Policy, list: [Text], position: Int) {
+  require policy.can_fill(list.size) and 0 <= position < list.size
+  require every action in policy.left_after(list[..position]) { action.id != list[position] }
+  claim policy.winning_ways(list) == 0 and policy.all_ways(list) >= 1
+
+  ways_exist(policy, list)
+  if position < list.size - 1 { no_way_back(policy, list[..list.size - 1], position) }
+}
+
+// Each position takes out at most one action, so every one of them has a lottery.
+pub proof fn ways_exist(policy: Policy, list: [Text]) {
+  require policy.can_fill(list.size)
+  claim policy.all_ways(list) >= 1
+
+  if not list.is_empty() {
+    earlier = list[..list.size - 1]
+    ways_exist(policy, earlier)
+    enough_is_left(policy, earlier)
+    some_score_has_merit(scores_of(policy.left_after(earlier)), policy.rule)
+  }
+}
+
+proof fn enough_is_left(policy: Policy, list: [Text]) {
+  require policy.can_fill(0)
+  claim are_distinct(policy.left_after(list))
+  claim policy.left_after(list).size >= policy.eligible().size - list.size
+
+  if list.last() is some(last) {
+    earlier = list[..list.size - 1]
+    enough_is_left(policy, earlier)
+    one_goes(policy.left_after(earlier), last)
+  }
+}
+
+proof fn one_goes(actions: [Action], id: Text) {
+  require are_distinct(actions)
+  claim actions.filter(action => action.id != id).size >= actions.size - 1
 }

@@ -2,7 +2,7 @@
 //
 // Every policy sorts its actions into tiers, and can draw just those that are in the highest tier
 // that's left. Which lists it can draw depends on nothing else.
-import ./lottery { Rule, merit, tickets_due, total_merit }
+import ./lottery { some_score_has_merit, tickets_due }
 import ./policy { Action, Policy, Pool, has_no_repeats, scores_of }
 
 // Whether the logger has some chance of every list, up to this size, that the target has a chance
@@ -40,11 +40,6 @@ proof fn what_is_left(policy: Policy, list: [Text]) {
   claim policy.left_after(list).size <= policy.eligible().size
 
   if not list.is_empty() { what_is_left(policy, list[..list.size - 1]) }
-}
-
-proof fn some_score_has_merit(scores: [Int], rule: Rule) {
-  require scores.size >= 1 and (rule == :best or every score in scores { score >= 0 })
-  claim total_merit(scores, rule) >= 1
 }
 
 proof fn tickets_follow_tiers(policy: Policy, list: [Text], action: Action) {

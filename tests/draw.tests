@@ -1,6 +1,6 @@
 import odds { BitsNotRandom, Chance, Floor, PolicyError, Receipt, Request, Rule }
 import random
-import ./model { Sketch, all_lists, scored }
+import ./model { Sketch, all_lists, is_chance_of, large_policy, scored }
 
 // Draws with bits that spell these numbers, one for each slot.
 fn draw_with(request: Request, numbers: [Int]) -> Receipt {
@@ -51,6 +51,17 @@ test "a draw is one that the model allows, at the model's chance" (sketch: Sketc
     expected = model.chance(policy, receipt.shown)
     expect receipt.shown.size == slots and expected.top > 0
     expect "{receipt.chance}" == "{expected.top}/{expected.bottom}"
+  }
+}
+
+test "a long draw has the model's chance, and so does its list when it's asked for" (seed: Int) {
+  var rng = random.new(seed)
+  policy = large_policy(40, edit rng)
+  for slots in [5, 6 + rng.below(34), 40] {
+    receipt = odds.draw(Request { id: "r", policy, slots }, () => rng.next())
+    expect receipt.shown.size == slots and not receipt.chance.is_zero()
+    expect is_chance_of(receipt.chance, policy, receipt.shown)
+    expect policy.chance_of(receipt.shown) == receipt.chance
   }
 }
 

@@ -1,6 +1,7 @@
-// A slow, plain account of a policy's chances, and small worlds to compare the package with it in.
+// A slow, plain account of a policy's chances, and worlds to compare the package with it in.
 // It uses the package's records, and none of its functions.
-import odds { Action, Floor, Policy, Rule }
+import odds { Action, Chance, Floor, Policy, Rule }
+import random { Rng }
 
 pub const names: List<Text> = ["a", "b", "c", "d"]
 
@@ -48,6 +49,18 @@ pub fn chance(policy: Policy, list: [Text]) -> Fraction {
   product
 }
 
+// For a list that's too long for a Fraction.
+pub fn is_chance_of(stated: Chance, policy: Policy, list: [Text]) -> Bool {
+  var left = copy stated.numerator, right = copy stated.denominator
+  for at, id in list {
+    step = next_chance(policy, list[..at], id)
+    left = left.mul_int(step.bottom)
+    right = right.mul_int(step.top)
+  }
+
+  left == right
+}
+
 // Every list of this size, including those that repeat a name.
 pub fn all_lists(size: Int) -> List<List<Text>> {
   if size == 0 { return [[]] }
@@ -89,4 +102,21 @@ pub fn Sketch.eligible(self) -> Int { @offers.count(offer => not offer.is_exclud
 pub fn scored(scores: [Int], floor: Floor, rule: Rule = :best) -> Policy {
   actions = List.filled_by(scores.size, at => Action { id: names[at], score: scores[at] })
   Policy { actions, floor, rule }
+}
+
+// A policy with this many eligible actions and two excluded ones, in any order.
+pub fn large_policy(size: Int, edit rng: Rng) -> Policy {
+  spread = if rng.chance(0.5) { 3 } else { 1000 }
+  var actions = List.filled_by(size + 2, n => {
+    Action { id: "item {n}", score: rng.below(spread), is_excluded: n >= size }
+  })
+
+  rng.shuffle(edit actions)
+  floor = match rng.below(4) {
+    0 => Floor { numerator: 0, denominator: 1 }
+    1 => Floor { numerator: 1, denominator: size }
+    else => Floor { numerator: 3, denominator: 100 * size }
+  }
+
+  Policy { actions, floor, rule: if rng.chance(0.5) { :best } else { :proportional } }
 }

@@ -1,5 +1,6 @@
 import odds { Chance, Floor, PolicyError }
-import ./model { Sketch, all_lists, scored }
+import random
+import ./model { Sketch, all_lists, is_chance_of, large_policy, scored }
 
 test "each action gets the floor, and the best one gets the rest" {
   policy = scored([5, 9, -2], Floor(1, 10))
@@ -28,6 +29,22 @@ test "every list has the chance that the model gives it" (sketch: Sketch) {
     }
 
     expect sum == model.fraction(1, 1)
+  }
+}
+
+test "a long list has the chance that the model gives it, possible or not" (seed: Int) {
+  var rng = random.new(seed)
+  policy = large_policy(12, edit rng)
+  var ids = policy.actions.filter(action => not action.is_excluded).map(action => action.id)
+  for size in 0..=12 {
+    rng.shuffle(edit ids)
+    var list = copy ids[..size]
+    expect is_chance_of(policy.chance_of(list), policy, list)
+    if size == 0 { continue }
+
+    // This may be a repeat, an excluded action or one that isn't listed.
+    list[rng.below(size)] = "item {rng.below(15)}"
+    expect is_chance_of(policy.chance_of(list), policy, list)
   }
 }
 
