@@ -269,6 +269,49 @@ pub proof fn possible_list_is_allowed(policy: Policy, list: [Text]) {
   }
 }
 
+// No eligible action is starved. After any list that could be drawn, each one that isn't in it yet
+// comes next with at least the floor's chance.
+pub proof fn floor_is_kept(policy: Policy, list: [Text], action: Action) {
+  require policy.can_fill(list.size + 1) and policy.actions.has(action)
+  require not action.is_excluded and not list.has(action.id)
+
+  spec longer = list + [action.id]
+  claim policy.winning_ways(longer) * policy.all_ways(list) * policy.floor.denominator
+    >= policy.floor.numerator * policy.winning_ways(list) * policy.all_ways(longer)
+
+  what_is_left(policy, list)
+  ways_exist(policy, list)
+  enough_is_left(policy, list)
+  left = policy.left_after(list)
+  scores = scores_of(left)
+  held = tickets_due(scores, policy.rule, policy.floor, action.score)
+  total = tickets_in_all(scores, policy.rule, policy.floor)
+  prove left.has(action)
+  prove policy.winning_ways(longer) == policy.winning_ways(list) * held
+  prove policy.all_ways(longer) == policy.all_ways(list) * total
+  prove scores.size * policy.floor.numerator <= policy.floor.denominator
+  prove held * policy.floor.denominator >= policy.floor.numerator * total
+  never_negative(policy, list)
+}
+
+proof fn never_negative(policy: Policy, list: [Text]) {
+  require policy.can_fill(list.size)
+  claim policy.winning_ways(list) >= 0
+
+  if list.last() is some(last) {
+    earlier = list[..list.size - 1]
+    never_negative(policy, earlier)
+    what_is_left(policy, earlier)
+    enough_is_left(policy, earlier)
+    scores = scores_of(policy.left_after(earlier))
+    some_score_has_merit(scores, policy.rule)
+    prove scores.size * policy.floor.numerator <= policy.floor.denominator
+    if policy.left_after(earlier).first_where(action => action.id == last) is some(winner) {
+      prove tickets_due(scores, policy.rule, policy.floor, winner.score) >= 0
+    }
+  }
+}
+
 // A list has no chance if one of its ids isn't left when its turn comes.
 proof fn no_way_back(policy: Policy, list: [Text], position: Int) {
   require policy.can_fill(list.size) and 0 <= position < list.size
@@ -307,4 +350,15 @@ proof fn enough_is_left(policy: Policy, list: [Text]) {
 proof fn one_goes(actions: [Action], id: Text) {
   require are_distinct(actions)
   claim actions.filter(action => action.id != id).size >= actions.size - 1
+}
+
+pub proof fn what_is_left(policy: Policy, list: [Text]) {
+  claim every action in policy.eligible() {
+    policy.left_after(list).has(action) or list.has(action.id)
+  }
+
+  claim every action in policy.left_after(list) { policy.eligible().has(action) }
+  claim policy.left_after(list).size <= policy.eligible().size
+
+  if not list.is_empty() { what_is_left(policy, list[..list.size - 1]) }
 }

@@ -3,7 +3,7 @@
 // Every policy sorts its actions into tiers, and can draw just those that are in the highest tier
 // that's left. Which lists it can draw depends on nothing else.
 import ./lottery { some_score_has_merit, tickets_due }
-import ./policy { Action, Policy, Pool, has_no_repeats, scores_of }
+import ./policy { Action, Policy, Pool, has_no_repeats, scores_of, what_is_left }
 
 // Whether the logger has some chance of every list, up to this size, that the target has a chance
 // of.
@@ -29,17 +29,6 @@ spec fn is_next(policy: Policy, list: [Text], action: Action) -> Bool {
 
 pub spec fn can_follow(policy: Policy, list: [Text], id: Text) -> Bool {
   any action in policy.eligible() { action.id == id and is_next(policy, list, action) }
-}
-
-proof fn what_is_left(policy: Policy, list: [Text]) {
-  claim every action in policy.eligible() {
-    policy.left_after(list).has(action) or list.has(action.id)
-  }
-
-  claim every action in policy.left_after(list) { policy.eligible().has(action) }
-  claim policy.left_after(list).size <= policy.eligible().size
-
-  if not list.is_empty() { what_is_left(policy, list[..list.size - 1]) }
 }
 
 proof fn tickets_follow_tiers(policy: Policy, list: [Text], action: Action) {
