@@ -19,6 +19,16 @@ pub fn random_ticket<E>(total: i128, next_bits: fn() -> u64 fails E) -> i128
   claim if succeeds { 0 <= result < total }
   claim if succeeds { last ticket_for(_, total) returned some(result) }
 
+  // Each try has a pattern of its own, and the first that's usable decides.
+  claim before ticket_for(pattern, _) {
+    last pattern_of returned pattern and pattern_of.calls.size == ticket_for.calls.size + 1
+  }
+
+  claim before pattern_of(_, _) { not (ticket_for returned some(_)) }
+  claim if (fails BitsNotRandom) {
+    ticket_for.calls.size == 128 and not (ticket_for returned some(_))
+  }
+
   for _ in 0..max_tries {
     high = next_bits()
     low = next_bits()

@@ -25,6 +25,12 @@ test "a pattern that's left over is replaced by a fresh one" {
   expect ticket == 1 and used == 4
 }
 
+test "a ticket is made of both words" (high: u64, low: u64) {
+  var words: List<u64> = [low, high]
+  ticket = random_ticket(ticket_limit, () => words.pop() else panic("one try is enough"))
+  expect ticket >> 63 == high >> 1 and ticket % (1 << 63) == low >> 1
+}
+
 test "a stuck source fails, and doesn't hang" {
   expect random_ticket(3, () => all_ones) fails BitsNotRandom {}
   expect "{BitsNotRandom {}}" == "the random bits were unusable 128 times in a row"

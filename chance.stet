@@ -98,6 +98,14 @@ pub proof fn product_is_exact(
   )
 }
 
+pub proof fn product_is_positive(product: Chance, a: Chance, b: Chance, b_part: Int, b_whole: Int) {
+  require product.is_product(a, b) and b.is_exactly(b_part, b_whole)
+  require a.numerator.value() > 0 and b_part > 0
+  claim product.numerator.value() > 0
+
+  prove b.numerator.value() > 0
+}
+
 proof fn same_fraction(a: Int, b: Int, c: Int, d: Int, e: Int, f: Int) {
   require d >= 1 and a * d == c * b and c * f == e * d
   claim a * f == e * b

@@ -2,6 +2,7 @@
 //
 // A draw picks one ticket, and a receipt gives the winner's tickets over the total. Both read the
 // same Lottery, and nothing is rounded, so the receipt can't differ from what happened.
+import ./chance { Chance }
 import ./floor { Floor }
 
 // How scores share out the chance that's left once each action has had its floor.
@@ -88,6 +89,14 @@ fn share_out(weights: [Int], floor: Floor) -> Lottery {
     tickets: weights.map(weight => guaranteed + spare * weight),
     total: total_weight * floor.denominator,
   }
+}
+
+// Returns the chance that this position wins.
+pub fn Lottery.chance_at(self, at: Size) -> Chance {
+  proved require at < @tickets.size
+  claim result.is_exactly(@tickets[at], @total)
+
+  Chance(@tickets[at], @total)
 }
 
 // Returns the position of whoever holds this ticket. They're handed out in order from 0, so each

@@ -43,6 +43,13 @@ pub type Slots = receipt.Slots
 // receipt. If next_bits fails, so does the draw.
 pub fn draw<E>(take request: Request, next_bits: fn() -> u64 fails E) -> Receipt
     fails PolicyError | BitsNotRandom | E {
+  claim (fails PolicyError) == not (old request).policy.can_fill((old request).slots)
+  claim if succeeds { result.request == old request }
+
+  // Drawing again, to get a list that's liked better, would make the receipt's chance untrue.
+  claim receipt.draw.calls.size == 1
+  claim if succeeds { last receipt.draw returned drawn and drawn == result }
+
   receipt.draw(request, next_bits)
 }
 

@@ -47,7 +47,7 @@ pub fn Policy.chance_of(self, list: [Text]) -> Chance fails PolicyError {
 
     lottery = pool.lottery()
     spec before = chance
-    step = Chance(lottery.tickets[at], lottery.total)
+    step = lottery.chance_at(at)
     chance = chance.times(step)
     proof one_more_position(self, list[..position], pool, at, before, step, chance)
     _ = pool.remove(at)
@@ -110,7 +110,7 @@ fn check_proportions(actions: [Action]) fails PolicyError {
 
 // Returns the lottery for the next position, with the actions' tickets in the pool's order.
 pub fn Pool.lottery(self) -> Lottery {
-  require not @actions.is_empty()
+  proved require not @actions.is_empty()
   claim result.tickets.size == @actions.size
   claim result.total == tickets_in_all(scores_of(@actions), @rule, @floor)
   claim every at, action in @actions {
@@ -142,7 +142,7 @@ pub fn Pool.find(self, id: Str) -> Size? { @actions.find_where(action => action.
 
 // Takes an action out, and returns its id.
 pub fn Pool.remove(edit self, at: Size) -> Text {
-  require at < @actions.size
+  proved require at < @actions.size
   claim result == (old @actions)[at].id and @actions.size == old @actions.size - 1
   claim @actions == (old @actions).filter(action => action.id != result)
   claim @floor == old @floor and @rule == old @rule
@@ -179,6 +179,19 @@ pub spec fn Policy.all_ways(self, list: [Text]) -> Int {
   if list.is_empty() { return 1 }
   earlier = list[..list.size - 1]
   @all_ways(earlier) * tickets_in_all(scores_of(@left_after(earlier)), @rule, @floor)
+}
+
+// After this list, there are `total` tickets, which are handed out in order, and `id` holds this
+// one.
+pub spec fn Policy.picks(self, list: [Text], ticket: Int, total: Int, id: Text) -> Bool {
+  opaque
+
+  left = @left_after(list)
+  scores = scores_of(left)
+  held = scores.map(score => tickets_due(scores, @rule, @floor, score))
+  total == tickets_in_all(scores, @rule, @floor) and any at, action in left {
+    action.id == id and held[..at].sum() <= ticket < held[..at].sum() + held[at]
+  }
 }
 
 pub spec fn scores_of(actions: [Action]) -> [Int] { actions.map(action => action.score) }
@@ -254,6 +267,32 @@ pub proof fn one_more_position(
     held,
     total,
   )
+}
+
+pub proof fn holder_is_picked(
+  policy: Policy,
+  list: [Text],
+  pool: Pool,
+  lottery: Lottery,
+  ticket: Int,
+  at: Int,
+) {
+  spec scores = scores_of(pool.actions)
+
+  require pool.follows(policy, list) and lottery.tickets.size == pool.actions.size
+  require lottery.total == tickets_in_all(scores, pool.rule, pool.floor)
+  require every i, action in pool.actions {
+    lottery.tickets[i] == tickets_due(scores, pool.rule, pool.floor, action.score)
+  }
+
+  require 0 <= at < pool.actions.size
+  require lottery.tickets[..at].sum() <= ticket < lottery.tickets[..at].sum() + lottery.tickets[at]
+
+  claim policy.picks(list, ticket, lottery.total, pool.actions[at].id)
+
+  held = scores.map(score => tickets_due(scores, pool.rule, pool.floor, score))
+  prove held == lottery.tickets
+  prove held[..at].sum() == lottery.tickets[..at].sum()
 }
 
 // A list that has any chance at all has only eligible actions, and none of them twice.

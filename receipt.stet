@@ -2,9 +2,9 @@
 import bytes { Bytes }
 import json { Json }
 import ./bits { BitsNotRandom, random_ticket }
-import ./chance { Chance }
+import ./chance { Chance, product_is_positive }
 import ./policy {
-  Policy, PolicyError, Pool, has_no_repeats, one_more_position, possible_list_is_allowed,
+  Policy, PolicyError, Pool, has_no_repeats, holder_is_picked, one_more_position, possible_list_is_allowed,
 }
 
 pub type Slots = Int where it >= 1
@@ -43,24 +43,52 @@ pub fn draw<E>(take request: Request, next_bits: fn() -> u64 fails E) -> Receipt
     fails PolicyError | BitsNotRandom | E {
   claim if succeeds { result.request == old request }
   claim (fails PolicyError) == not (old request).policy.can_fill((old request).slots)
+  claim if (fails PolicyError) { random_ticket never called }
+
+  // A ticket is drawn from all that its lottery has.
+  claim before random_ticket(total, _) {
+    last Pool.lottery returned lottery and total == lottery.total
+  }
+
+  // Each position gets a lottery and a ticket of its own, and shows that ticket's holder.
+  claim if succeeds {
+    was_drawn(result.request.policy, result.shown, Pool.lottery.calls, random_ticket.calls)
+  }
 
   var pool = Pool(request.policy, request.slots), shown = List<Text>(), chance = Chance(1, 1)
   for position in 0..request.slots {
     invariant shown.size == position and pool.actions.size >= request.slots - position
     invariant pool.follows(request.policy, shown) and request.policy.gives(shown, chance)
     invariant chance.numerator.value() > 0
+    invariant was_drawn(request.policy, shown, Pool.lottery.calls, random_ticket.calls)
 
     lottery = pool.lottery()
-    winner = lottery.holder(random_ticket(lottery.total, next_bits))
-    step = Chance(lottery.tickets[winner], lottery.total)
+    ticket = random_ticket(lottery.total, next_bits)
+    winner = lottery.holder(ticket)
+    proof holder_is_picked(request.policy, shown, pool, lottery, ticket, winner)
+    step = lottery.chance_at(winner)
     spec before = chance
     chance = chance.times(step)
+    proof product_is_positive(chance, before, step, lottery.tickets[winner], lottery.total)
     proof one_more_position(request.policy, shown, pool, winner, before, step, chance)
     shown.push(pool.remove(winner))
   }
 
   proof possible_list_is_allowed(request.policy, shown)
   Receipt { request, shown, chance }
+}
+
+spec fn was_drawn(
+  policy: Policy,
+  shown: [Text],
+  lotteries: [CallOf<Pool.lottery>],
+  tickets: [CallOf<random_ticket>],
+) -> Bool {
+  lotteries.size == shown.size and tickets.size == shown.size and every at, id in shown {
+    lotteries[at].result is some(lottery)
+      and tickets[at].result is some(ticket)
+      and policy.picks(shown[..at], ticket, lottery.total, id)
+  }
 }
 
 // The chance is written as text, such as "3/20", since many JSON readers would round a long number.

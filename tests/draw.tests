@@ -1,4 +1,4 @@
-import odds { BitsNotRandom, Chance, Floor, PolicyError, Receipt, Request, Rule }
+import odds { Action, BitsNotRandom, Chance, Floor, Policy, PolicyError, Receipt, Request, Rule }
 import random
 import ./model { Sketch, all_lists, is_chance_of, large_policy, scored }
 
@@ -75,6 +75,32 @@ test "with a real generator, lists of three come up about as often as they shoul
   for list in all_lists(3) {
     expected = 20_000.0 * model.chance(policy, list).float()
     expect (F64(counts.get(list) else 0) - expected).abs() <= 4.0 * expected.sqrt()
+  }
+}
+
+test "at each position of a long list, each action comes up about as often as it should" {
+  actions = List.filled_by(8, n => Action { id: "item {n}", score: n * n % 7 })
+  policy = Policy { actions, floor: Floor(1, 20), rule: each(Rule.all) }
+  var rng = random.new(5), words = 0
+  var counts = Map<(Int, Int), Int>(), due = Map<(Int, Int), F64>()
+  for _ in 0..2000 {
+    shown = odds.draw(Request { id: "r", policy, slots: 8 }, () => {
+      words += 1
+      rng.next()
+    }).shown
+
+    for position, id in shown {
+      for n, action in actions {
+        chance = model.next_chance(policy, shown[..position], action.id)
+        due.get_or_insert((position, n), 0.0) += chance.float()
+        if action.id == id { counts.increment((position, n)) }
+      }
+    }
+  }
+
+  expect words == 2000 * 8 * 2
+  for place, expected in due {
+    expect (F64(counts.get(place) else 0) - expected).abs() <= 4.0 * expected.sqrt()
   }
 }
 

@@ -23,7 +23,7 @@ pub fn Fraction.times(self, other: Fraction) -> Fraction {
 pub fn Fraction.float(self) -> F64 { F64(@top) / F64(@bottom) }
 
 // The policy either explores, with each action as likely as the floor, or follows its rule.
-fn next_chance(policy: Policy, earlier: [Text], id: Str) -> Fraction {
+pub fn next_chance(policy: Policy, earlier: [Text], id: Str) -> Fraction {
   left = policy.actions.filter(action => not action.is_excluded and not earlier.has(action.id))
   mine = left.first_where(action => action.id == id) else return fraction(0, 1)
   by_rule = match policy.rule {
