@@ -42,10 +42,27 @@ pub fn Chance.to_float(self) -> F64 {
 // Returns this chance divided by the other, rounded once, which is infinite if it's too large.
 internal fn Chance.ratio_to(self, other: Chance) -> F64 {
   require not other.is_zero()
+  claim is_rounded(
+    result,
+    @numerator.value() * other.denominator.value(),
+    @denominator.value() * other.numerator.value(),
+  )
 
   top = @numerator.mul(other.denominator)
   bottom = @denominator.mul(other.numerator)
   top.divide_to_float(bottom) else F64.infinity()
+}
+
+// Whether this is the float that `big` gives for the fraction part / whole.
+pub spec fn is_rounded(number: F64, part: Int, whole: Int) -> Bool {
+  whole >= 1 and any top: big.Integer {
+    any bottom: big.Integer {
+      bottom.value() >= 1
+        and top.value() * whole == part * bottom.value()
+        and top.divide_to_float(bottom) returns _
+        and identical(number, top.divide_to_float(bottom) else F64.infinity())
+    }
+  }
 }
 
 fn in_lowest_terms(part: big.Integer, whole: big.Integer) -> Chance {
@@ -104,6 +121,42 @@ pub proof fn product_is_positive(product: Chance, a: Chance, b: Chance, b_part: 
   claim product.numerator.value() > 0
 
   prove b.numerator.value() > 0
+}
+
+// A ratio stands for the ratio of any fractions that its chances stand for.
+pub proof fn ratio_is_exact(
+  ratio: F64,
+  a: Chance,
+  a_part: Int,
+  a_whole: Int,
+  b: Chance,
+  b_part: Int,
+  b_whole: Int,
+) {
+  spec part = a.numerator.value() * b.denominator.value()
+  spec whole = a.denominator.value() * b.numerator.value()
+
+  require is_rounded(ratio, part, whole)
+    and a.is_exactly(a_part, a_whole)
+    and b.is_exactly(b_part, b_whole)
+
+  claim is_rounded(ratio, a_part * b_whole, a_whole * b_part)
+
+  prove b.numerator.value() >= 1
+  prove b_part >= 1
+  prove a_whole * b_part >= 1
+  prove part * (a_whole * b_part) == (a_part * b_whole) * whole
+  prove every top: big.Integer {
+    every bottom: big.Integer {
+      if top.value() * whole == part * bottom.value() {
+        top.value() * (a_whole * b_part) == (a_part * b_whole) * bottom.value()
+      }
+    }
+  } by {
+    if top.value() * whole == part * bottom.value() {
+      same_fraction(top.value(), bottom.value(), part, whole, a_part * b_whole, a_whole * b_part)
+    }
+  }
 }
 
 proof fn same_fraction(a: Int, b: Int, c: Int, d: Int, e: Int, f: Int) {

@@ -1,5 +1,6 @@
 // Replays a ledger under another policy.
 import math
+import ./chance { is_rounded, ratio_is_exact }
 import ./estimate { Estimate, Sample, Weight, summarize }
 import ./ledger { Ledger }
 import ./policy { Policy, PolicyError }
@@ -66,14 +67,46 @@ pub fn evaluate<E>(ledger: Ledger, policy_for: fn(Request) -> Policy fails E) ->
 type Finding = gap(List<Text>) | weight(Weight)
 
 fn examine(receipt: Receipt, target: Policy) -> Finding fails PolicyError {
+  claim succeeds == target.can_fill(receipt.request.slots)
   claim if succeeds {
     (result is :weight(_)) == supports(receipt.request.policy, target, receipt.request.slots)
   }
+
+  claim if succeeds and result is :gap(list) { is_gap(list, receipt.request, target) }
+  claim if succeeds and result is :weight(weight) { is_weight(weight, receipt, target) }
 
   if find_gap(receipt.request.policy, target, receipt.request.slots) is some(list) {
     return :gap(list)
   }
 
-  ratio = target.chance_of(receipt.shown).ratio_to(receipt.chance)
+  chance = target.chance_of(receipt.shown)
+  ratio = chance.ratio_to(receipt.chance)
+  proof ratio_is_exact(
+    ratio,
+    chance,
+    target.winning_ways(receipt.shown),
+    target.all_ways(receipt.shown),
+    receipt.chance,
+    receipt.request.policy.winning_ways(receipt.shown),
+    receipt.request.policy.all_ways(receipt.shown),
+  )
+
   :weight(Weight.of(ratio) else panic("a ratio of chances isn't negative"))
+}
+
+// The target might start its list this way, and the logger never could.
+pub spec fn is_gap(list: [Text], request: Request, target: Policy) -> Bool {
+  list.size <= request.slots
+    and target.winning_ways(list) != 0
+    and request.policy.winning_ways(list) == 0
+}
+
+// The target's exact chance of the list that was shown, divided by the logger's, and rounded once.
+pub spec fn is_weight(weight: F64, receipt: Receipt, target: Policy) -> Bool {
+  logger = receipt.request.policy
+  is_rounded(
+    weight,
+    target.winning_ways(receipt.shown) * logger.all_ways(receipt.shown),
+    target.all_ways(receipt.shown) * logger.winning_ways(receipt.shown),
+  )
 }

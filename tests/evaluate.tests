@@ -45,6 +45,30 @@ test "a rare draw counts for more, and one with no reward counts as 0" {
   expect estimate.evidence.mean_weight == 1.0
 }
 
+test "a weight is never capped, and never rounded down to 0" {
+  (denominator, slots, weight) = each((100, 2, 1e4), (100, 5, 1e10), (1_000_000_000_000, 25, 1e300))
+  rising = List.filled_by(26, n => Action { id: "{n}", score: n })
+  seldom = Policy { actions: rising, floor: Floor(1, denominator) }
+  always = Policy {
+    actions: rising.map(each => Action { ..each, score: -each.score }),
+    floor: no_floor,
+  }
+
+  list = rising[..slots].map(action => action.id)
+  var heavy = Ledger()
+  heavy.add_receipt(receipt_of("r", seldom, list))
+  heavy.add_reward(Reward { id: "r", receipt_id: "r", value: 1.0 })
+  expect estimate_of(heavy, always).reweighted.value == weight
+
+  // This logger draws every list equally often.
+  even = Policy { actions: rising.map(each => Action { ..each, score: 0 }), floor: no_floor }
+  var light = Ledger()
+  light.add_receipt(receipt_of("r", even, list))
+  var lists = 1.0
+  for position in 0..slots { lists *= F64(26 - position) }
+  expect (estimate_of(light, seldom).evidence.mean_weight * weight / lists - 1.0).abs() < 1e-12
+}
+
 test "the logger's own estimate is what it earned, with all the evidence" {
   estimate = estimate_of(ledger_of(usual(), [("a", 1.0), ("b", 0.0), ("b", 5.0)]), usual())
   expect estimate.reweighted == estimate.logged and estimate.normalized.value == 2.0
