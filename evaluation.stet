@@ -1,6 +1,7 @@
 // Replays a ledger under another policy.
 import math
-import ./chance { is_rounded, ratio_is_exact }
+import ./answer { are_gaps, are_samples, are_targets, is_answer, is_gap, is_too_large, is_weight }
+import ./chance { ratio_is_exact }
 import ./estimate { Estimate, Sample, Weight, summarize }
 import ./ledger { Ledger }
 import ./policy { Policy, PolicyError }
@@ -44,18 +45,51 @@ pub fn evaluate<E>(ledger: Ledger, policy_for: fn(Request) -> Policy fails E) ->
     estimate.evidence.receipts == ledger.receipts.size
   }
 
+  // It gives the right answer for the policies that it was handed, and only fails for good reason.
+  claim if succeeds {
+    any targets: [Policy] {
+      are_targets(targets, ledger, policy_for) and is_answer(result, ledger, targets)
+    }
+  }
+
+  claim if fails EvaluationError.too_large {
+    any targets: [Policy] {
+      are_targets(targets, ledger, policy_for) and is_too_large(ledger, targets)
+    }
+  }
+
+  claim if fails EvaluationError.bad_policy(id, _) {
+    ledger.receipts.get(id) is some(receipt)
+      and not policy_for(receipt.request).can_fill(receipt.request.slots)
+  }
+
+  spec receipts = ledger.receipts.values()
   earnings = ledger.earnings()
   var samples = List<Sample>(), gaps = List<Gap>()
+  spec var asked: [Policy] = []
   for id, receipt in ledger.receipts {
+    invariant asked.size + _rest.size() == receipts.size
+    invariant every at, known in asked {
+      known == policy_for(receipts[at].request) and known.can_fill(receipts[at].request.slots)
+    }
+
+    invariant are_gaps(gaps, receipts, asked)
+    invariant not gaps.is_empty()
+      or (samples.size == asked.size and are_samples(samples, ledger, asked))
+
+    prove receipt == receipts[asked.size] and receipt.request.id == id
     target = policy_for(receipt.request)
     finding = examine(receipt, target) catch reason { fail EvaluationError.bad_policy(id, reason) }
     match finding {
       :gap(list) => gaps.push(Gap { receipt_id: id, list })
       :weight(weight) => {
-        reward = if earnings.get(id) is some(values) { math.exact_sum(values) } else { 0.0 }
+        values = earnings.get(id) else []
+        reward = if values.is_empty() { 0.0 } else { math.exact_sum(values) }
         samples.push(Sample { weight, reward })
       }
     }
+
+    spec asked += [target]
   }
 
   if not gaps.is_empty() { return :unsupported(gaps) }
@@ -92,21 +126,4 @@ fn examine(receipt: Receipt, target: Policy) -> Finding fails PolicyError {
   )
 
   :weight(Weight.of(ratio) else panic("a ratio of chances isn't negative"))
-}
-
-// The target might start its list this way, and the logger never could.
-pub spec fn is_gap(list: [Text], request: Request, target: Policy) -> Bool {
-  list.size <= request.slots
-    and target.winning_ways(list) != 0
-    and request.policy.winning_ways(list) == 0
-}
-
-// The target's exact chance of the list that was shown, divided by the logger's, and rounded once.
-pub spec fn is_weight(weight: F64, receipt: Receipt, target: Policy) -> Bool {
-  logger = receipt.request.policy
-  is_rounded(
-    weight,
-    target.winning_ways(receipt.shown) * logger.all_ways(receipt.shown),
-    target.all_ways(receipt.shown) * logger.winning_ways(receipt.shown),
-  )
 }

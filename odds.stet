@@ -6,6 +6,7 @@ pub module
 // No scores, floor or saved receipt may overflow a sum or index out of range.
 must only panic explicitly
 
+import ./answer { are_targets, is_answer, is_too_large }
 import ./bits
 import ./chance
 import ./estimate
@@ -60,5 +61,21 @@ pub fn draw<E>(take request: Request, next_bits: fn() -> u64 fails E) -> Receipt
 // the request and not the receipt, since a policy that saw what was drawn would bias the estimate.
 pub fn evaluate<E>(log: Ledger, policy_for: fn(Request) -> Policy fails E) -> Evaluation
     fails EvaluationError | E {
+  claim if succeeds {
+    any targets: [Policy] {
+      are_targets(targets, log, policy_for) and is_answer(result, log, targets)
+    }
+  }
+
+  claim if fails EvaluationError.too_large {
+    any targets: [Policy] {
+      are_targets(targets, log, policy_for) and is_too_large(log, targets)
+    }
+  }
+
+  claim if fails EvaluationError.bad_policy(id, _) {
+    log.receipts.get(id) is some(kept) and not policy_for(kept.request).can_fill(kept.request.slots)
+  }
+
   evaluation.evaluate(log, policy_for)
 }

@@ -85,6 +85,25 @@ test "a receipt's rewards add up, and a log that's delivered twice counts once" 
   expect estimate_of(ledger, usual()) == estimate_of(once, usual())
 }
 
+test "all of a receipt's rewards count, however many there are" {
+  count = each(0, 1, 2, 3, 1000)
+  var ledger = ledger_of(usual(), [("a", 0.0), ("b", 0.0)])
+  for n in 1..=count {
+    ledger.add_reward(Reward { id: "{n}", receipt_id: "r1", value: F64(n) })
+  }
+
+  sum = F64(count * (count + 1) / 2)
+  estimate = estimate_of(ledger, scored([0, 1], no_floor))
+  expect estimate.logged.value == sum / 2.0 and estimate.reweighted.value == 4.0 * sum / 2.0
+}
+
+test "a small reward isn't lost between a large one and its refund" {
+  var ledger = ledger_of(usual(), [("a", 1e20)])
+  ledger.add_reward(Reward { id: "tip", receipt_id: "r0", value: 3.0 })
+  ledger.add_reward(Reward { id: "refund", receipt_id: "r0", value: -1e20 })
+  expect estimate_of(ledger, usual()).reweighted.value == 3.0
+}
+
 test "only the receipts whose logger couldn't show the action are flagged" {
   var sold_out = usual()
   sold_out.actions[1].is_excluded = true
@@ -135,6 +154,13 @@ test "a reward or a weight that overflows is reported" {
   var unlikely = Ledger()
   unlikely.add_receipt(receipt_of("r", logger, rising.map(action => action.id)))
   expect odds.evaluate(unlikely, _ => target) fails EvaluationError.too_large
+
+  // Each reward is finite, but their sum isn't.
+  var rich = ledger_of(usual(), [("a", F64.max_value()), ("b", 1.0)])
+  rich.add_reward(Reward { id: "more", receipt_id: "r0", value: F64.max_value() })
+  expect odds.evaluate(rich, _ => usual()) fails EvaluationError.too_large
+  expect odds.evaluate(rich, _ => scored([0, 1], no_floor)) fails EvaluationError.too_large
+  expect "{EvaluationError.too_large}" == "a weight or a sum of rewards is too large for an F64"
 }
 
 // Every list has a reward of its own, which isn't a sum over its actions.

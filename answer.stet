@@ -1,0 +1,112 @@
+// What an evaluation has to answer. Nothing here is compiled.
+//
+// `targets` has the policy that's being tried on each of the ledger's receipts, in their order.
+import math
+import ./chance { is_rounded }
+import ./estimate { Sample, summarize }
+import ./evaluation { Evaluation, Gap }
+import ./ledger { Ledger }
+import ./policy { Policy }
+import ./receipt { Receipt, Request }
+import ./tiers { supports }
+
+pub spec fn are_targets<E>(
+  targets: [Policy],
+  ledger: Ledger,
+  policy_for: fn(Request) -> Policy fails E,
+) -> Bool {
+  targets.size == ledger.receipts.size and every at, receipt in ledger.receipts.values() {
+    policy_for(receipt.request) returns target and target == targets[at]
+  }
+}
+
+pub spec fn is_answer(answer: Evaluation, ledger: Ledger, targets: [Policy]) -> Bool {
+  receipts = ledger.receipts.values()
+  are_accepted(receipts, targets) and match answer {
+    :unsupported(gaps) => not gaps.is_empty() and are_gaps(gaps, receipts, targets)
+    :no_evidence => are_gaps([], receipts, targets) and any samples: [Sample] {
+      are_samples(samples, ledger, targets) and every sample in samples { sample.weight == 0.0 }
+    }
+    :estimated(estimate) => are_gaps([], receipts, targets) and any samples: [Sample] {
+      are_samples(samples, ledger, targets)
+        and summarize(samples) returns _
+        and identical(summarize(samples), some(estimate))
+        and estimate.is_finite()
+    }
+  }
+}
+
+// There would be an estimate, but one of its figures doesn't fit in a float.
+pub spec fn is_too_large(ledger: Ledger, targets: [Policy]) -> Bool {
+  receipts = ledger.receipts.values()
+  are_accepted(receipts, targets) and are_gaps([], receipts, targets) and any samples: [Sample] {
+    are_samples(samples, ledger, targets)
+      and summarize(samples) returns _
+      and summarize(samples) is some(estimate)
+      and not estimate.is_finite()
+  }
+}
+
+spec fn are_accepted(receipts: [Receipt], targets: [Policy]) -> Bool {
+  targets.size == receipts.size
+    and every at, target in targets { target.can_fill(receipts[at].request.slots) }
+}
+
+// There's one real gap for each receipt whose logger doesn't support its target, in order, and no
+// other.
+pub spec fn are_gaps(gaps: [Gap], receipts: [Receipt], targets: [Policy]) -> Bool {
+  claim if result {
+    targets.size <= receipts.size
+      and gaps.is_empty() == every at, target in targets {
+        supports(receipts[at].request.policy, target, receipts[at].request.slots)
+      }
+  }
+
+  target = targets.last() else return gaps.is_empty()
+  earlier = targets[..targets.size - 1]
+  if targets.size > receipts.size { return false }
+  request = receipts[earlier.size].request
+  if supports(request.policy, target, request.slots) { return are_gaps(gaps, receipts, earlier) }
+  gap = gaps.last() else return false
+  gap.receipt_id == request.id
+    and is_gap(gap.list, request, target)
+    and are_gaps(gaps[..gaps.size - 1], receipts, earlier)
+}
+
+// Each receipt has one sample, with its own weight and the sum of all its own rewards.
+pub spec fn are_samples(samples: [Sample], ledger: Ledger, targets: [Policy]) -> Bool {
+  receipts = ledger.receipts.values()
+  samples.size == targets.size and targets.size <= receipts.size and every at, sample in samples {
+    is_weight(sample.weight, receipts[at], targets[at])
+      and is_reward(sample.reward, receipts[at], ledger)
+  }
+}
+
+spec fn is_reward(reward: F64, receipt: Receipt, ledger: Ledger) -> Bool {
+  opaque
+
+  earned = ledger.earned_by(receipt.request.id)
+  if earned.is_empty() { return reward == 0.0 }
+  math.exact_sum(earned) returns _ and identical(reward, math.exact_sum(earned))
+}
+
+// The target might start its list this way, and the logger never could.
+pub spec fn is_gap(list: [Text], request: Request, target: Policy) -> Bool {
+  opaque
+
+  list.size <= request.slots
+    and target.winning_ways(list) != 0
+    and request.policy.winning_ways(list) == 0
+}
+
+// The target's exact chance of the list that was shown, divided by the logger's, and rounded once.
+pub spec fn is_weight(weight: F64, receipt: Receipt, target: Policy) -> Bool {
+  opaque
+
+  logger = receipt.request.policy
+  is_rounded(
+    weight,
+    target.winning_ways(receipt.shown) * logger.all_ways(receipt.shown),
+    target.all_ways(receipt.shown) * logger.winning_ways(receipt.shown),
+  )
+}
