@@ -38,7 +38,27 @@ pub data Evidence {
 // Returns none if no sample has any weight. A figure that overflows isn't finite.
 pub fn summarize(samples: [Sample]) -> Estimate? {
   claim (result is none) == samples.all(sample => sample.weight == 0.0)
-  claim if result is some(estimate) { estimate.evidence.receipts == samples.size }
+  claim if result is some(estimate) {
+    estimate.evidence.receipts == samples.size
+      and estimate.evidence.matching == samples.count(sample => sample.weight > 0.0)
+      and estimate.evidence.rewarded
+        == samples.count(sample => sample.weight > 0.0 and sample.reward != 0.0)
+  }
+
+  // Every sample counts in full. None is capped, trimmed or left out.
+  claim if result is some(estimate) {
+    identical(
+      estimate.reweighted.value,
+      exact_sum(samples.map(sample => sample.weight * sample.reward)) / F64(samples.size),
+    )
+  }
+
+  claim if result is some(estimate) {
+    identical(
+      estimate.logged.value,
+      exact_sum(samples.map(sample => sample.reward)) / F64(samples.size),
+    )
+  }
 
   matching = samples.filter(sample => sample.weight > 0.0)
   heaviest = (try matching.max_by(sample => sample.weight)).weight
@@ -89,7 +109,13 @@ fn standard_error(pulls: [F64], draws: Size) -> F64 {
 }
 
 internal fn Estimate.is_finite(self) -> Bool {
+  claim result == (@reweighted.fits() and @normalized.fits() and @logged.fits())
+
   [@reweighted, @normalized, @logged].all(each => {
     each.value.is_finite() and (each.standard_error is not some(error) or error.is_finite())
   })
+}
+
+spec fn Mean.fits(self) -> Bool {
+  @value.is_finite() and (@standard_error else 0.0).is_finite()
 }
