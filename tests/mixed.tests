@@ -1,0 +1,186 @@
+// Compares whole evaluations with a plain model, on ledgers in which each receipt has its own
+// logger, slots, rewards and policy to try.
+import odds { Estimate, EvaluationError, Floor, Ledger, Mean, Policy, Receipt, Request, Reward }
+import random { Rng }
+import ./model { Sketch, all_lists, large_policy, next_chance }
+
+data Visit { receipt: Receipt, target: Policy, rewards: List<F64> }
+
+fn visit(id: Str, logger: Policy, target: Policy, slots: Int, edit rng: Rng) -> Visit {
+  request = Request { id, policy: logger, slots, context: "context of {id}" }
+  receipt = odds.draw(request, () => rng.next())
+  rewards = List.filled_by(rng.below(2) * rng.below(7), _ => F64(rng.below(40) - 12) / 4.0)
+  Visit { receipt, target, rewards }
+}
+
+// Everything is delivered twice, and the rewards come in any order.
+fn ledger_of(visits: [Visit], edit rng: Rng) -> Ledger {
+  var ledger = Ledger(), rewards = List<Reward>()
+  for _ in 0..2 {
+    for each in visits {
+      receipt_id = each.receipt.request.id
+      ledger.add_receipt(each.receipt)
+      for n, value in each.rewards {
+        rewards.push(Reward { id: "{receipt_id}/{n}", receipt_id, value })
+      }
+    }
+  }
+
+  rng.shuffle(edit rewards)
+  for reward in rewards { ledger.add_reward(reward) }
+  ledger
+}
+
+// Also checks that the policy is asked about each request once, in order.
+fn evaluated(visits: [Visit], edit rng: Rng) -> odds.Evaluation {
+  var asked = 0
+  evaluation = odds.evaluate(ledger_of(visits, edit rng), request => {
+    expect request == visits[asked].receipt.request
+    asked += 1
+    visits[asked - 1].target
+  })
+
+  expect asked == visits.size
+  evaluation
+}
+
+fn can_draw(policy: Policy, list: [Text]) -> Bool { model.chance(policy, list).top > 0 }
+
+fn Visit.is_accepted(self) -> Bool {
+  @target.actions.count(action => not action.is_excluded) >= @receipt.request.slots
+}
+
+fn Visit.is_supported(self) -> Bool {
+  all_lists(@receipt.request.slots)
+    .all(list => can_draw(@receipt.request.policy, list) or not can_draw(@target, list))
+}
+
+fn Visit.weight(self) -> F64 {
+  var weight = 1.0
+  for at, id in @receipt.shown {
+    weight *= next_chance(@target, @receipt.shown[..at], id).float()
+    weight /= next_chance(@receipt.request.policy, @receipt.shown[..at], id).float()
+  }
+
+  weight
+}
+
+fn total(values: [F64]) -> F64 {
+  var sum = 0.0
+  for value in values { sum += value }
+  sum
+}
+
+// Terms may cancel, so the rounding that's allowed goes by how large they are.
+fn is_near(actual: F64, expected: F64, terms: [F64]) -> Bool {
+  (actual - expected).abs() <= 1e-11 * total(terms.map(term => term.abs())) / F64(terms.size)
+}
+
+// The textbook's mean of these terms, and its standard error from these residuals.
+fn expect_mean(mean: Mean, terms: [F64], residual_of: fn(Int, F64) -> F64, informative: Int) {
+  size = F64(terms.size)
+  value = total(terms) / size
+  expect is_near(mean.value, value, terms)
+  expect (mean.standard_error is none) == (informative < 2)
+  if mean.standard_error is some(error) {
+    squares = List.filled_by(terms.size, at => residual_of(at, value).powi(2))
+    expect is_near(error, (total(squares) / (size - 1.0) / size).sqrt(), terms)
+  }
+}
+
+fn expect_estimate(estimate: Estimate, visits: [Visit]) {
+  weights = visits.map(each => each.weight())
+  rewards = visits.map(each => total(each.rewards))
+  matching = weights.count(weight => weight > 0.0)
+  mean_weight = total(weights) / F64(visits.size)
+  terms = List.filled_by(visits.size, at => weights[at] * rewards[at])
+  expect_mean(estimate.logged, rewards, (at, mean) => rewards[at] - mean, visits.size)
+  expect_mean(estimate.reweighted, terms, (at, mean) => terms[at] - mean, matching)
+  expect_mean(
+    estimate.normalized,
+    terms.map(term => term / mean_weight),
+    (at, mean) => weights[at] * (rewards[at] - mean) / mean_weight,
+    matching,
+  )
+
+  evidence = estimate.evidence
+  expect evidence.receipts == visits.size and evidence.matching == matching
+  expect evidence.rewarded == terms.count(term => term != 0.0)
+  effective_size = total(weights).powi(2) / total(weights.map(weight => weight * weight))
+  heaviest = weights.max_by(weight => weight) else panic("there's a visit")
+  expect is_near(evidence.effective_size / effective_size, 1.0, [1.0])
+  expect is_near(evidence.mean_weight / mean_weight, 1.0, [1.0])
+  expect is_near(evidence.largest_share * total(weights) / heaviest, 1.0, [1.0])
+}
+
+fn expect_as_model(visits: [Visit], edit rng: Rng) {
+  if visits.first_where(each => not each.is_accepted()) is some(refused) {
+    eligible = refused.target.actions.count(action => not action.is_excluded)
+    request = refused.receipt.request
+    expect evaluated(visits, edit rng) fails EvaluationError.bad_policy(
+      request.id,
+      :too_few_actions(eligible, request.slots),
+    )
+
+    return
+  }
+
+  flagged = visits.filter(each => not each.is_supported())
+  match evaluated(visits, edit rng) {
+    :unsupported(gaps) => {
+      expect not gaps.is_empty()
+      expect gaps.map(gap => gap.receipt_id) == flagged.map(each => each.receipt.request.id)
+      for at, gap in gaps {
+        request = flagged[at].receipt.request
+        expect gap.list.size <= request.slots
+        expect can_draw(flagged[at].target, gap.list) and not can_draw(request.policy, gap.list)
+      }
+    }
+    :no_evidence => expect flagged.is_empty() and visits.all(each => each.weight() == 0.0)
+    :estimated(estimate) => {
+      expect flagged.is_empty() and visits.any(each => each.weight() > 0.0)
+      expect_estimate(estimate, visits)
+    }
+  }
+}
+
+type Pairs = List<(Sketch, Sketch)> where it.size <= 24
+
+test "a mixed ledger gets the model's answer" (pairs: Pairs, seed: Int) {
+  var rng = random.new(seed), visits = List<Visit>()
+  for n, (logged, tried) in pairs {
+    if logged.eligible() == 0 { continue }
+    slots = 1 + rng.below(logged.eligible())
+    visits.push(visit("r{n}", logged.policy(), tried.policy(), slots, edit rng))
+  }
+
+  // One bad visit decides the answer, so each kind of them is taken out in turn.
+  expect_as_model(visits, edit rng)
+  visits.retain(each => each.is_accepted())
+  expect_as_model(visits, edit rng)
+  visits.retain(each => each.is_supported())
+  expect_as_model(visits, edit rng)
+  visits.retain(each => each.weight() == 0.0)
+  expect_as_model(visits, edit rng)
+}
+
+test "a large ledger with long lists gets the model's estimate, and all of its gaps" {
+  var rng = random.new(17), visits = List<Visit>()
+  for n in 0..1500 {
+    // With a floor, the logger supports any policy that has the same eligible actions.
+    size = 2 + rng.below(9)
+    logger = Policy { ..large_policy(size, edit rng), floor: Floor(1, size + rng.below(100)) }
+    visits.push(visit("r{n}", logger, large_policy(size, edit rng), 1 + rng.below(size), edit rng))
+  }
+
+  :estimated(estimate) = evaluated(visits, edit rng) else panic("there's no estimate")
+  expect_estimate(estimate, visits)
+
+  for edit each in visits[1..] {
+    each.target = Policy { ..each.target, floor: Floor(1, 1000) }
+    each.target.actions.push(odds.Action { id: "new", score: 0 })
+  }
+
+  gaps = visits[1..].map(each => odds.Gap { receipt_id: each.receipt.request.id, list: ["new"] })
+  expect evaluated(visits, edit rng) == :unsupported(gaps)
+}
