@@ -7,6 +7,13 @@ import ./receipt { Receipt }
 // add up. If it can earn only one, the receipt's id will do for both ids.
 pub data Reward is Json, Bytes { id: Text, receipt_id: Text, value: F64 }
 
+pub proof fn a_reward_reads_back(reward: Reward) {
+  claim identical(bytes.try_decode<Reward>(bytes.encode(reward)), some(reward))
+  claim if reward.value.is_finite() {
+    identical(json.try_decode<Reward>(json.encode(reward)), some(reward))
+  }
+}
+
 // Each case holds the id of the receipt or the reward that it names.
 pub type LedgerError =
   | conflicting_receipt(Text)

@@ -98,15 +98,30 @@ pub Receipt is StandIn {
   rejection = "must show a list that its policy could draw, with that list's chance"
 
   fn stand_in(self) -> SavedReceipt {
-    SavedReceipt { request: @request, shown: @shown, chance: "{@chance}" }
+    claim result.request == @request and result.shown == @shown and result.chance == @chance.text()
+
+    SavedReceipt { request: @request, shown: @shown, chance: @chance.text() }
   }
 
   // A wrong chance would skew every estimate and never be noticed, so it's worked out again.
   fn from_stand_in(take saved: SavedReceipt) -> Receipt? {
+    spec given = old saved
+    spec policy = given.request.policy
+    claim if result is some(receipt) {
+      receipt.request == given.request and receipt.shown == given.shown
+    }
+
+    // A sound receipt is never refused, and no other is read.
+    claim (result is not none)
+      == (given.shown.size == given.request.slots
+        and policy.can_fill(given.request.slots)
+        and policy.winning_ways(given.shown) != 0
+        and policy.chance_of(given.shown).text() == given.chance)
+
     SavedReceipt { request, shown, chance: stated } = take saved
     if shown.size != request.slots { return none }
     chance = request.policy.chance_of(shown) catch _ { return none }
-    if chance.is_zero() or "{chance}" != stated { return none }
+    if chance.is_zero() or chance.text() != stated { return none }
     proof possible_list_is_allowed(request.policy, shown)
     Receipt { request, shown, chance }
   }

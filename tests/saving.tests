@@ -1,8 +1,9 @@
 import bytes
+import codec
 import json
-import odds { Action, Chance, Floor, Policy, Receipt, Request }
+import odds { Action, Chance, Floor, Policy, Receipt, Request, Reward }
 import random
-import ./model { Sketch }
+import ./model { Sketch, large_policy }
 
 // Logs outlive the code that wrote them, so this has to stay readable.
 const saved = `{"request":{"id":"r1","policy":{"actions":[`
@@ -22,6 +23,16 @@ test "every receipt reads back as it was" (sketch: Sketch, seed: Int) {
   var rng = random.new(seed)
   for slots in 1..=sketch.eligible() {
     receipt = odds.draw(Request { id: "r", policy: sketch.policy(), slots }, () => rng.next())
+    expect json.decode<Receipt>(json.encode(receipt)) == receipt
+    expect bytes.try_decode<Receipt>(bytes.encode(receipt)) == receipt
+  }
+}
+
+test "a receipt of any length reads back, whatever its texts" (id: Text, context: Text, seed: Int) {
+  var rng = random.new(seed)
+  policy = large_policy(9, edit rng)
+  for slots in 1..=9 {
+    receipt = odds.draw(Request { id, policy, slots, context }, () => rng.next())
     expect json.decode<Receipt>(json.encode(receipt)) == receipt
     expect bytes.try_decode<Receipt>(bytes.encode(receipt)) == receipt
   }
@@ -52,4 +63,37 @@ test "a chance with thousands of digits reads back" {
   receipt = odds.draw(Request { id: "r", policy, slots: 200 }, () => rng.next())
   expect "{receipt.chance.denominator}".size > 5000
   expect json.decode<Receipt>(json.encode(receipt)) == receipt
+}
+
+test "a saved reward is read, from JSON or from bytes" {
+  reward = Reward { id: "sale", receipt_id: "r1", value: 2.5 }
+  expect json.decode<Reward>(`{"id":"sale","receipt_id":"r1","value":2.5}`) == reward
+  saved_bytes =
+    codec.from_hex("83d85d9491d2de4473616c65e20000000000000440427231") else panic("it's hex")
+  expect bytes.try_decode<Reward>(saved_bytes) == reward
+}
+
+test "a reward whose value is lost isn't read as 0" {
+  value = each("", `,"value":null`, `,"value":1e999`)
+  expect json.decode<Reward>(`{"id":"sale","receipt_id":"r1"` + value + "}") fails json.Error { .. }
+}
+
+// A value that changed in its last bit would make a repeat of the reward a conflict.
+fn expect_to_read_back(reward: Reward) {
+  for decoded in [
+    json.try_decode<Reward>(json.encode(reward)),
+    bytes.try_decode<Reward>(bytes.encode(reward)),
+  ] {
+    expect decoded is some(same) and same == reward and same.value.bits() == reward.value.bits()
+  }
+}
+
+test "every reward that a ledger could hold reads back" (id: Text, receipt_id: Text, bits: u64) {
+  value = F64.from_bits(bits)
+  if value.is_finite() { expect_to_read_back(Reward { id, receipt_id, value }) }
+}
+
+test "a reward reads back at the edges of a float" {
+  value = each(0.0, -0.0, 0.1 + 0.2, -5.0, 5e-324, F64.max_value(), -F64.max_value())
+  expect_to_read_back(Reward { id: "sale", receipt_id: "r1", value })
 }
