@@ -43,6 +43,12 @@ pub type Ledger {
     @receipts.has(reward.receipt_id) and reward.value.is_finite()
   }
 
+  // Nothing is ever dropped or replaced, or a later repeat would count again.
+  claim every method {
+    (every id, receipt in old @receipts { @receipts.get(id) == receipt })
+      and every id, reward in old @rewards { @rewards.get(id) == reward }
+  }
+
 pub fn Ledger.new() -> Ledger {
   claim result.receipts.is_empty() and result.rewards.is_empty()
 
@@ -83,6 +89,10 @@ pub fn Ledger.add_reward(edit self, reward: Reward) fails LedgerError {
       and (known is none or known == reward))
   claim identical(@receipts, old @receipts)
   claim if fails or known is not none { identical(self, old self) }
+  claim if succeeds { @rewards.get(reward.id) == reward }
+  claim every id: Text {
+    id == reward.id or identical(@rewards.get(id), (old @rewards).get(id))
+  }
 
   // A new reward is earned once, by its own receipt and no other.
   claim if succeeds and known is none {

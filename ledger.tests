@@ -54,3 +54,38 @@ test "a reward is saved as JSON" {
   reward = Reward { id: "sale", receipt_id: "r1", value: 2.5 }
   expect json.encode(reward) == `{"id":"sale","receipt_id":"r1","value":2.5}`
 }
+
+// With so few ids, repeats and conflicts are common.
+type Name = x | y | z
+type Delivery = receipt(Name, is_altered: Bool) | reward(Name, receipt: Name, is_altered: Bool)
+
+test "any run of deliveries leaves what two plain lists would hold" (deliveries: List<Delivery>) {
+  var ledger = Ledger(), receipts = List<Receipt>(), rewards = List<Reward>()
+  for delivery in deliveries {
+    match delivery {
+      :receipt(name, is_altered) => {
+        receipt = receipt_for(name.name, if is_altered { "b" } else { "a" })
+        if receipts.any(kept => kept.request.id == name.name and kept != receipt) {
+          expect ledger.add_receipt(receipt) fails LedgerError.conflicting_receipt(name.name)
+        } else {
+          ledger.add_receipt(receipt)
+          receipts.push_unique(receipt)
+        }
+      }
+      :reward(name, earner, is_altered) => {
+        value = F64(Int(name)) + if is_altered { 0.5 } else { 0.0 }
+        reward = Reward { id: name.name, receipt_id: earner.name, value }
+        if rewards.any(kept => kept.id == reward.id and kept != reward) {
+          expect ledger.add_reward(reward) fails LedgerError.conflicting_reward(reward.id)
+        } else if not receipts.any(kept => kept.request.id == earner.name) {
+          expect ledger.add_reward(reward) fails LedgerError.unknown_receipt(earner.name)
+        } else {
+          ledger.add_reward(reward)
+          rewards.push_unique(reward)
+        }
+      }
+    }
+
+    expect ledger.receipts.values() == receipts and ledger.rewards.values() == rewards
+  }
+}
