@@ -21,11 +21,13 @@
 ## Other rules
 - If every proportional score that's left is 0, those actions share evenly.
 - A list is never cut short, and a floor is never lowered to fit. The policy is refused instead.
-- If `evaluate` is given a policy that `draw` would refuse, it fails and names the receipt.
+- If `evaluate` is given a policy that `draw` would refuse, it fails and names the first such
+  receipt, even if other receipts are unsupported.
 - A draw fails with `BitsNotRandom` if 128 tries in a row are unusable, as when the bits are stuck
   at all ones.
 - A reward's id is unique in the whole ledger, so one reward can't be credited to two receipts.
 - A reward may be negative. It's refused if it isn't finite, or if its receipt hasn't been added
   yet.
 - An estimate has no standard error if fewer than two receipts match.
-- A weight too small for an F64 counts as 0. If a figure is too large for one, `evaluate` fails.
+- A weight too small for an F64 counts as 0, so if they all are, the answer is `:no_evidence`.
+- If a weight, a sum or a figure is too large for an F64, there's no estimate, and `evaluate` fails.

@@ -108,28 +108,51 @@ seconds to draw and 5 to evaluate. Both memory and time grow with the number of 
 bench/main.stet measures other sizes.
 
 ## What's proved
+Drawing:
 - Every receipt, whether drawn or read back, holds exactly the chance that the rule above gives its
-  list, after floors and exclusions, and that chance isn't 0.
+  list, after floors and exclusions, and that chance isn't 0. `chance_of` is exact for every list.
 - A receipt's list fills its slots, has only eligible actions, and has none twice.
 - At each position, the chances add up to 1, and no eligible action that's left is below the floor.
-- A position is drawn by lottery. Each action wins on exactly its share of the tickets, and every
-  ticket has the same number of bit patterns.
-- `draw` refuses a policy only for the reasons above, and always for those.
+- A list is drawn once. Each position gets a new ticket out of all that its lottery has, and shows
+  that ticket's holder. Each action holds exactly its share of the tickets, and every ticket has the
+  same number of bit patterns. Making a pattern from fresh words of your bits is only tested.
+- `draw` refuses a policy only for the reasons above, and always for those. Which reason it gives is
+  only tested.
+
+Saving and the ledger:
+- A saved receipt is accepted exactly when its policy could draw its list, and its chance is the
+  text that `chance_of` gives. It keeps its request and its list. The whole trip through JSON or
+  bytes is only tested.
+- A reward with a finite value reads back unchanged, from JSON or from bytes.
 - A new reward is credited once, to its own receipt and no other. A repeat or a refusal changes
-  nothing.
+  nothing, and no receipt or reward is ever dropped or replaced.
+
+Evaluating, with a function that gives the same policy whenever it's given the same request:
 - A policy is flagged as unsupported exactly when, for some receipt, it might show a list that the
-  logger never could. That's for a function that gives the same policy whenever it's given the same
-  request.
-- In this package's own code, no index is out of range and no integer overflows, whatever the scores
-  and the floor.
+  logger never could. There's one gap for each such receipt, in order, and each gap is real.
+- A receipt's weight is your policy's exact chance of its list over the logger's, as `big` rounds it
+  to a float. Its reward is the `math.exact_sum` of all its own rewards, or 0 if it has none.
+- `reweighted.value` is the `math.exact_sum` of weight × reward over every receipt, divided by their
+  number, and `logged.value` is the same without the weights. Nothing is capped or left out. The
+  counts `receipts`, `matching` and `rewarded` are right.
+- The answer is `:no_evidence` exactly when the policy is supported and every weight is 0.
+- Unless your function fails, `evaluate` fails just when `draw` would refuse one of its policies, or
+  when a mean or a standard error wouldn't be finite. For a refusal, it names such a receipt.
+
+In this package's own code, no index is out of range and no integer overflows, whatever the scores
+and the floor. The proofs are about calls that return, and take the claims of `big` and std as given.
+They don't show that `big` and `math` round correctly.
 
 ## What's only tested
-- That `draw` puts the lottery's steps together properly. For small policies, every ticket is tried,
-  and each list comes up exactly as often as its receipt says.
-- The weights, the sum of a receipt's rewards, and all of the statistics, which are floats. Against
-  a plain model, the reweighted estimate's average over every possible draw is the true reward. In a
+- That the reweighted estimate is right on average. The proofs give its formula, and stop there. For
+  small policies, its average over every possible draw is a plain model's true reward.
+- `normalized`, the standard errors, `effective_size`, `mean_weight` and `largest_share`. They're
+  compared with textbook formulas, on ledgers that mix loggers, slots, rewards and policies. In a
   simulation, the truth is within two standard errors about 95 times in 100.
-- That saved receipts and rewards read back, and that fractions are in lowest terms.
+- That your function is asked about each request once, in order.
+- That bits become lists at the right rates. For small policies, every ticket is tried, and each list
+  comes up exactly as often as its receipt says. Longer lists are sampled.
+- That saved receipts read back, that fractions are in lowest terms, and which error a ledger gives.
 
 That reducing a fraction leaves no remainder, and that a weight isn't negative, are checked on every
 call. A `Floor` outside 0 to 1, or fewer than 1 slot, panics where it's made. Nothing can check that
