@@ -150,8 +150,8 @@ They don't show that `big` and `math` round correctly.
   compared with textbook formulas, on ledgers that mix loggers, slots, rewards and policies. In a
   simulation, the truth is within two standard errors about 95 times in 100.
 - That your function is asked about each request once, in order.
-- That bits become lists at the right rates. For small policies, every ticket is tried, and each list
-  comes up exactly as often as its receipt says. Longer lists are sampled.
+- That bits become lists at the right rates. For small policies, every ticket is tried, and each
+  list comes up exactly as often as its receipt says. Longer lists are sampled.
 - That saved receipts read back, that fractions are in lowest terms, and which error a ledger gives.
 
 That reducing a fraction leaves no remainder, and that a weight isn't negative, are checked on every

@@ -112,6 +112,9 @@ pub fn Ledger.add_reward(edit self, reward: Reward) fails LedgerError {
 
   if not @receipts.has(reward.receipt_id) { fail :unknown_receipt(reward.receipt_id) }
   @rewards[reward.id] = reward
+
+  // It goes after all the others, so each receipt's earlier values keep their places.
+  prove identical(@rewards.values(), (old @rewards).values() + [reward])
 }
 
 // Returns the values of each receipt's rewards, by the receipt's id. One that has none is left out.

@@ -4,7 +4,8 @@ import json { Json }
 import ./bits { BitsNotRandom, random_ticket }
 import ./chance { Chance, product_is_positive }
 import ./policy {
-  Policy, PolicyError, Pool, has_no_repeats, holder_is_picked, one_more_position, possible_list_is_allowed,
+  Policy, PolicyError, Pool, has_no_repeats, holder_is_picked, one_more_position,
+  possible_list_is_allowed,
 }
 
 pub type Slots = Int where it >= 1
