@@ -119,8 +119,6 @@ pub proof fn product_is_positive(product: Chance, a: Chance, b: Chance, b_part: 
   require product.is_product(a, b) and b.is_exactly(b_part, b_whole)
   require a.numerator.value() > 0 and b_part > 0
   claim product.numerator.value() > 0
-
-  prove b.numerator.value() > 0
 }
 
 // A ratio stands for the ratio of any fractions that its chances stand for.
@@ -143,7 +141,6 @@ pub proof fn ratio_is_exact(
   claim is_rounded(ratio, a_part * b_whole, a_whole * b_part)
 
   prove b.numerator.value() >= 1
-  prove b_part >= 1
   prove a_whole * b_part >= 1
   prove part * (a_whole * b_part) == (a_part * b_whole) * whole
   prove every top: big.Integer {
@@ -151,10 +148,6 @@ pub proof fn ratio_is_exact(
       if top.value() * whole == part * bottom.value() {
         top.value() * (a_whole * b_part) == (a_part * b_whole) * bottom.value()
       }
-    }
-  } by {
-    if top.value() * whole == part * bottom.value() {
-      same_fraction(top.value(), bottom.value(), part, whole, a_part * b_whole, a_whole * b_part)
     }
   }
 }

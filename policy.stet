@@ -344,7 +344,6 @@ proof fn never_negative(policy: Policy, list: [Text]) {
     enough_is_left(policy, earlier)
     scores = scores_of(policy.left_after(earlier))
     some_score_has_merit(scores, policy.rule)
-    prove scores.size * policy.floor.numerator <= policy.floor.denominator
     if policy.left_after(earlier).first_where(action => action.id == last) is some(winner) {
       prove tickets_due(scores, policy.rule, policy.floor, winner.score) >= 0
     }

@@ -60,8 +60,10 @@ pub fn draw<E>(take request: Request, next_bits: fn() -> u64 fails E) -> Receipt
   for position in 0..request.slots {
     invariant shown.size == position and pool.actions.size >= request.slots - position
     invariant pool.follows(request.policy, shown) and request.policy.gives(shown, chance)
-    invariant chance.numerator.value() > 0
+
+    // Each winner so far held its position's ticket, so it had some chance.
     invariant was_drawn(request.policy, shown, Pool.lottery.calls, random_ticket.calls)
+    invariant chance.numerator.value() > 0
 
     lottery = pool.lottery()
     ticket = random_ticket(lottery.total, next_bits)

@@ -1,6 +1,6 @@
 // Finds out whether a policy might show a list that the logger never could. Receipts say nothing
 // about such a list, so an estimate would quietly count it as earning 0.
-import ./policy { Policy, PolicyError, Pool, possible_list_is_allowed }
+import ./policy { Policy, PolicyError, Pool }
 import ./tiers {
   is_safe_so_far, one_list_is_enough, one_more_id, possible_can_follow, stays_safe, supports,
 }
@@ -44,7 +44,6 @@ pub fn find_gap(logger: Policy, target: Policy, slots: Int) -> List<Text>? fails
     list.push(target_pool.remove(for_target))
   }
 
-  proof possible_list_is_allowed(target, list)
   prove every other: [Text] {
     if other.size <= slots and target.winning_ways(other) != 0 { logger.winning_ways(other) != 0 }
   } by {

@@ -119,10 +119,6 @@ pub proof fn stays_safe(logger: Policy, target: Policy, list: [Text], next: Text
     is_safe(logger, target, action) or is_below(target, list + [next], action)
   } by {
     if is_below(target, list, action) and not outranks(target, next, action) {
-      prove every other in target.eligible() {
-        if other.id == action.id { other == action }
-      }
-
       // The list has just reached this action's tier, so the logger was asked about it.
       prove is_next(target, list, action)
       prove can_follow(logger, list, action.id)
