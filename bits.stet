@@ -25,7 +25,7 @@ pub fn random_ticket<E>(total: i128, next_bits: fn() -> u64 fails E) -> i128
   }
 
   claim before pattern_of(_, _) { not (ticket_for returned some(_)) }
-  claim if (fails BitsNotRandom) {
+  claim if fails BitsNotRandom(_) {
     ticket_for.calls.size == 128 and not (ticket_for returned some(_))
   }
 

@@ -44,7 +44,7 @@ pub fn draw<E>(take request: Request, next_bits: fn() -> u64 fails E) -> Receipt
     fails PolicyError | BitsNotRandom | E {
   claim if succeeds { result.request == old request }
   claim (fails PolicyError) == not (old request).policy.can_fill((old request).slots)
-  claim if (fails PolicyError) { random_ticket never called }
+  claim if fails PolicyError(_) { random_ticket never called }
 
   // A ticket is drawn from all that its lottery has.
   claim before random_ticket(total, _) {
