@@ -121,6 +121,26 @@ test "a policy that no receipt matches has no evidence, rather than a reward of 
   expect odds.evaluate(Ledger(), _ => target) == :no_evidence
 }
 
+// It shows a 199 times in 200, and every tenth of those is clicked.
+fn ledger_with_few_bs(bs: Size) -> Ledger {
+  draws = List.filled_by(200, n => {
+    if n < bs {
+      ("b", 1.0)
+    } else {
+      ("a", if n % 10 == 9 { 1.0 } else { 0.0 })
+    }
+  })
+
+  ledger_of(scored([1, 0], Floor(1, 200)), draws)
+}
+
+test "one receipt that has nearly all the weight gives no standard error" {
+  floor = each(no_floor, Floor(1, 1_000_000), Floor(1, 100))
+  estimate = estimate_of(ledger_with_few_bs(1), scored([0, 1], floor))
+  expect estimate.normalized.value > 0.99 and estimate.evidence.effective_size < 1.1
+  expect estimate.normalized.standard_error is none and estimate.reweighted.standard_error is none
+}
+
 data UnknownContext {}
 
 test "a policy that's refused, or fails, stops the evaluation" {
