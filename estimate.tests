@@ -64,3 +64,16 @@ test "the evidence is never overstated" (pairs: List<(u32, i16)>) {
     sample => sample.weight > 0.0 and sample.reward <= estimate.normalized.value + 1e-9
   )
 }
+
+test "no one receipt moves the normalized mean by many standard errors" (pairs: List<(u8, i8)>) {
+  samples = pairs.map(((halvings, reward)) => {
+    Sample { weight: 4.0 * 0.5.powi(halvings % 40), reward: F64(reward) }
+  })
+
+  estimate = (summarize(samples) else return).normalized
+  error = estimate.standard_error else return
+  for at in 0..samples.size {
+    without = summarize(samples[..at] + samples[at + 1..]) else panic("there's another receipt")
+    expect (without.normalized.value - estimate.value).abs() <= 4.0 * error + 1e-9
+  }
+}
