@@ -28,6 +28,6 @@
 - A reward's id is unique in the whole ledger, so one reward can't be credited to two receipts.
 - A reward may be negative. It's refused if it isn't finite, or if its receipt hasn't been added
   yet.
-- An estimate has no standard error if fewer than two receipts match.
+- An estimate has no standard error if its `effective_size` is under 2.
 - A weight too small for an F64 counts as 0, so if they all are, the answer is `:no_evidence`.
 - If a weight, a sum or a figure is too large for an F64, there's no estimate, and `evaluate` fails.

@@ -7,7 +7,7 @@ pub data Sample { weight: Weight, reward: F64 }
 pub type Weight = F64 where it >= 0.0
 
 // A mean reward per draw. The standard error takes the draws to be independent, and is none if
-// fewer than two receipts are behind it.
+// the receipts behind it are worth fewer than two.
 pub data Mean { value: F64, standard_error: F64? }
 
 pub data Estimate {
@@ -66,37 +66,46 @@ pub fn summarize(samples: [Sample]) -> Estimate? {
   // With the heaviest scaled to 1, the sum of the squares can't overflow or vanish.
   weights = matching.map(sample => sample.weight / heaviest)
   total = exact_sum(weights)
+  effective_size = total * total / math.exact_dot(weights, weights)
+
+  // A receipt that has most of the weight sets the mean, so it never seems to be far from it.
+  has_error = effective_size >= 2.0
   Estimate {
-    reweighted: mean(samples.map(sample => sample.weight * sample.reward), matching.size),
-    normalized: weighted_mean(matching.map(sample => sample.reward), weights, samples.size),
-    logged: mean(samples.map(sample => sample.reward), samples.size),
+    reweighted: mean(samples.map(sample => sample.weight * sample.reward), has_error),
+    normalized: weighted_mean(
+      matching.map(sample => sample.reward),
+      weights,
+      samples.size,
+      has_error,
+    ),
+    logged: mean(samples.map(sample => sample.reward), samples.size >= 2),
     evidence: Evidence {
       receipts: samples.size,
       matching: matching.size,
       rewarded: matching.count(sample => sample.reward != 0.0),
-      effective_size: total * total / math.exact_dot(weights, weights),
+      effective_size,
       mean_weight: total / F64(samples.size) * heaviest,
       largest_share: 1.0 / total,
     },
   }
 }
 
-fn mean(values: [F64], informative: Int) -> Mean {
+fn mean(values: [F64], has_error: Bool) -> Mean {
   size = F64(values.size)
   value = exact_sum(values) / size
-  if informative < 2 { return Mean { value, standard_error: none } }
+  if not has_error { return Mean { value, standard_error: none } }
   Mean {
     value,
     standard_error: standard_error(values.map(each => (each - value) / size), values.size),
   }
 }
 
-fn weighted_mean(values: [F64], weights: [F64], draws: Size) -> Mean {
+fn weighted_mean(values: [F64], weights: [F64], draws: Size, has_error: Bool) -> Mean {
   require values.size == weights.size
 
   total = exact_sum(weights)
   value = math.exact_dot(values, weights) / total
-  if values.size < 2 { return Mean { value, standard_error: none } }
+  if not has_error { return Mean { value, standard_error: none } }
   pulls = List.filled_by(values.size, at => (values[at] - value) * (weights[at] / total))
   Mean { value, standard_error: standard_error(pulls, draws) }
 }

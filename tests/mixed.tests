@@ -77,11 +77,11 @@ fn is_near(actual: F64, expected: F64, terms: [F64]) -> Bool {
 }
 
 // The textbook's mean of these terms, and its standard error from these residuals.
-fn expect_mean(mean: Mean, terms: [F64], residual_of: fn(Int, F64) -> F64, informative: Int) {
+fn expect_mean(mean: Mean, terms: [F64], residual_of: fn(Int, F64) -> F64, has_error: Bool) {
   size = F64(terms.size)
   value = total(terms) / size
   expect is_near(mean.value, value, terms)
-  expect (mean.standard_error is none) == (informative < 2)
+  expect (mean.standard_error is not none) == has_error
   if mean.standard_error is some(error) {
     squares = List.filled_by(terms.size, at => residual_of(at, value).powi(2))
     expect is_near(error, (total(squares) / (size - 1.0) / size).sqrt(), terms)
@@ -94,13 +94,16 @@ fn expect_estimate(estimate: Estimate, visits: [Visit]) {
   matching = weights.count(weight => weight > 0.0)
   mean_weight = total(weights) / F64(visits.size)
   terms = List.filled_by(visits.size, at => weights[at] * rewards[at])
-  expect_mean(estimate.logged, rewards, (at, mean) => rewards[at] - mean, visits.size)
-  expect_mean(estimate.reweighted, terms, (at, mean) => terms[at] - mean, matching)
+
+  // This size is checked below. The model's own might round to the other side of 2.
+  has_error = estimate.evidence.effective_size >= 2.0
+  expect_mean(estimate.logged, rewards, (at, mean) => rewards[at] - mean, visits.size >= 2)
+  expect_mean(estimate.reweighted, terms, (at, mean) => terms[at] - mean, has_error)
   expect_mean(
     estimate.normalized,
     terms.map(term => term / mean_weight),
     (at, mean) => weights[at] * (rewards[at] - mean) / mean_weight,
-    matching,
+    has_error,
   )
 
   evidence = estimate.evidence
