@@ -141,6 +141,14 @@ test "one receipt that has nearly all the weight gives no standard error" {
   expect estimate.normalized.standard_error is none and estimate.reweighted.standard_error is none
 }
 
+test "receipts that all miss a policy's favorite are worth about one draw" {
+  floor = each(Floor(1, 1_000_000), Floor(1, 100))
+  estimate = estimate_of(ledger_with_few_bs(0), scored([0, 1], floor))
+  expect estimate.evidence.matching == 200 and 1.0 <= estimate.evidence.effective_size < 1.1
+  expect estimate.normalized.standard_error is none and estimate.reweighted.standard_error is none
+  expect estimate.logged.standard_error is not none
+}
+
 data UnknownContext {}
 
 test "a policy that's refused, or fails, stops the evaluation" {
