@@ -1,5 +1,5 @@
 // A log that says little about a policy must never look as if it said a lot.
-import odds { Estimate, Floor, Ledger, Policy, Request, Reward }
+import odds { Action, Estimate, Floor, Ledger, Mean, Policy, Request, Reward }
 import random { Rng }
 import ./model { large_policy }
 
@@ -32,8 +32,42 @@ test "a floor that's too small to matter adds no confidence" (seed: Int) {
   strict = Policy { ..large_policy(size, edit rng), floor: Floor(0, 1) }
   loose = Policy { ..strict, floor: Floor(1, 1_000_000_000_000_000) }
   :estimated(after) = odds.evaluate(ledger, _ => loose) else panic("every receipt matches")
-  if odds.evaluate(ledger, _ => strict) is :estimated(before) {
-    expect (after.evidence.effective_size - before.evidence.effective_size).abs() < 1e-3
-    expect has_error(before) or not has_error(after)
+  match odds.evaluate(ledger, _ => strict) {
+    :estimated(before) => {
+      expect (after.evidence.effective_size - before.evidence.effective_size).abs() < 1e-3
+      expect has_error(before) or not has_error(after)
+    }
+    :no_evidence => expect after.evidence.effective_size < 1.001 and not has_error(after)
+    :unsupported(_) => panic("the logger has a floor")
   }
+}
+
+fn preferring(best: Int, floor: Floor) -> Policy {
+  actions = List.filled_by(2, n => Action { id: "item {n}", score: if n == best { 1 } else { 0 } })
+  Policy { actions, floor }
+}
+
+// The logger seldom shows item 0, and the policy shows it at least half the time.
+test "from a log too small to a large one, a standard error is seldom far too small" {
+  (draws, least_given) = each((30, 0), (100, 0), (200, 40), (1000, 98))
+  floor = each(Floor(1, 2), Floor(1, 5), Floor(1, 1000))
+  target = preferring(0, floor)
+  share = 1.0 - F64(floor.numerator) / F64(floor.denominator)
+  truth = share * worth_of("item 0") + (1.0 - share) * worth_of("item 1")
+  var rng = random.new(draws), given = 0, misses = 0
+  for _ in 0..100 {
+    ledger = logged_by(preferring(1, Floor(1, 100)), 1, draws, edit rng)
+    :estimated(estimate) = odds.evaluate(ledger, _ => target) else panic("every receipt matches")
+    if has_error(estimate) { given += 1 }
+    if is_far_off(estimate.normalized, truth) or is_far_off(estimate.reweighted, truth) {
+      misses += 1
+    }
+  }
+
+  // An error that rests on two or three receipts is rough, so some misses are due.
+  expect misses <= 20 and given >= least_given
+}
+
+fn is_far_off(mean: Mean, truth: F64) -> Bool {
+  mean.standard_error is some(error) and (mean.value - truth).abs() > 5.0 * error
 }
