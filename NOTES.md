@@ -29,5 +29,8 @@
 - A reward may be negative. It's refused if it isn't finite, or if its receipt hasn't been added
   yet.
 - An estimate has no standard error if its `effective_size` is under 2.
+- If `mean_weight` is short of 1 by more than three of its own standard errors, the rest of the
+  shortfall, u, is taken to be lists that the log missed. `effective_size` is then at most 1 / u²,
+  and if that lowers it, the estimate has no standard error.
 - A weight too small for an F64 counts as 0, so if they all are, the answer is `:no_evidence`.
 - If a weight, a sum or a figure is too large for an F64, there's no estimate, and `evaluate` fails.

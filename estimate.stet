@@ -7,7 +7,7 @@ pub data Sample { weight: Weight, reward: F64 }
 pub type Weight = F64 where it >= 0.0
 
 // A mean reward per draw. The standard error takes the draws to be independent, and is none if
-// the receipts behind it are worth fewer than two.
+// the receipts behind it are worth fewer than two, or leave out too much of what the policy shows.
 pub data Mean { value: F64, standard_error: F64? }
 
 pub data Estimate {
@@ -66,10 +66,15 @@ pub fn summarize(samples: [Sample]) -> Estimate? {
   // With the heaviest scaled to 1, the sum of the squares can't overflow or vanish.
   weights = matching.map(sample => sample.weight / heaviest)
   total = exact_sum(weights)
-  effective_size = total * total / math.exact_dot(weights, weights)
+  size_by_spread = total * total / math.exact_dot(weights, weights)
 
-  // A receipt that has most of the weight sets the mean, so it never seems to be far from it.
-  has_error = effective_size >= 2.0
+  // n draws give a mean to within about 1 / √n, and what's unseen can move it by its whole share.
+  unseen = unseen_share(samples)
+  size_by_unseen = if unseen > 0.0 { 1.0 / (unseen * unseen) } else { F64.infinity() }
+
+  // A standard error only measures how far the receipts are from their mean. So it can't see lists
+  // that are missing, or that one receipt has so much of the weight that it sets the mean.
+  has_error = 2.0 <= size_by_spread <= size_by_unseen
   Estimate {
     reweighted: mean(samples.map(sample => sample.weight * sample.reward), has_error),
     normalized: weighted_mean(
@@ -83,11 +88,19 @@ pub fn summarize(samples: [Sample]) -> Estimate? {
       receipts: samples.size,
       matching: matching.size,
       rewarded: matching.count(sample => sample.reward != 0.0),
-      effective_size,
+      effective_size: min(size_by_spread, size_by_unseen),
       mean_weight: total / F64(samples.size) * heaviest,
       largest_share: 1.0 / total,
     },
   }
+}
+
+// Weights are 1 on average. If theirs is lower than chance explains, then that much of what the
+// policy would show is lists that the logger seldom draws, and that these receipts missed.
+fn unseen_share(samples: [Sample]) -> F64 {
+  weight = mean(samples.map(sample => sample.weight), samples.size >= 2)
+  shortfall = 1.0 - weight.value - 3.0 * (weight.standard_error else 0.0)
+  if shortfall > 0.0 { shortfall } else { 0.0 }
 }
 
 fn mean(values: [F64], has_error: Bool) -> Mean {

@@ -40,11 +40,38 @@ test "one matching receipt gives no standard error, rather than a perfect one" {
 }
 
 test "weights whose squares don't fit in a float still give sound figures" {
-  weight = each(1e-200, 1e200)
-  estimate = summary([(weight, 1.0), (weight, 3.0)])
-  expect estimate.is_finite() and estimate.evidence.effective_size == 2.0
-  expect is_near(estimate.reweighted.standard_error, weight)
-  expect estimate.normalized.value == 2.0 and is_near(estimate.normalized.standard_error, 1.0)
+  heavy = summary([(1e200, 1.0), (1e200, 3.0)])
+  expect heavy.is_finite() and heavy.evidence.effective_size == 2.0
+  expect is_near(heavy.reweighted.standard_error, 1e200)
+  expect heavy.normalized.value == 2.0 and is_near(heavy.normalized.standard_error, 1.0)
+
+  light = summary([(1e-200, 1.0), (1e-200, 3.0)])
+  expect light.is_finite() and light.evidence.effective_size == 1.0
+  expect light.reweighted == Mean { value: 2e-200, standard_error: none }
+  expect light.normalized == Mean { value: 2.0, standard_error: none }
+}
+
+test "rewards whose squares don't fit in a float still get their standard errors" {
+  unit = each(1e-200, 1e200)
+  estimate = summary([(1.0, unit), (1.0, 3.0 * unit)])
+  expect is_near(estimate.reweighted.standard_error, unit)
+  expect is_near(estimate.normalized.standard_error, unit)
+}
+
+// Returns the effective size of 100 receipts that have this weight, and whether they get an error.
+fn worth(weight: F64) -> (F64, Bool) {
+  estimate = summary(List.filled(100, (weight, 1.0)))
+  (estimate.evidence.effective_size, estimate.normalized.standard_error is not none)
+}
+
+test "missing weight lowers the evidence only once it matters more than chance" {
+  expect worth(1.0) == (100.0, true) and worth(0.9375) == (100.0, true)
+  expect worth(0.875) == (64.0, false) and worth(0.5) == (4.0, false)
+}
+
+// These weights average 0.3, with a standard error of 0.1.
+test "a shortfall of weight only counts beyond three standard errors" {
+  expect is_near(unseen_share([0.2, 0.4].map(weight => Sample { weight, reward: 0.0 })), 0.4)
 }
 
 test "a small reward isn't lost beside large ones that cancel" {

@@ -95,8 +95,19 @@ fn expect_estimate(estimate: Estimate, visits: [Visit]) {
   mean_weight = total(weights) / F64(visits.size)
   terms = List.filled_by(visits.size, at => weights[at] * rewards[at])
 
-  // This size is checked below. The model's own might round to the other side of 2.
-  has_error = estimate.evidence.effective_size >= 2.0
+  size = F64(visits.size)
+  by_spread = total(weights).powi(2) / total(weights.map(weight => weight * weight))
+  variance = total(weights.map(weight => (weight - mean_weight).powi(2))) / max(size - 1.0, 1.0)
+  by_unseen = 1.0 / max(1.0 - mean_weight - 3.0 * (variance / size).sqrt(), 0.0).powi(2)
+
+  // At a tie, rounding decides.
+  is_tied = is_near(by_spread / 2.0, 1.0, [1.0]) or is_near(by_spread / by_unseen, 1.0, [1.0])
+  has_error = if is_tied {
+    estimate.normalized.standard_error is not none
+  } else {
+    2.0 < by_spread < by_unseen
+  }
+
   expect_mean(estimate.logged, rewards, (at, mean) => rewards[at] - mean, visits.size >= 2)
   expect_mean(estimate.reweighted, terms, (at, mean) => terms[at] - mean, has_error)
   expect_mean(
@@ -109,9 +120,8 @@ fn expect_estimate(estimate: Estimate, visits: [Visit]) {
   evidence = estimate.evidence
   expect evidence.receipts == visits.size and evidence.matching == matching
   expect evidence.rewarded == terms.count(term => term != 0.0)
-  effective_size = total(weights).powi(2) / total(weights.map(weight => weight * weight))
   heaviest = weights.max_by(weight => weight) else panic("there's a visit")
-  expect is_near(evidence.effective_size / effective_size, 1.0, [1.0])
+  expect is_near(evidence.effective_size / min(by_spread, by_unseen), 1.0, [1.0])
   expect is_near(evidence.mean_weight / mean_weight, 1.0, [1.0])
   expect is_near(evidence.largest_share * total(weights) / heaviest, 1.0, [1.0])
 }
