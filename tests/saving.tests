@@ -97,3 +97,12 @@ test "a reward reads back at the edges of a float" {
   value = each(0.0, -0.0, 0.1 + 0.2, -5.0, 5e-324, F64.max_value(), -F64.max_value())
   expect_to_read_back(Reward { id: "sale", receipt_id: "r1", value })
 }
+
+test "a damaged receipt with a very long list is refused without a long wait" {
+  actions = List.filled_by(2000, n => Action { id: "{n}", score: 1_000_000_000_000_037 + n * n })
+  policy = Policy { actions, floor: Floor(1, Int.max_value()), rule: :proportional }
+  request = json.encode(Request { id: "r", policy, slots: actions.size })
+  shown = json.encode(actions.map(action => action.id))
+  line = "\{\"request\":{request},\"shown\":{shown},\"chance\":\"1/2\"}"
+  expect json.decode<Receipt>(line) fails json.Error { .. }
+}
