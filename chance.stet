@@ -19,13 +19,26 @@ pub fn Chance.new(part: i128, whole: i128) -> Chance {
   require 0 <= part <= whole and whole >= 1
   claim result.is_exactly(part, whole)
 
-  in_lowest_terms(big.Integer.from_i128(part), big.Integer.from_i128(whole))
+  (numerator, denominator) = cancel(big.Integer.from_i128(part), big.Integer.from_i128(whole))
+  Chance { numerator, denominator }
 }
 
 pub fn Chance.times(self, other: Chance) -> Chance {
   claim result.is_product(self, other)
 
-  in_lowest_terms(@numerator.mul(other.numerator), @denominator.mul(other.denominator))
+  // Both are in lowest terms, so only factors across the two can cancel. When one chance is long
+  // and the other is short, finding those is far quicker than reducing the product.
+  (top, other_bottom) = cancel(@numerator, other.denominator)
+  (other_top, bottom) = cancel(other.numerator, @denominator)
+  proof canceling_keeps_product(
+    self,
+    other,
+    top.value(),
+    bottom.value(),
+    other_top.value(),
+    other_bottom.value(),
+  )
+  Chance { numerator: top.mul(other_top), denominator: bottom.mul(other_bottom) }
 }
 
 pub fn Chance.is_zero(self) -> Bool {
@@ -65,12 +78,14 @@ pub spec fn is_rounded(number: F64, part: Int, whole: Int) -> Bool {
   }
 }
 
-fn in_lowest_terms(part: big.Integer, whole: big.Integer) -> Chance {
-  proved require 0 <= part.value() <= whole.value() and whole.value() >= 1
-  claim result.is_exactly(part.value(), whole.value())
+// Returns the fraction part / whole in lowest terms.
+fn cancel(part: big.Integer, whole: big.Integer) -> (big.Integer, big.Integer) {
+  proved require part.value() >= 0 and whole.value() >= 1
+  claim result.0.value() >= 0 and result.1.value() >= 1
+  claim result.0.value() * whole.value() == part.value() * result.1.value()
 
   common = part.magnitude.gcd(whole.magnitude).to_integer()
-  Chance { numerator: divide_evenly(part, common), denominator: divide_evenly(whole, common) }
+  (divide_evenly(part, common), divide_evenly(whole, common))
 }
 
 fn divide_evenly(number: big.Integer, factor: big.Integer) -> big.Integer {
@@ -86,6 +101,29 @@ pub spec fn Chance.is_product(self, a: Chance, b: Chance) -> Bool {
     a.numerator.value() * b.numerator.value(),
     a.denominator.value() * b.denominator.value(),
   )
+}
+
+proof fn canceling_keeps_product(
+  a: Chance,
+  b: Chance,
+  a_top: Int,
+  a_bottom: Int,
+  b_top: Int,
+  b_bottom: Int,
+) {
+  spec part = a.numerator.value() * b.numerator.value()
+  spec whole = a.denominator.value() * b.denominator.value()
+
+  require a_bottom >= 1 and b_bottom >= 1
+  require a_top * b.denominator.value() == a.numerator.value() * b_bottom
+  require b_top * a.denominator.value() == b.numerator.value() * a_bottom
+
+  claim (a_top * b_top) * whole == part * (a_bottom * b_bottom)
+  claim a_top * b_top <= a_bottom * b_bottom
+
+  prove (a_top * b_top) * whole == part * (a_bottom * b_bottom)
+  prove part <= whole and whole >= 1 and a_bottom * b_bottom >= 1
+  prove part * (a_bottom * b_bottom) <= whole * (a_bottom * b_bottom)
 }
 
 // A product stands for the product of any fractions that its factors stand for.

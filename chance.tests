@@ -11,3 +11,15 @@ test "a product stays exact when it's too small for a float" {
   expect "{product}" == "1/1{"0".repeat(400)}"
   expect product.to_float() == 0.0 and not product.is_zero()
 }
+
+// A receipt's chance is saved as text, so any other form of the same fraction wouldn't read back.
+test "a product is in lowest terms" (steps: List<(u8, u8)>) {
+  var product = Chance(1, 1), part = i128(1), whole = i128(1)
+  for (won, lost) in steps.first_items(12) {
+    total = max(Int(won) + lost, 1)
+    product = product.times(Chance(won, total))
+    part *= won
+    whole *= total
+    expect product == Chance(part, whole)
+  }
+}
