@@ -6,6 +6,7 @@ pub data Floor { numerator: Int, denominator: Int }
 // Floor(1, 20) gives each action at least 1 chance in 20, and Floor(0, 1) promises nothing.
 pub fn Floor.new(numerator: Int, denominator: Int) -> Floor {
   require 0 <= numerator <= denominator and denominator >= 1
+  claim result.numerator == numerator and result.denominator == denominator
 
   Floor { numerator, denominator }
 }

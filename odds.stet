@@ -50,6 +50,7 @@ pub fn draw<E>(take request: Request, next_bits: fn() -> u64 fails E) -> Receipt
   // Drawing again, to get a list that's liked better, would make the receipt's chance untrue.
   claim receipt.draw.calls.size == 1
   claim if succeeds { last receipt.draw returned drawn and drawn == result }
+  claim if fails { receipt.draw failed _ }
 
   receipt.draw(request, next_bits)
 }

@@ -46,6 +46,9 @@ pub fn draw<E>(take request: Request, next_bits: fn() -> u64 fails E) -> Receipt
   claim (fails PolicyError) == not (old request).policy.can_fill((old request).slots)
   claim if fails PolicyError(_) { random_ticket never called }
 
+  // A list that's been drawn is never thrown away, since the caller would draw again.
+  claim if fails BitsNotRandom(_) { random_ticket failed _ }
+
   // A ticket is drawn from all that its lottery has.
   claim before random_ticket(total, _) {
     last Pool.lottery returned lottery and total == lottery.total
