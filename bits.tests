@@ -31,6 +31,19 @@ test "a ticket is made of both words" (high: u64, low: u64) {
   expect ticket >> 63 == high >> 1 and ticket % (1 << 63) == low >> 1
 }
 
+test "whatever the total, a try takes two new words" (size: u64, shift: u8, high: u64, low: u64) {
+  total = (i128(size) << (shift % 62)) + 1
+
+  // A pattern in the lower half is always usable.
+  var words: List<u64> = [low, high / 2]
+  ticket = random_ticket(total, () => words.pop() else panic("one try is enough"))
+  expect words.is_empty() and ticket == pattern_of(high / 2, low) % total
+}
+
+test "stuck bits aren't noticed if their pattern is usable" {
+  expect random_ticket(3, () => 0) == 0 and random_ticket(4, () => all_ones) == 3
+}
+
 test "a stuck source fails, and doesn't hang" {
   expect random_ticket(3, () => all_ones) fails BitsNotRandom {}
   expect "{BitsNotRandom {}}" == "the random bits were unusable 128 times in a row"

@@ -149,6 +149,15 @@ test "receipts that all miss a policy's favorite are worth about one draw" {
   expect estimate.logged.standard_error is not none
 }
 
+test "a weight that's too small for a float is no evidence" {
+  actions = List.filled_by(20, n => Action { id: "{n}", score: n })
+  even = Policy { actions, floor: Floor(1, 20) }
+  var ledger = Ledger()
+  ledger.add_receipt(receipt_of("r", even, actions.map(action => action.id)))
+  target = Policy { actions, floor: Floor(1, Int.max_value()) }
+  expect odds.evaluate(ledger, _ => target) == :no_evidence
+}
+
 data UnknownContext {}
 
 test "a policy that's refused, or fails, stops the evaluation" {
