@@ -9,6 +9,13 @@
   they add up. So a reward has an id of its own, by which a repeat is known.
 - **What is a receipt with no reward worth?** Here it's 0, as for a view with no click. Leaving
   those receipts out would make every policy look better than it is.
+- **When is evidence too thin for an estimate?** Here there's always an estimate if any receipt has
+  weight, and only its standard error is withheld, by the rules below. An error is still rough on
+  evidence worth 2 to 10 draws, and is 0 if the rewards are all the same. The alternatives are a
+  higher bar, or an answer of its own that callers would have to match.
+- **Should a request's JSON be strict?** Here a missing field takes its default, and `json.decode`
+  skips an unknown one. So an action with `"excluded": true`, for `is_excluded`, can be drawn.
+  Requiring the field would catch that, but would refuse JSON that leaves out its defaults.
 
 ## Rules that must always hold
 1. The chance on a receipt is exactly the chance that the draw had, after floors and exclusions.
@@ -16,15 +23,16 @@
 3. No eligible action's chance is below the floor. A floor that can't be met is refused.
 4. Each reward counts once, and only for its own receipt, however often either is delivered.
 5. A policy that might show something that the logger never could is flagged, and gets no estimate.
-6. Any other policy's reweighted estimate is right on average, over all the ways the draws could go.
+6. Any other policy's reweighted estimate is right on average, over all the ways the draws could go,
+   with `:no_evidence` counted as 0.
 
 ## Other rules
 - If every proportional score that's left is 0, those actions share evenly.
 - A list is never cut short, and a floor is never lowered to fit. The policy is refused instead.
 - If `evaluate` is given a policy that `draw` would refuse, it fails and names the first such
   receipt, even if other receipts are unsupported.
-- A draw fails with `BitsNotRandom` if 128 tries in a row are unusable, as when the bits are stuck
-  at all ones.
+- A draw fails with `BitsNotRandom` if 128 tries in a row are unusable. That prevents a hang, and
+  doesn't test the bits: all zeros always give a list, and all ones sometimes do.
 - A reward's id is unique in the whole ledger, so one reward can't be credited to two receipts.
 - A reward may be negative. It's refused if it isn't finite, or if its receipt hasn't been added
   yet.

@@ -73,7 +73,8 @@ proportional scores that are negative or whose sum doesn't fit in an Int.
 receipt's chance is no longer true. Exclude actions before the draw.
 
 Receipts and rewards can be saved with `json` or `bytes`. A receipt isn't read back unless its
-chance agrees with its policy and its list. That catches damage, but it isn't a signature.
+chance agrees with its policy and its list. That isn't a checksum or a signature: it misses damage
+to the id or the context, and a list that's changed to another with the same chance.
 
 ## Evaluating
 Put receipts in a `Ledger`, and then their rewards. Adding the same one again changes nothing, and a
@@ -91,21 +92,23 @@ train that policy on the same rewards. The answer is one of these:
 
 | Field | What it is |
 |-|-|
-| `reweighted` | The mean of weight × reward (IPS). It's right on average. |
+| `reweighted` | The mean of weight × reward (IPS). It's right on average, if `:no_evidence` is counted as 0. |
 | `normalized` | The same sum over the sum of the weights (SNIPS). It's usually steadier, but a little biased. |
 | `logged` | What the logger itself earned. |
-| `evidence.effective_size` | About how many draws by your policy the receipts are worth. |
+| `evidence.effective_size` | About how many draws by your policy the receipts are worth. It's low if a few have most of the weight, or if they miss much of what your policy would show. |
 | `evidence.receipts`, `.matching`, `.rewarded` | How many receipts there are, how many of them have any weight, and how many of those earned something. |
 | `evidence.mean_weight` | It should be near 1. If not, there are too few receipts, or some are missing. |
 | `evidence.largest_share` | The heaviest receipt's part of all the weight. |
 
-The first three are rewards per draw, each with a `value` and a `standard_error`. The errors take
-draws to be independent, and tend to be too small when few matching receipts were rewarded. A list
-only matches as a whole and in order, so each extra slot needs far more receipts.
+The first three are rewards per draw, each with a `value` and a `standard_error`. **If the error is
+none, don't rely on the value.** The receipts are then worth fewer than two draws, or miss too much
+of what your policy would show. The errors take draws to be independent. They're often too small if
+`effective_size` is under about 10, or if few of the heavier receipts were rewarded. A list only
+matches as a whole and in order, so each extra slot needs far more receipts.
 
 A ledger is kept in memory. With 10 actions and 3 slots, a million receipts took 1 GB, about 3
-seconds to draw and 5 to evaluate. Both memory and time grow with the number of actions.
-bench/main.stet measures other sizes.
+seconds to draw and 5 to evaluate. Memory grows with the number of actions, and time with actions ×
+slots. bench/main.stet measures other sizes.
 
 ## What's proved
 Drawing:
@@ -116,6 +119,7 @@ Drawing:
 - A list is drawn once. Each position gets a new ticket out of all that its lottery has, and shows
   that ticket's holder. Each action holds exactly its share of the tickets, and every ticket has the
   same number of bit patterns. Making a pattern from fresh words of your bits is only tested.
+- A list that's been drawn isn't thrown away: `BitsNotRandom` only comes of 128 unusable tries.
 - `draw` refuses a policy only for the reasons above, and always for those. Which reason it gives is
   only tested.
 
@@ -137,7 +141,8 @@ Evaluating, with a function that gives the same policy whenever it's given the s
   counts `receipts`, `matching` and `rewarded` are right.
 - The answer is `:no_evidence` exactly when the policy is supported and every weight is 0.
 - Unless your function fails, `evaluate` fails just when `draw` would refuse one of its policies, or
-  when a mean or a standard error wouldn't be finite. For a refusal, it names such a receipt.
+  when a mean or a standard error overflows as it's worked out, even if only its sum does. For a
+  refusal, it names such a receipt. That ordinary rewards and weights don't overflow is only tested.
 
 In this package's own code, no index is out of range and no integer overflows, whatever the scores
 and the floor. The proofs are about calls that return, and take the claims of `big` and std as given.
@@ -147,8 +152,12 @@ They don't show that `big` and `math` round correctly.
 - That the reweighted estimate is right on average. The proofs give its formula, and stop there. For
   small policies, its average over every possible draw is a plain model's true reward.
 - `normalized`, the standard errors, `effective_size`, `mean_weight` and `largest_share`. They're
-  compared with textbook formulas, on ledgers that mix loggers, slots, rewards and policies. In a
-  simulation, the truth is within two standard errors about 95 times in 100.
+  compared with a plain model, on ledgers that mix loggers, slots, rewards and policies. In a
+  simulation with plenty of receipts, the truth is within two standard errors about 95 times in 100.
+- That a log which is too small doesn't look sure of itself. No one receipt moves `normalized` by
+  over four standard errors, and a tiny floor on your policy adds no evidence. In simulated logs
+  with only a few of the receipts that matter, up to 14 in 100 still miss by over five errors.
+- That a list of 1,500 is drawn, read back and evaluated without a long wait.
 - That your function is asked about each request once, in order.
 - That bits become lists at the right rates. For small policies, every ticket is tried, and each
   list comes up exactly as often as its receipt says. Longer lists are sampled.

@@ -11,7 +11,8 @@ pub type Weight = F64 where it >= 0.0
 pub data Mean { value: F64, standard_error: F64? }
 
 pub data Estimate {
-  // The mean of weight * reward, or inverse propensity score. It's right on average.
+  // The mean of weight * reward, or inverse propensity score. It's right on average, if a log that
+  // has no evidence counts as 0.
   reweighted: Mean,
   // The same sum over the sum of the weights. It's usually steadier, but is a little biased.
   normalized: Mean,
