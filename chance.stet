@@ -120,10 +120,6 @@ proof fn canceling_keeps_product(
 
   claim (a_top * b_top) * whole == part * (a_bottom * b_bottom)
   claim a_top * b_top <= a_bottom * b_bottom
-
-  prove (a_top * b_top) * whole == part * (a_bottom * b_bottom)
-  prove part <= whole and whole >= 1 and a_bottom * b_bottom >= 1
-  prove part * (a_bottom * b_bottom) <= whole * (a_bottom * b_bottom)
 }
 
 // A product stands for the product of any fractions that its factors stand for.

@@ -62,6 +62,8 @@ pub fn draw<E>(take request: Request, next_bits: fn() -> u64 fails E) -> Receipt
   var pool = Pool(request.policy, request.slots), shown = List<Text>(), chance = Chance(1, 1)
   for position in 0..request.slots {
     invariant shown.size == position and pool.actions.size >= request.slots - position
+
+    // The pool and the chance are the policy's own for the list so far.
     invariant pool.follows(request.policy, shown) and request.policy.gives(shown, chance)
 
     // Each winner so far held its position's ticket, so it had some chance.
