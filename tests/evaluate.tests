@@ -1,6 +1,6 @@
 import json
 import odds {
-  Action, Estimate, EvaluationError, Floor, Gap, Ledger, Policy, Receipt, Request, Reward,
+  Action, Estimate, EvaluationError, Floor, Gap, Ledger, Mean, Policy, Receipt, Request, Reward,
 }
 import random
 import ./model { Sketch, all_lists, names, scored }
@@ -147,6 +147,84 @@ test "receipts that all miss a policy's favorite are worth about one draw" {
   expect estimate.evidence.matching == 200 and 1.0 <= estimate.evidence.effective_size < 1.1
   expect estimate.normalized.standard_error is none and estimate.reweighted.standard_error is none
   expect estimate.logged.standard_error is not none
+}
+
+// It shows b 1 time in 100.
+fn seldom_b() -> Policy { scored([1, 0], Floor(1, 100)) }
+
+fn always_b() -> Policy {
+  Policy { actions: [Action { id: "b", score: 1 }], floor: no_floor }
+}
+
+// 300 receipts. The bs earned these rewards, and 30 of the as earned 1.
+fn banner_ledger(b_rewards: [F64]) -> Ledger {
+  a_draws = List.filled_by(300 - b_rewards.size, n => ("a", if n < 30 { 1.0 } else { 0.0 }))
+  ledger_of(seldom_b(), a_draws + b_rewards.map(reward => ("b", reward)))
+}
+
+fn rounded(mean: Mean) -> Text {
+  error = mean.standard_error else return mean.value.to_fixed(6)
+  "{mean.value.to_fixed(6)} ± {error.to_fixed(6)}"
+}
+
+test "three visits without a click don't pass for certainty" {
+  estimate = estimate_of(banner_ledger([0.0, 0.0, 0.0]), always_b())
+  expect rounded(estimate.reweighted) == "0.000000 ± 0.173494"
+  expect rounded(estimate.normalized) == "0.000000 ± 0.173494"
+  expect rounded(estimate.logged) == "0.100000 ± 0.017349"
+  expect estimate.evidence.effective_size == 3.0
+}
+
+test "a tiny floor doesn't make three visits without a click look precise" {
+  estimate = estimate_of(banner_ledger([0.0, 0.0, 0.0]), scored([0, 1], Floor(1, 1_000_000)))
+  for mean in [estimate.reweighted, estimate.normalized] {
+    expect mean.value.to_fixed(9) == "0.000000101" and rounded(mean) == "0.000000 ± 0.173494"
+  }
+}
+
+test "the logger's own errors aren't raised" {
+  estimate = estimate_of(banner_ledger([0.0, 0.0, 0.0]), seldom_b())
+  for mean in [estimate.reweighted, estimate.normalized, estimate.logged] {
+    expect rounded(mean) == "0.100000 ± 0.017349"
+  }
+}
+
+test "three visits that all had a click don't pass for certainty" {
+  estimate = estimate_of(banner_ledger([1.0, 1.0, 1.0]), always_b())
+  expect rounded(estimate.normalized) == "1.000000 ± 0.180949"
+  expect rounded(estimate.reweighted) == "1.000000 ± 0.575416"
+}
+
+test "an error that's larger than the logger's on as few draws stays as it is" {
+  estimate = estimate_of(banner_ledger([1.0, 0.0, 0.0]), always_b())
+  expect rounded(estimate.reweighted) == "0.333333 ± 0.333333"
+  expect rounded(estimate.normalized) == "0.333333 ± 0.272620"
+}
+
+test "if every receipt earned the same, no mean has a standard error" {
+  (reward, value) = each((0.0, "0.000000"), (0.1, "0.100000"))
+  draws = List.filled(297, ("a", reward)) + List.filled(3, ("b", reward))
+  estimate = estimate_of(ledger_of(seldom_b(), draws), always_b())
+  for mean in [estimate.reweighted, estimate.normalized, estimate.logged] {
+    expect rounded(mean) == value
+  }
+}
+
+test "it's a receipt's total that has to differ, and not its rewards" {
+  var ledger = ledger_of(usual(), [("a", 2.0), ("a", 0.0), ("b", 0.0)])
+  ledger.add_reward(Reward { id: "refund", receipt_id: "r0", value: -2.0 })
+  ledger.add_reward(Reward { id: "nothing", receipt_id: "r1", value: -0.0 })
+  estimate = estimate_of(ledger, usual())
+  for mean in [estimate.reweighted, estimate.normalized, estimate.logged] {
+    expect mean == Mean { value: 0.0, standard_error: none }
+  }
+}
+
+test "one visit without a click gets no standard error, though the logger has one" {
+  estimate = estimate_of(banner_ledger([0.0]), always_b())
+  expect estimate.reweighted == Mean { value: 0.0, standard_error: none }
+  expect estimate.normalized == Mean { value: 0.0, standard_error: none }
+  expect rounded(estimate.logged) == "0.100000 ± 0.017349"
 }
 
 test "a weight that's too small for a float is no evidence" {
