@@ -61,6 +61,19 @@ pub fn summarize(samples: [Sample]) -> Estimate? {
     )
   }
 
+  // No estimate is more precise than the logger's own mean would be on as few draws.
+  claim if result is some(estimate) {
+    estimate.is_no_surer_than_logger(estimate.reweighted)
+      and estimate.is_no_surer_than_logger(estimate.normalized)
+  }
+
+  // There's an error to go by exactly when some two rewards differ.
+  claim if result is some(estimate) {
+    (estimate.logged.standard_error is none) == every one in samples {
+      every other in samples { one.reward == other.reward }
+    }
+  }
+
   matching = samples.filter(sample => sample.weight > 0.0)
   heaviest = (try matching.max_by(sample => sample.weight)).weight
 
@@ -141,4 +154,11 @@ internal fn Estimate.is_finite(self) -> Bool {
 
 spec fn Mean.fits(self) -> Bool {
   @value.is_finite() and (@standard_error else 0.0).is_finite()
+}
+
+// An error that isn't a number passes, and `is_finite` refuses it.
+spec fn Estimate.is_no_surer_than_logger(self, estimated: Mean) -> Bool {
+  error = estimated.standard_error else return true
+  logged_error = @logged.standard_error else return false
+  not (error < logged_error * (F64(@evidence.receipts) / @evidence.effective_size).sqrt())
 }

@@ -104,3 +104,43 @@ test "no one receipt moves the normalized mean by many standard errors" (pairs: 
     expect (without.normalized.value - estimate.value).abs() <= 4.0 * error + 1e-9
   }
 }
+
+// With so few weights and rewards, the receipts that matter often earn the same.
+table Heft | weight: F64 {
+  nothing  | 0.0
+  tiny     | 1e-6
+  even     | 1.0
+  heavy    | 30.0
+}
+
+table Outcome | reward: F64 {
+  refund      | -2.0
+  no_click    | 0.0
+  dime        | 0.1
+  click       | 1.0
+}
+
+test "no mean is more precise than the rewards' spread allows on so few draws" (
+  visits: List<(Heft, Outcome)>,
+) {
+  samples = visits.map(((heft, outcome)) => Sample { weight: heft.weight, reward: outcome.reward })
+  estimate = summarize(samples) else return
+
+  // The variance is half the mean square of the difference between two receipts.
+  var squares = 0.0
+  for one in samples {
+    for other in samples { squares += (one.reward - other.reward).powi(2) }
+  }
+
+  size = F64(samples.size)
+  worth = estimate.evidence.effective_size
+  for (each, draws) in [
+    (estimate.reweighted, worth),
+    (estimate.normalized, worth),
+    (estimate.logged, size),
+  ] {
+    error = each.standard_error else continue
+    variance = squares / (2.0 * size * (size - 1.0))
+    expect error > 0.0 and error * error * draws >= variance * (1.0 - 1e-12)
+  }
+}

@@ -71,3 +71,37 @@ test "from a log too small to a large one, a standard error is seldom far too sm
 fn is_far_off(mean: Mean, truth: F64) -> Bool {
   mean.standard_error is some(error) and (mean.value - truth).abs() > 5.0 * error
 }
+
+// Draws 300 logs of 1,000 visits that show item 0 once in 100, and tries always showing it. Returns
+// how many logs gave a standard error, and how many missed the truth by over five of them.
+fn tally_click_logs(usual_rate: F64, rare_rate: F64) -> (Int, Int) {
+  logger = preferring(1, Floor(1, 100))
+  target = preferring(0, Floor(0, 1))
+  var rng = random.new(1), given = 0, misses = 0
+  for _ in 0..300 {
+    var ledger = Ledger()
+    for n in 0..1000 {
+      receipt = odds.draw(Request { id: "{n}", policy: logger }, () => rng.next())
+      is_clicked = rng.chance(if receipt.shown[0] == "item 0" { rare_rate } else { usual_rate })
+      ledger.add_receipt(receipt)
+      if is_clicked {
+        ledger.add_reward(Reward { id: "{n}", receipt_id: "{n}", value: 1.0 })
+      }
+    }
+
+    :estimated(estimate) = odds.evaluate(ledger, _ => target) else continue
+    if has_error(estimate) { given += 1 }
+    if is_far_off(estimate.normalized, rare_rate) or is_far_off(estimate.reweighted, rare_rate) {
+      misses += 1
+    }
+  }
+
+  (given, misses)
+}
+
+test "at low click rates that are alike, a standard error is seldom far too small" {
+  set_time_limit(120s)
+  (usual_rate, rare_rate) = each((0.03, 0.05), (0.01, 0.02))
+  (given, misses) = tally_click_logs(usual_rate, rare_rate)
+  expect misses <= 3 and given >= 270
+}
