@@ -9,10 +9,6 @@
   they add up. So a reward has an id of its own, by which a repeat is known.
 - **What is a receipt with no reward worth?** Here it's 0, as for a view with no click. Leaving
   those receipts out would make every policy look better than it is.
-- **When is evidence too thin for an estimate?** Here there's always an estimate if any receipt has
-  weight, and only its standard error is withheld, by the rules below. An error is still rough on
-  evidence worth 2 to 10 draws, and is 0 if the rewards are all the same. The alternatives are a
-  higher bar, or an answer of its own that callers would have to match.
 - **Should a request's JSON be strict?** Here a missing field takes its default, and `json.decode`
   skips an unknown one. So an action with `"excluded": true`, for `is_excluded`, can be drawn.
   Requiring the field would catch that, but would refuse JSON that leaves out its defaults.
@@ -25,6 +21,8 @@
 5. A policy that might show something that the logger never could is flagged, and gets no estimate.
 6. Any other policy's reweighted estimate is right on average, over all the ways the draws could go,
    with `:no_evidence` counted as 0.
+7. No estimate claims to be more precise than the logger's own mean would be on as few draws.
+8. A standard error is never 0 just because the few receipts that matter happened to earn the same.
 
 ## Other rules
 - If every proportional score that's left is 0, those actions share evenly.
@@ -36,7 +34,11 @@
 - A reward's id is unique in the whole ledger, so one reward can't be credited to two receipts.
 - A reward may be negative. It's refused if it isn't finite, or if its receipt hasn't been added
   yet.
+- Thin evidence still gets an estimate, and no answer of its own. Its standard error may be raised or
+  withheld, but its value is left alone.
 - An estimate has no standard error if its `effective_size` is under 2.
+- No mean has a standard error if every receipt earned the same total. Totals are compared exactly,
+  as floats, so 0.1 + 0.2 isn't the same as 0.3.
 - If `mean_weight` is short of 1 by more than three of its own standard errors, the rest of the
   shortfall, u, is taken to be lists that the log missed. `effective_size` is then at most 1 / u²,
   and if that lowers it, the estimate has no standard error.

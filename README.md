@@ -102,9 +102,18 @@ train that policy on the same rewards. The answer is one of these:
 
 The first three are rewards per draw, each with a `value` and a `standard_error`. **If the error is
 none, don't rely on the value.** The receipts are then worth fewer than two draws, or miss too much
-of what your policy would show. The errors take draws to be independent. They're often too small if
-`effective_size` is under about 10, or if few of the heavier receipts were rewarded. A list only
-matches as a whole and in order, so each extra slot needs far more receipts.
+of what your policy would show, or all earned the same total. In that last case the log shows nothing
+of how rewards vary, so none of the three has an error.
+
+A few receipts can agree by luck. So an error on `reweighted` or `normalized` is at least what the
+logger itself would have on so few draws: `logged`'s error × √(`receipts` / `effective_size`). One
+that's already larger stays as it is. **That goes by how much the logger's rewards vary.** It can
+still be too small for a policy whose rewards vary more, and too large for one whose rewards vary
+less. Take most care if `effective_size` is under about 10, or few of the heavier receipts were
+rewarded.
+
+The errors take draws to be independent. A list only matches as a whole and in order, so each extra
+slot needs far more receipts.
 
 A ledger is kept in memory. With 10 actions and 3 slots, a million receipts took 1 GB, about 3
 seconds to draw and 5 to evaluate. Memory grows with the number of actions, and time with actions ×
@@ -139,6 +148,10 @@ Evaluating, with a function that gives the same policy whenever it's given the s
 - `reweighted.value` is the `math.exact_sum` of weight × reward over every receipt, divided by their
   number, and `logged.value` is the same without the weights. Nothing is capped or left out. The
   counts `receipts`, `matching` and `rewarded` are right.
+- An error on `reweighted` or `normalized` is never under `logged`'s × √(`receipts` /
+  `effective_size`). None of the three has an error if every receipt earned the same total, and
+  otherwise `logged` has one. That `logged`'s error and `effective_size` are right, and when else
+  the two estimates have no error, are only tested.
 - The answer is `:no_evidence` exactly when the policy is supported and every weight is 0.
 - Unless your function fails, `evaluate` fails just when `draw` would refuse one of its policies, or
   when a mean or a standard error overflows as it's worked out, even if only its sum does. For a

@@ -6,8 +6,9 @@ import math { exact_sum }
 pub data Sample { weight: Weight, reward: F64 }
 pub type Weight = F64 where it >= 0.0
 
-// A mean reward per draw. The standard error takes the draws to be independent, and is none if
-// the receipts behind it are worth fewer than two, or leave out too much of what the policy shows.
+// A mean reward per draw. The standard error takes the draws to be independent, and is at least
+// what the logger's would be on as few. It's none if the receipts behind it are worth fewer than
+// two, leave out too much of what the policy shows, or are from a ledger whose rewards never vary.
 pub data Mean { value: F64, standard_error: F64? }
 
 pub data Estimate {
@@ -85,24 +86,30 @@ pub fn summarize(samples: [Sample]) -> Estimate? {
   // n draws give a mean to within about 1 / √n, and what's unseen can move it by its whole share.
   unseen = unseen_share(samples)
   size_by_unseen = if unseen > 0.0 { 1.0 / (unseen * unseen) } else { F64.infinity() }
+  effective_size = min(size_by_spread, size_by_unseen)
 
   // A standard error only measures how far the receipts are from their mean. So it can't see lists
-  // that are missing, or that one receipt has so much of the weight that it sets the mean.
-  has_error = 2.0 <= size_by_spread <= size_by_unseen
+  // that are missing, that one receipt has so much of the weight that it sets the mean, or how
+  // rewards vary if these are all the same.
+  rewards_vary = samples.any(sample => sample.reward != samples[0].reward)
+  has_error = rewards_vary and 2.0 <= size_by_spread <= size_by_unseen
+  logged = mean(samples.map(sample => sample.reward), rewards_vary)
+  reweighted = mean(samples.map(sample => sample.weight * sample.reward), has_error)
+  normalized =
+    weighted_mean(matching.map(sample => sample.reward), weights, samples.size, has_error)
+
+  // The few receipts that matter may agree by luck, so the whole log sets the least error.
+  least_error =
+    logged.standard_error.map(error => error * (F64(samples.size) / effective_size).sqrt())
   Estimate {
-    reweighted: mean(samples.map(sample => sample.weight * sample.reward), has_error),
-    normalized: weighted_mean(
-      matching.map(sample => sample.reward),
-      weights,
-      samples.size,
-      has_error,
-    ),
-    logged: mean(samples.map(sample => sample.reward), samples.size >= 2),
+    reweighted: reweighted.with_error_at_least(least_error),
+    normalized: normalized.with_error_at_least(least_error),
+    logged,
     evidence: Evidence {
       receipts: samples.size,
       matching: matching.size,
       rewarded: matching.count(sample => sample.reward != 0.0),
-      effective_size: min(size_by_spread, size_by_unseen),
+      effective_size,
       mean_weight: total / F64(samples.size) * heaviest,
       largest_share: 1.0 / total,
     },
@@ -135,6 +142,15 @@ fn weighted_mean(values: [F64], weights: [F64], draws: Size, has_error: Bool) ->
   if not has_error { return Mean { value, standard_error: none } }
   pulls = List.filled_by(values.size, at => (values[at] - value) * (weights[at] / total))
   Mean { value, standard_error: standard_error(pulls, draws) }
+}
+
+// An error that overflowed may be NaN, and has to stay so.
+fn Mean.with_error_at_least(self, least_error: F64?) -> Mean {
+  if @standard_error is some(error) and least_error is some(least) and error < least {
+    return Mean { ..self, standard_error: least }
+  }
+
+  self
 }
 
 // A pull is how far one draw moves the mean. hypot adds their squares without overflowing.

@@ -9,13 +9,13 @@ fn is_near(actual: F64?, expected: F64) -> Bool {
 test "an example that was worked out by hand" {
   estimate = summary([(2.0, 1.0), (0.0, 5.0), (0.5, 4.0), (2.5, 0.0)])
 
-  // The terms are 2, 0, 2 and 0, whose sample variance is 4/3.
+  // The rewards' sample variance is 17/3, and the receipts are worth 25/10.5 draws. That gives a
+  // larger error than either estimate's own.
+  least_error = (17.0 / 3.0 * 10.5 / 25.0).sqrt()
   expect estimate.reweighted.value == 1.0
-  expect is_near(estimate.reweighted.standard_error, (1.0 / 3.0).sqrt())
-
-  // Each weight times its reward's distance from 0.8 is 0.4, 0, 1.6 and -2.
+  expect is_near(estimate.reweighted.standard_error, least_error)
   expect is_near(estimate.normalized.value, 0.8)
-  expect is_near(estimate.normalized.standard_error, (6.72 * 4.0 / 3.0).sqrt() / 5.0)
+  expect is_near(estimate.normalized.standard_error, least_error)
 
   expect estimate.logged.value == 2.5
   expect is_near(estimate.logged.standard_error, (17.0 / 12.0).sqrt())
@@ -24,6 +24,18 @@ test "an example that was worked out by hand" {
   expect evidence.receipts == 4 and evidence.matching == 3 and evidence.rewarded == 2
   expect is_near(evidence.effective_size, 25.0 / 10.5)
   expect is_near(evidence.mean_weight, 1.25) and is_near(evidence.largest_share, 0.5)
+}
+
+test "an example by hand in which the heavy receipts vary most, and keep their own errors" {
+  estimate = summary([(2.0, 4.0), (2.0, 0.0), (1.0, 2.0), (0.0, 2.0)])
+
+  // The terms are 8, 0, 2 and 0, whose sample variance is 43/3.
+  expect estimate.reweighted.value == 2.5
+  expect is_near(estimate.reweighted.standard_error, (43.0 / 12.0).sqrt())
+
+  // Each weight times its reward's distance from 2 is 4, -4, 0 and 0.
+  expect estimate.normalized.value == 2.0
+  expect is_near(estimate.normalized.standard_error, (32.0 * 4.0 / 3.0).sqrt() / 5.0)
 }
 
 test "with no weight there's no estimate" {
@@ -58,9 +70,22 @@ test "rewards whose squares don't fit in a float still get their standard errors
   expect is_near(estimate.normalized.standard_error, unit)
 }
 
+test "the least error fits in a float whenever the logger's does" {
+  unit = each(1e-200, F64.max_value())
+  estimate = summary([(2.0, 0.0), (2.0, 0.0), (0.0, unit), (0.0, -unit)])
+  expect estimate.is_finite() and is_near(estimate.normalized.standard_error, unit / 3.0.sqrt())
+}
+
+// The last reward is too far from the mean for a float, and its share of the weight rounds to 0.
+test "the least error doesn't hide one that overflowed" {
+  estimate = summary([(1.0, 0.8e308), (1.0, 0.8e308), (5e-324, -1.7e308)])
+  expect estimate.normalized.standard_error is some(error) and error.is_nan()
+  expect not estimate.is_finite()
+}
+
 // Returns the effective size of 100 receipts that have this weight, and whether they get an error.
 fn worth(weight: F64) -> (F64, Bool) {
-  estimate = summary(List.filled(100, (weight, 1.0)))
+  estimate = summary(List.filled_by(100, n => (weight, F64(n % 2))))
   (estimate.evidence.effective_size, estimate.normalized.standard_error is not none)
 }
 
@@ -127,11 +152,8 @@ test "no mean is more precise than the rewards' spread allows on so few draws" (
   estimate = summarize(samples) else return
 
   // The variance is half the mean square of the difference between two receipts.
-  var squares = 0.0
-  for one in samples {
-    for other in samples { squares += (one.reward - other.reward).powi(2) }
-  }
-
+  squares =
+    exact_sum(samples.flat_map(one => samples.map(other => (one.reward - other.reward).powi(2))))
   size = F64(samples.size)
   worth = estimate.evidence.effective_size
   for (each, draws) in [

@@ -76,15 +76,21 @@ fn is_near(actual: F64, expected: F64, terms: [F64]) -> Bool {
   (actual - expected).abs() <= 1e-11 * total(terms.map(term => term.abs())) / F64(terms.size)
 }
 
-// The textbook's mean of these terms, and its standard error from these residuals.
-fn expect_mean(mean: Mean, terms: [F64], residual_of: fn(Int, F64) -> F64, has_error: Bool) {
-  size = F64(terms.size)
-  value = total(terms) / size
+// The textbook's standard error from these residuals.
+fn error_of(residuals: [F64]) -> F64 {
+  size = F64(residuals.size)
+  (total(residuals.map(residual => residual * residual)) / (size - 1.0) / size).sqrt()
+}
+
+// The textbook's mean of these terms. It has an error if there's a least one, and that's the larger
+// of it and the textbook's.
+fn expect_mean(mean: Mean, terms: [F64], residual_of: fn(Int, F64) -> F64, least_error: F64?) {
+  value = total(terms) / F64(terms.size)
   expect is_near(mean.value, value, terms)
-  expect (mean.standard_error is not none) == has_error
-  if mean.standard_error is some(error) {
-    squares = List.filled_by(terms.size, at => residual_of(at, value).powi(2))
-    expect is_near(error, (total(squares) / (size - 1.0) / size).sqrt(), terms)
+  expect (mean.standard_error is none) == (least_error is none)
+  if mean.standard_error is some(error) and least_error is some(least) {
+    own = error_of(List.filled_by(terms.size, at => residual_of(at, value)))
+    expect if own >= least { is_near(error, own, terms) } else { is_near(error, least, [least]) }
   }
 }
 
@@ -102,19 +108,32 @@ fn expect_estimate(estimate: Estimate, visits: [Visit]) {
 
   // At a tie, rounding decides.
   is_tied = is_near(by_spread / 2.0, 1.0, [1.0]) or is_near(by_spread / by_unseen, 1.0, [1.0])
-  has_error = if is_tied {
+  has_evidence = if is_tied {
     estimate.normalized.standard_error is not none
   } else {
     2.0 < by_spread < by_unseen
   }
 
-  expect_mean(estimate.logged, rewards, (at, mean) => rewards[at] - mean, visits.size >= 2)
-  expect_mean(estimate.reweighted, terms, (at, mean) => terms[at] - mean, has_error)
+  are_alike = rewards.min() == rewards.max()
+  logged_error = error_of(rewards.map(reward => reward - total(rewards) / size))
+  least_error: F64? = if has_evidence and not are_alike {
+    logged_error * (size / min(by_spread, by_unseen)).sqrt()
+  } else {
+    none
+  }
+
+  expect_mean(
+    estimate.logged,
+    rewards,
+    (at, mean) => rewards[at] - mean,
+    if are_alike { none } else { 0.0 },
+  )
+  expect_mean(estimate.reweighted, terms, (at, mean) => terms[at] - mean, least_error)
   expect_mean(
     estimate.normalized,
     terms.map(term => term / mean_weight),
     (at, mean) => weights[at] * (rewards[at] - mean) / mean_weight,
-    has_error,
+    least_error,
   )
 
   evidence = estimate.evidence
