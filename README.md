@@ -168,8 +168,18 @@ They don't show that `big` and `math` round correctly.
   compared with a plain model, on ledgers that mix loggers, slots, rewards and policies. In a
   simulation with plenty of receipts, the truth is within two standard errors about 95 times in 100.
 - That a log which is too small doesn't look sure of itself. No one receipt moves `normalized` by
-  over four standard errors, and a tiny floor on your policy adds no evidence. In simulated logs
-  with only a few of the receipts that matter, up to 14 in 100 still miss by over five errors.
+  over four standard errors, and a tiny floor on your policy adds no evidence.
+- How often an estimate misses the truth by over five standard errors, in simulated logs that show b
+  1 time in 100, when the policy favors b. These are examples, and other logs can do worse.
+
+  | Visits in a log | Rewards of a and b | Logs in 100 that miss |
+  |-|-|-|
+  | 30 to 1,000 | 0.2 and 0.5, each with noise of up to ± 0.5 | At most 1 |
+  | 1,000 | Clicks at 3% and 5%, 1% and 2%, or 5% and 1% | At most 1 |
+  | 1,000 | Clicks at 3% and 30% | About 3 |
+  | 1,000 | Clicks at 1% and 20% | About 9 |
+  | 1,000 | Clicks at 0.2% and 10% | About 22 |
+
 - That a list of 1,500 is drawn, read back and evaluated without a long wait.
 - That your function is asked about each request once, in order.
 - That bits become lists at the right rates. For small policies, every ticket is tried, and each

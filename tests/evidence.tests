@@ -64,8 +64,7 @@ test "from a log too small to a large one, a standard error is seldom far too sm
     }
   }
 
-  // An error that rests on two or three receipts is rough, so some misses are due.
-  expect misses <= 20 and given >= least_given
+  expect misses <= 1 and given >= least_given
 }
 
 fn is_far_off(mean: Mean, truth: F64) -> Bool {
@@ -101,7 +100,15 @@ fn tally_click_logs(usual_rate: F64, rare_rate: F64) -> (Int, Int) {
 
 test "at low click rates that are alike, a standard error is seldom far too small" {
   set_time_limit(120s)
-  (usual_rate, rare_rate) = each((0.03, 0.05), (0.01, 0.02))
+  (usual_rate, rare_rate) = each((0.03, 0.05), (0.01, 0.02), (0.05, 0.01))
   (given, misses) = tally_click_logs(usual_rate, rare_rate)
   expect misses <= 3 and given >= 270
+}
+
+// README.md gives these figures as the limit of going by how the logger's rewards vary.
+test "a standard error is more often too small for a rare action that's clicked far more" {
+  set_time_limit(120s)
+  (usual_rate, rare_rate, misses_in_100) = each((0.03, 0.3, 3), (0.01, 0.2, 9), (0.002, 0.1, 22))
+  (_, misses) = tally_click_logs(usual_rate, rare_rate)
+  expect misses.ceil_div(3) == misses_in_100
 }
