@@ -9,9 +9,6 @@
   they add up. So a reward has an id of its own, by which a repeat is known.
 - **What is a receipt with no reward worth?** Here it's 0, as for a view with no click. Leaving
   those receipts out would make every policy look better than it is.
-- **Should a request's JSON be strict?** Here a missing field takes its default, and `json.decode`
-  skips an unknown one. So an action with `"excluded": true`, for `is_excluded`, can be drawn.
-  Requiring the field would catch that, but would refuse JSON that leaves out its defaults.
 
 ## Rules that must always hold
 1. The chance on a receipt is exactly the chance that the draw had, after floors and exclusions.
@@ -31,6 +28,8 @@
   receipt, even if other receipts are unsupported.
 - A draw fails with `BitsNotRandom` if 128 tries in a row are unusable. That prevents a hang, and
   doesn't test the bits: all zeros always give a list, and all ones sometimes do.
+- A request's JSON keeps its defaults, so `is_excluded` may be left out. A misspelled field is only
+  refused by `json.decode_strict`, which has to work on requests, policies and receipts.
 - A reward's id is unique in the whole ledger, so one reward can't be credited to two receipts.
 - A reward may be negative. It's refused if it isn't finite, or if its receipt hasn't been added
   yet.

@@ -33,7 +33,7 @@ fn main() {
 
   // Later: how would it have gone if we'd always shown blue?
   var ledger = Ledger()
-  for line in log { ledger.add_receipt(json.decode<Receipt>(line)) }
+  for line in log { ledger.add_receipt(json.decode_strict<Receipt>(line)) }
   for click in clicks { ledger.add_reward(click) }
   always_blue = Policy { actions: [Action { id: "blue", score: 1 }], floor: Floor(0, 1) }
   match odds.evaluate(ledger, _request => always_blue) {
@@ -71,6 +71,11 @@ proportional scores that are negative or whose sum doesn't fit in an Int.
 
 **Show what was drawn.** If you filter the list afterward, or draw again until you like it, the
 receipt's chance is no longer true. Exclude actions before the draw.
+
+**Read requests, policies and receipts with `json.decode_strict`.** A field that's left out takes its
+default, and plain `json.decode` skips one that it doesn't know. So with `"excluded": true`, where
+`is_excluded` was meant, it would let an action be shown that you meant to withhold.
+`json.decode_strict<Request>(text)` refuses that, and its error names the field.
 
 Receipts and rewards can be saved with `json` or `bytes`. A receipt isn't read back unless its
 chance agrees with its policy and its list. That isn't a checksum or a signature: it misses damage
@@ -184,6 +189,7 @@ They don't show that `big` and `math` round correctly.
 - That your function is asked about each request once, in order.
 - That bits become lists at the right rates. For small policies, every ticket is tried, and each
   list comes up exactly as often as its receipt says. Longer lists are sampled.
+- That `json.decode_strict` refuses a misspelled field in a request, a policy or a receipt.
 - That saved receipts read back, that fractions are in lowest terms, and which error a ledger gives.
 
 That reducing a fraction leaves no remainder, and that a weight isn't negative, are checked on every

@@ -1,4 +1,5 @@
 // What a policy would do in one situation, and the exact chance that it gives each list.
+import json { Json }
 import ./chance { Chance, product_is_exact }
 import ./floor { Floor }
 import ./lottery { Lottery, Rule, some_score_has_merit, tickets_due, tickets_in_all }
@@ -8,7 +9,7 @@ pub data Action { id: Text, score: Int, is_excluded: Bool = false }
 
 // A list is drawn one position at a time. At each, the floor and the rule apply afresh to the
 // eligible actions that aren't in the list yet.
-pub data Policy { actions: List<Action>, floor: Floor, rule: Rule = :best }
+pub data Policy is Json { actions: List<Action>, floor: Floor, rule: Rule = :best }
 
 pub type PolicyError =
   | duplicate_action(Text)

@@ -39,7 +39,9 @@ fn main() -> u8 {
     "write and read JSON",
     count,
     () => for _, receipt in ledger.receipts {
-      if json.decode<Receipt>(json.encode(receipt)) != receipt { panic("a receipt reads back") }
+      if json.decode_strict<Receipt>(json.encode(receipt)) != receipt {
+        panic("a receipt reads back")
+      }
     },
   )
 

@@ -84,7 +84,7 @@ fn report(title: Str, ledger: Ledger, policy_for: fn(Request) -> Policy) {
 fn main() {
   (lines, clicks) = run_site()
   var ledger = Ledger()
-  for line in lines { ledger.add_receipt(json.decode<Receipt>(line)) }
+  for line in lines { ledger.add_receipt(json.decode_strict<Receipt>(line)) }
 
   // The queue of clicks was delivered twice.
   for click in clicks + clicks { ledger.add_reward(click) }

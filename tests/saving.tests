@@ -16,7 +16,7 @@ const saved = `{"request":{"id":"r1","policy":{"actions":[`
 test "a saved receipt is read, and written back the same" {
   receipt = json.decode<Receipt>(saved)
   expect receipt.shown == ["b", "a"] and receipt.chance == Chance(9, 10)
-  expect json.encode(receipt) == saved
+  expect json.encode(receipt) == saved and json.decode_strict<Receipt>(saved) == receipt
 }
 
 test "every receipt reads back as it was" (sketch: Sketch, seed: Int) {
@@ -24,6 +24,7 @@ test "every receipt reads back as it was" (sketch: Sketch, seed: Int) {
   for slots in 1..=sketch.eligible() {
     receipt = odds.draw(Request { id: "r", policy: sketch.policy(), slots }, () => rng.next())
     expect json.decode<Receipt>(json.encode(receipt)) == receipt
+    expect json.decode_strict<Receipt>(json.encode(receipt)) == receipt
     expect bytes.try_decode<Receipt>(bytes.encode(receipt)) == receipt
   }
 }
@@ -34,6 +35,7 @@ test "a receipt of any length reads back, whatever its texts" (id: Text, context
   for slots in 1..=9 {
     receipt = odds.draw(Request { id, policy, slots, context }, () => rng.next())
     expect json.decode<Receipt>(json.encode(receipt)) == receipt
+    expect json.decode_strict<Receipt>(json.encode(receipt)) == receipt
     expect bytes.try_decode<Receipt>(bytes.encode(receipt)) == receipt
   }
 }
@@ -54,6 +56,46 @@ test "a receipt that couldn't have been issued isn't read" {
   )
 
   expect json.decode<Receipt>(saved.replace(sound, damaged)) fails json.Error { .. }
+  expect json.decode_strict<Receipt>(saved.replace(sound, damaged)) fails json.Error { .. }
+}
+
+// Its best action is meant to be withheld, by a field of this name.
+fn policy_json(field: Str) -> Text {
+  `{"actions":[{"id":"a","score":9,"`
+    + field
+    + `":true},{"id":"b","score":1}],`
+    + `"floor":{"numerator":0,"denominator":1}}`
+}
+
+fn request_json(field: Str) -> Text { `{"id":"r","policy":` + policy_json(field) + "}" }
+
+test "a strict read refuses a misspelled exclusion, and names it" {
+  expect json.decode_strict<Request>(request_json("excluded")) fails json.Error {
+    path: "policy.actions[0].excluded",
+    ..,
+  }
+
+  expect json.decode_strict<Policy>(policy_json("excluded")) fails json.Error {
+    path: "actions[0].excluded",
+    ..,
+  }
+
+  // The receipt is sound but for that field.
+  misspelled = saved.replace(`"score":5,"is_excluded":false`, `"score":5,"excluded":true`)
+  expect json.decode_strict<Receipt>(misspelled) fails json.Error {
+    path: "request.policy.actions[0].excluded",
+    ..,
+  }
+}
+
+test "a strict read keeps the defaults, and withholds an excluded action" (seed: Int) {
+  request = json.decode_strict<Request>(request_json("is_excluded"))
+  expect request.policy == json.decode_strict<Policy>(policy_json("is_excluded"))
+  expect request.slots == 1 and request.context == "" and request.policy.rule == :best
+
+  var rng = random.new(seed)
+  receipt = odds.draw(request, () => rng.next())
+  expect receipt.shown == ["b"] and "{receipt.chance}" == "1/1"
 }
 
 test "a chance with thousands of digits reads back" {
