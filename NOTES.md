@@ -1,15 +1,5 @@
 # Notes
 
-## Open questions about the spec
-- **What does a floor do?** Here every eligible action gets the floor first, and the scores share
-  out what's left. The other reading lifts only the actions that would fall below the floor.
-- **What do scores mean?** The spec doesn't say, so a policy chooses: the best score wins, or the
-  chances are proportional to the scores. Scores are whole numbers, so the fractions stay exact.
-- **Can a receipt earn several rewards?** Here it can, as when two items of a list are clicked, and
-  they add up. So a reward has an id of its own, by which a repeat is known.
-- **What is a receipt with no reward worth?** Here it's 0, as for a view with no click. Leaving
-  those receipts out would make every policy look better than it is.
-
 ## Rules that must always hold
 1. The chance on a receipt is exactly the chance that the draw had, after floors and exclusions.
 2. An excluded action is never shown, and no action is shown twice in one list.
@@ -22,6 +12,10 @@
 8. A standard error is never 0 just because the few receipts that matter happened to earn the same.
 
 ## Other rules
+- The floor comes first: every eligible action gets it, and the scores share out the rest.
+- Scores are whole numbers, under one of two rules: the best wins, or chances are proportional.
+- A receipt may earn several rewards, which add up. A repeat is known by the reward's own id.
+- A receipt with no reward counts as 0, and is never left out.
 - If every proportional score that's left is 0, those actions share evenly.
 - A list is never cut short, and a floor is never lowered to fit. The policy is refused instead.
 - If `evaluate` is given a policy that `draw` would refuse, it fails and names the first such
