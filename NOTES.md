@@ -1,15 +1,30 @@
 # Notes
 
+## Open questions
+- When lists differ in length, does a receipt's effect on a total include its effect on the shares?
+  The ticket's case 3 gives no errors. We take it that it does: a draw might have had another
+  length, and only then does the logger, tried on its own log, get `logged`'s error. The other
+  reading holds the shares fixed. It gives the same values, and the same errors if all lists are as
+  long.
+
 ## Rules that must always hold
 1. The chance on a receipt is exactly the chance that the draw had, after floors and exclusions.
 2. An excluded action is never shown, and no action is shown twice in one list.
 3. No eligible action's chance is below the floor. A floor that can't be met is refused.
-4. Each reward counts once, and only for its own receipt, however often either is delivered.
+4. Each reward counts once, and only for its own receipt, however often either is delivered. By
+   position, it counts just where that receipt showed its action.
 5. A policy that might show something that the logger never could is flagged, and gets no estimate.
+   Both evaluations give the same gaps.
 6. Any other policy's reweighted estimate is right on average, over all the ways the draws could go,
-   with `:no_evidence` counted as 0.
-7. No estimate claims to be more precise than the logger's own mean would be on as few draws.
+   with `:no_evidence` counted as 0. By position, that holds for the total if what an action earns
+   depends only on the request, the action and its position.
+7. No estimate claims to be more precise than the logger's own mean would be on as few draws. For
+   a total by position, that means at least `logged`'s error, and at least the root of the summed
+   squares of share × error over the positions that have one.
 8. A standard error is never 0 just because the few receipts that matter happened to earn the same.
+9. A reward in a ledger names no action, or one that its receipt shows.
+10. A position's weight is right to one part in a billion, and is never sampled.
+11. With one slot in every request, both evaluations agree, apart from rounding.
 
 ## Other rules
 - The floor comes first: every eligible action gets it, and the scores share out the rest.
@@ -27,6 +42,8 @@
 - A reward's id is unique in the whole ledger, so one reward can't be credited to two receipts.
 - A reward may be negative. It's refused if it isn't finite, or if its receipt hasn't been added
   yet.
+- A reward that reuses an id with another action is a conflict, even if its receipt doesn't show
+  that action. Naming none differs from naming any, even with one slot.
 - Thin evidence still gets an estimate, and no answer of its own. Its standard error may be raised or
   withheld, but its value is left alone.
 - An estimate has no standard error if its `effective_size` is under 2.
@@ -37,3 +54,10 @@
   and if that lowers it, the estimate has no standard error.
 - A weight too small for an F64 counts as 0, so if they all are, the answer is `:no_evidence`.
 - If a weight, a sum or a figure is too large for an F64, there's no estimate, and `evaluate` fails.
+- By position, those rules apply to each position's own weights and rewards. So a position has no
+  errors if every receipt earned the same there, but that alone doesn't withhold the totals' errors.
+  They're withheld if its weights are too little for an error, whether or not its rewards vary.
+- By position, an unnamed reward on a receipt with several slots fails even if its value is 0. The
+  first is the first that was added, and it's reported before any policy is asked for.
+- After that, the first receipt that's too costly or whose policy is refused is reported. If one
+  receipt is both, its policy is refused.
