@@ -5,7 +5,13 @@ import ./receipt { Receipt }
 
 // Something that followed from a draw, such as a click or a sale. A receipt may earn several, which
 // add up. If it can earn only one, the receipt's id will do for both ids.
-pub data Reward is Json, Bytes { id: Text, receipt_id: Text, value: F64 }
+pub data Reward is Json, Bytes {
+  id: Text,
+  receipt_id: Text,
+  value: F64,
+  // The id of the action that earned it, which its receipt has to show.
+  action: Text? = none,
+}
 
 pub proof fn a_reward_reads_back(reward: Reward) {
   claim identical(bytes.try_decode<Reward>(bytes.encode(reward)), some(reward))
@@ -20,6 +26,7 @@ pub type LedgerError =
   | conflicting_reward(Text)
   | unknown_receipt(Text)
   | reward_not_finite(Text)
+  | action_not_shown(Text)
 
 pub LedgerError is Shown {
   fn text(self) -> Text {
@@ -28,6 +35,7 @@ pub LedgerError is Shown {
       :conflicting_reward(id) => "a different reward already has the id {id}"
       :unknown_receipt(id) => "no receipt has the id {id}"
       :reward_not_finite(id) => "the value of the reward {id} isn't a finite number"
+      :action_not_shown(id) => "the reward {id} names an action that its receipt doesn't show"
     }
   }
 }
@@ -41,6 +49,13 @@ pub type Ledger {
   claim every id, reward in @rewards { reward.id == id }
   claim every _, reward in @rewards {
     @receipts.has(reward.receipt_id) and reward.value.is_finite()
+  }
+
+  // No reward is credited to an action that its visitor never saw.
+  claim every _, reward in @rewards {
+    if reward.action is some(action) {
+      @receipts.get(reward.receipt_id) is some(receipt) and receipt.shown.has(action)
+    }
   }
 
   // Nothing is ever dropped or replaced, or a later repeat would count again.
@@ -85,7 +100,8 @@ pub fn Ledger.add_reward(edit self, reward: Reward) fails LedgerError {
 
   claim succeeds
     == (reward.value.is_finite()
-      and @receipts.has(reward.receipt_id)
+      and @receipts.get(reward.receipt_id) is some(earner)
+      and (reward.action is not some(named) or earner.shown.has(named))
       and (known is none or known == reward))
   claim identical(@receipts, old @receipts)
   claim if fails or known is not none { identical(self, old self) }
@@ -110,7 +126,11 @@ pub fn Ledger.add_reward(edit self, reward: Reward) fails LedgerError {
     return
   }
 
-  if not @receipts.has(reward.receipt_id) { fail :unknown_receipt(reward.receipt_id) }
+  receipt = @receipts.get(reward.receipt_id) else fail :unknown_receipt(reward.receipt_id)
+  if reward.action is some(action) and not receipt.shown.has(action) {
+    fail :action_not_shown(reward.id)
+  }
+
   @rewards[reward.id] = reward
 
   // It goes after all the others, so each receipt's earlier values keep their places.

@@ -43,6 +43,32 @@ test refusal {
   "sale", "r1", 0.0 / 0.0      => "the value of the reward sale isn't a finite number"
 }
 
+test "a reward may name an action that its own receipt shows, and no other" {
+  actions = [
+    Action { id: "a", score: 3 },
+    Action { id: "b", score: 2 },
+    Action { id: "c", score: 1 },
+  ]
+  policy = Policy { actions, floor: Floor(0, 1) }
+  var ledger = Ledger()
+  ledger.add_receipt(draw(Request { id: "r", policy, slots: 2 }, () => 0))
+  ledger.add_receipt(receipt_for("another", "c"))
+  before = copy ledger
+  click = Reward { id: "w", receipt_id: "r", value: 1.0, action: "c" }
+  expect ledger.add_reward(click) fails LedgerError.action_not_shown("w")
+  expect ledger == before
+  expect "{LedgerError.action_not_shown("w")}"
+    == "the reward w names an action that its receipt doesn't show"
+
+  ledger.add_reward(Reward { ..click, action: "a" })
+  others: List<Text?> = ["b", "c", none]
+  for action in others {
+    expect ledger.add_reward(Reward { ..click, action }) fails LedgerError.conflicting_reward("w")
+  }
+
+  expect ledger.rewards.values() == [Reward { ..click, action: "a" }]
+}
+
 test "two draws can't share an id" {
   var ledger = ledger_with_click()
   expect ledger.add_receipt(receipt_for("r1", "b")) fails LedgerError.conflicting_receipt("r1")
@@ -53,11 +79,17 @@ test "two draws can't share an id" {
 test "a reward is saved as JSON" {
   reward = Reward { id: "sale", receipt_id: "r1", value: 2.5 }
   expect json.encode(reward) == `{"id":"sale","receipt_id":"r1","value":2.5}`
+  expect json.encode(Reward { ..reward, action: "a" })
+    == `{"id":"sale","receipt_id":"r1","value":2.5,"action":"a"}`
 }
 
 // With so few ids, repeats and conflicts are common.
 type Name = x | y | z
-type Delivery = receipt(Name, is_altered: Bool) | reward(Name, receipt: Name, is_altered: Bool)
+type ActionName = a | b
+
+type Delivery =
+  | receipt(Name, is_altered: Bool)
+  | reward(Name, receipt: Name, is_altered: Bool, action: ActionName?)
 
 test "any run of deliveries leaves what two plain lists would hold" (deliveries: List<Delivery>) {
   var ledger = Ledger(), receipts = List<Receipt>(), rewards = List<Reward>()
@@ -72,13 +104,17 @@ test "any run of deliveries leaves what two plain lists would hold" (deliveries:
           receipts.push_unique(receipt)
         }
       }
-      :reward(name, earner, is_altered) => {
+      :reward(name, earner, is_altered, named) => {
         value = F64(Int(name)) + if is_altered { 0.5 } else { 0.0 }
-        reward = Reward { id: name.name, receipt_id: earner.name, value }
+        var reward = Reward { id: name.name, receipt_id: earner.name, value }
+        if named is some(action) { reward.action = action.name }
         if rewards.any(kept => kept.id == reward.id and kept != reward) {
           expect ledger.add_reward(reward) fails LedgerError.conflicting_reward(reward.id)
         } else if not receipts.any(kept => kept.request.id == earner.name) {
           expect ledger.add_reward(reward) fails LedgerError.unknown_receipt(earner.name)
+        } else if named is some(action)
+            and not receipts.has(receipt_for(earner.name, action.name)) {
+          expect ledger.add_reward(reward) fails LedgerError.action_not_shown(reward.id)
         } else {
           ledger.add_reward(reward)
           rewards.push_unique(reward)

@@ -115,6 +115,14 @@ test "a saved reward is read, from JSON or from bytes" {
   expect bytes.try_decode<Reward>(saved_bytes) == reward
 }
 
+test "a reward that was saved before they could name an action names none" {
+  reward = Reward { id: "old", receipt_id: "r", value: 1.0, action: none }
+  expect json.decode_strict<Reward>(`{"id":"old","receipt_id":"r","value":1.0}`) == reward
+  saved_bytes =
+    codec.from_hex("83d85d9491d2de436f6c64e2000000000000f03f4172") else panic("it's hex")
+  expect bytes.try_decode<Reward>(saved_bytes) == reward
+}
+
 test "a reward whose value is lost isn't read as 0" {
   value = each("", `,"value":null`, `,"value":1e999`)
   expect json.decode<Reward>(`{"id":"sale","receipt_id":"r1"` + value + "}") fails json.Error { .. }
@@ -130,9 +138,16 @@ fn expect_to_read_back(reward: Reward) {
   }
 }
 
-test "every reward that a ledger could hold reads back" (id: Text, receipt_id: Text, bits: u64) {
+test "every reward that a ledger could hold reads back" (
+  id: Text,
+  receipt_id: Text,
+  bits: u64,
+  action: Text?,
+) {
   value = F64.from_bits(bits)
-  if value.is_finite() { expect_to_read_back(Reward { id, receipt_id, value }) }
+  if value.is_finite() {
+    expect_to_read_back(Reward { id, receipt_id, value, action })
+  }
 }
 
 test "a reward reads back at the edges of a float" {
