@@ -49,6 +49,20 @@ pub fn chance(policy: Policy, list: [Text]) -> Fraction {
   product
 }
 
+// The chance of this action at this position, by trying every way to fill those before it.
+pub fn chance_in_place(policy: Policy, id: Str, position: Int, earlier: [Text] = []) -> F64 {
+  if earlier.size == position { return next_chance(policy, earlier, id).float() }
+  var sum = 0.0
+  for action in policy.actions {
+    step = next_chance(policy, earlier, action.id).float()
+    if step > 0.0 {
+      sum += step * chance_in_place(policy, id, position, earlier + [action.id])
+    }
+  }
+
+  sum
+}
+
 // For a list that's too long for a Fraction.
 pub fn is_chance_of(stated: Chance, policy: Policy, list: [Text]) -> Bool {
   var left = copy stated.numerator, right = copy stated.denominator
