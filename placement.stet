@@ -6,16 +6,37 @@
 import ./floor { Floor }
 import ./policy { Pool }
 
+pub const max_slots = 12
+pub const max_sets = 100_000
+
+// Whether it would take too long to work out this pool's chances for a list of this size.
+pub fn is_too_costly(pool: Pool, slots: Int) -> Bool {
+  if slots > max_slots { return true }
+  if pool.rule == :best { return false }
+  var sets: i128 = 0, of_this_size: i128 = 1
+  for size in 0..slots {
+    sets += of_this_size
+    if sets > max_sets { return true }
+    of_this_size = of_this_size * (pool.actions.size - size) / (size + 1)
+  }
+
+  false
+}
+
 // Returns the chance of each of the list's ids being drawn at the position that it has there.
 pub fn chances_in_place(pool: Pool, list: [Text]) -> List<F64> {
-  require pool.rule == :best
   claim result.size == list.size
 
-  scores = pool.actions.map(action => action.score)
-  List.filled_by(list.size, position => {
-    action = pool.actions.first_where(action => action.id == list[position]) else return 0.0
-    chance_if_best_wins(scores, pool.floor, action.score, position)
-  })
+  // With the scores sorted, the order of a policy's actions can't change how a chance is rounded.
+  scores = pool.actions.map(action => action.score).sorted()
+  wanted = list.map(id => pool.actions.first_where(action => action.id == id)?.score)
+  match pool.rule {
+    :best => List.filled_by(list.size, position => {
+      score = wanted[position] else return 0.0
+      chance_if_best_wins(scores, pool.floor, score, position)
+    })
+    :proportional => chances_if_proportional(scores, pool.floor, wanted)
+  }
 }
 
 // The actions that are left, by how they compare with one of them. `tied` counts that one too.
@@ -64,12 +85,65 @@ fn Field.chance_for_tied(self, split: Split) -> F64 {
   if @better > 0 { split.floor } else { split.floor + split.spare / F64(@tied) }
 }
 
-// At one position, the chance that each action gets as its floor, and what the rule shares out.
-data Split { floor: F64, spare: F64 }
+// The lists that start with one set of actions, in any order.
+data Start { chance: F64, scores_left: Int }
+
+fn chances_if_proportional(scores: [Int], floor: Floor, wanted: [Int?]) -> List<F64> {
+  claim result.size == wanted.size
+
+  // A key has the indexes of the scores that have been drawn, in rising order.
+  var starts = Map.of_pairs([(List<Size>(), Start { chance: 1.0, scores_left: scores.sum() })])
+  var chances = List<F64>()
+  for position, score in wanted {
+    split = Split(floor, scores.size - position)
+    var total = 0.0
+    if score is some(own) and scores.find(own) is some(index) {
+      for drawn, start in starts {
+        if not drawn.has(index) { total += start.chance_then(own, split) }
+      }
+    }
+
+    chances.push(total)
+    if position + 1 < wanted.size { starts = one_longer(starts, scores, split) }
+  }
+
+  chances
+}
+
+fn one_longer(
+  starts: Map<List<Size>, Start>,
+  scores: [Int],
+  split: Split,
+) -> Map<List<Size>, Start> {
+  var longer = Map<List<Size>, Start>(), key = List<Size>()
+  for drawn, start in starts {
+    for index, score in scores {
+      if drawn.has(index) { continue }
+      key.clear()
+      key.extend(drawn)
+      key.insert(drawn.count(other => other < index), index)
+      scores_left = start.scores_left.checked_sub(score) else panic("a score is part of the sum")
+      edit next = longer.get_or_insert(key, Start { chance: 0.0, scores_left })
+      next.chance += start.chance_then(score, split)
+    }
+  }
+
+  longer
+}
+
+// Returns the chance of this start, followed by an action that has this score.
+fn Start.chance_then(self, score: Int, split: Split) -> F64 {
+  part = if @scores_left == 0 { 1.0 / split.actions } else { F64(score) / F64(@scores_left) }
+  @chance * (split.floor + split.spare * part)
+}
+
+// At one position, how many actions are left, the floor of each, and what the rule shares out.
+data Split { actions: F64, floor: F64, spare: F64 }
 
 fn Split.new(floor: Floor, actions: Int) -> Split {
   spare = floor.denominator - i128(actions) * floor.numerator
   Split {
+    actions: F64(actions),
     floor: F64(floor.numerator) / F64(floor.denominator),
     spare: F64(spare) / F64(floor.denominator),
   }
