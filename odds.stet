@@ -15,7 +15,9 @@ import ./floor
 import ./ledger
 import ./lottery
 import ./policy
+import ./positions
 import ./receipt
+import ./totals
 
 pub type Action = policy.Action
 pub type BitsNotRandom = bits.BitsNotRandom
@@ -31,6 +33,10 @@ pub type LedgerError = ledger.LedgerError
 pub type Mean = estimate.Mean
 pub type Policy = policy.Policy
 pub type PolicyError = policy.PolicyError
+pub type Position = totals.Position
+pub type PositionError = positions.PositionError
+pub type PositionEstimate = totals.PositionEstimate
+pub type PositionEvaluation = positions.PositionEvaluation
 pub type Receipt = receipt.Receipt
 pub type Request = receipt.Request
 pub type Reward = ledger.Reward
@@ -79,4 +85,15 @@ pub fn evaluate<E>(log: Ledger, policy_for: fn(Request) -> Policy fails E) -> Ev
   }
 
   evaluation.evaluate(log, policy_for)
+}
+
+// Estimates the same as `evaluate`, but matches each position of a list by itself, so it needs far
+// fewer receipts. It's biased if what an action earns depends on the others in its list.
+//
+// Each reward has to name its action, unless its receipt has one slot.
+pub fn evaluate_by_position<E>(
+  log: Ledger,
+  policy_for: fn(Request) -> Policy fails E,
+) -> PositionEvaluation fails EvaluationError | PositionError | E {
+  positions.evaluate(log, policy_for)
 }

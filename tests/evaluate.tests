@@ -1,20 +1,9 @@
-import json
-import odds {
-  Action, Estimate, EvaluationError, Floor, Gap, Ledger, Mean, Policy, Receipt, Request, Reward,
-}
+import odds { Action, Estimate, EvaluationError, Floor, Gap, Ledger, Mean, Policy, Request, Reward }
 import random
+import ./helpers { receipt_of, rounded }
 import ./model { Sketch, all_lists, names, scored }
 
 const no_floor = Floor(0, 1)
-
-// The receipt that a draw of this list would have had.
-fn receipt_of(id: Str, policy: Policy, list: List<Text>) -> Receipt {
-  request = json.encode(Request { id, policy, slots: list.size })
-  chance = policy.chance_of(list)
-  json.decode<Receipt>(
-    "\{\"request\":{request},\"shown\":{json.encode(list)},\"chance\":\"{chance}\"}"
-  )
-}
 
 fn ledger_of(logger: Policy, draws: [(Str, F64)]) -> Ledger {
   var ledger = Ledger()
@@ -160,11 +149,6 @@ fn always_b() -> Policy {
 fn banner_ledger(b_rewards: [F64]) -> Ledger {
   a_draws = List.filled_by(300 - b_rewards.size, n => ("a", if n < 30 { 1.0 } else { 0.0 }))
   ledger_of(seldom_b(), a_draws + b_rewards.map(reward => ("b", reward)))
-}
-
-fn rounded(mean: Mean) -> Text {
-  error = mean.standard_error else return mean.value.to_fixed(6)
-  "{mean.value.to_fixed(6)} ± {error.to_fixed(6)}"
 }
 
 test "three visits without a click don't pass for certainty" {

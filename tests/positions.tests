@@ -1,0 +1,243 @@
+import json
+import odds {
+  Action, Estimate, EvaluationError, Floor, Gap, Ledger, Policy, PositionError, PositionEstimate,
+  Request, Reward, Rule,
+}
+import random
+import ./helpers { receipt_of, rounded }
+import ./model { scored }
+
+const no_floor = Floor(0, 1)
+
+fn usual() -> Policy { scored([3, 2, 1], Floor(1, 10)) }
+
+fn pair(first: Str, second: Str) -> Policy {
+  Policy {
+    actions: [Action { id: first, score: 2 }, Action { id: second, score: 1 }],
+    floor: no_floor,
+  }
+}
+
+// Adds this many receipts, each with a click on each of these actions.
+fn add_visits(
+  edit ledger: Ledger,
+  count: Int,
+  list: [Text],
+  clicked: [Text] = [],
+  logger: Policy = usual(),
+) {
+  for _ in 0..count {
+    receipt_id = "r{ledger.receipts.size}"
+    ledger.add_receipt(receipt_of(receipt_id, logger, list))
+    for action in clicked {
+      ledger.add_reward(Reward { id: "{receipt_id}/{action}", receipt_id, value: 1.0, action })
+    }
+  }
+}
+
+fn one_visit(list: [Text], clicked: [Text] = [], logger: Policy = usual()) -> Ledger {
+  var ledger = Ledger()
+  add_visits(edit ledger, 1, list, clicked, logger)
+  ledger
+}
+
+// Each list comes up exactly as often as the logger draws it.
+fn the_log() -> Ledger {
+  var ledger = Ledger()
+  add_visits(edit ledger, 10, ["a", "b"], ["a", "b"])
+  add_visits(edit ledger, 10, ["a", "b"], ["a"])
+  add_visits(edit ledger, 2, ["a", "b"], ["b"])
+  add_visits(edit ledger, 50, ["a", "b"])
+  add_visits(edit ledger, 8, ["a", "c"])
+  add_visits(edit ledger, 9, ["b", "a"])
+  add_visits(edit ledger, 1, ["b", "c"])
+  add_visits(edit ledger, 3, ["c", "a"], ["c"])
+  add_visits(edit ledger, 6, ["c", "a"])
+  add_visits(edit ledger, 1, ["c", "b"])
+  ledger
+}
+
+fn estimate_of(ledger: Ledger, target: Policy) -> PositionEstimate {
+  :estimated(estimate) =
+    odds.evaluate_by_position(ledger, _ => target) else panic("there's no estimate")
+  estimate
+}
+
+fn at(whole: PositionEstimate, position: Size) -> Estimate {
+  :estimated(estimate) = whole.positions[position] else panic("the position has no evidence")
+  estimate
+}
+
+fn means(estimate: Estimate) -> Text {
+  [estimate.reweighted, estimate.normalized, estimate.logged].map(rounded).join(", ")
+}
+
+fn counts(estimate: Estimate) -> Text {
+  evidence = estimate.evidence
+  "{evidence.matching} of {evidence.receipts} match, {evidence.rewarded} rewarded, worth {evidence.effective_size.to_fixed(6)}"
+}
+
+test "a list that matches once as a whole has evidence at each position" {
+  expect odds.evaluate(the_log(), _ => pair("c", "b")) is :estimated(whole)
+    and whole.evidence.matching == 1
+    and means(whole) == "0.000000, 0.000000, 0.350000 ± 0.065713"
+
+  estimate = estimate_of(the_log(), pair("c", "b"))
+  expect estimate.positions.size == 2
+  expect means(at(estimate, 0)) == "0.300000 ± 0.171447, 0.300000 ± 0.145644, 0.230000 ± 0.042295"
+  expect counts(at(estimate, 0)) == "10 of 100 match, 3 rewarded, worth 10.000000"
+  expect means(at(estimate, 1)) == "0.164384 ± 0.044740, 0.164384 ± 0.043597, 0.120000 ± 0.032660"
+  expect counts(at(estimate, 1)) == "73 of 100 match, 12 rewarded, worth 73.000000"
+}
+
+test "a log that's delivered twice counts once" {
+  once = the_log()
+  var twice = the_log()
+  for _, receipt in once.receipts { twice.add_receipt(receipt) }
+  for _, reward in once.rewards { twice.add_reward(reward) }
+  expect estimate_of(twice, pair("c", "b")) == estimate_of(once, pair("c", "b"))
+}
+
+// The log, and 100 receipts of one slot, whose rewards name no action.
+fn mixed_log() -> Ledger {
+  var ledger = the_log()
+  add_visits(edit ledger, 80, ["a"])
+  add_visits(edit ledger, 10, ["b"])
+  add_visits(edit ledger, 10, ["c"])
+  for n in 195..200 {
+    ledger.add_reward(Reward { id: "{n}", receipt_id: "r{n}", value: 1.0 })
+  }
+
+  ledger
+}
+
+test "a position is estimated from just the receipts that have it" {
+  estimate = estimate_of(mixed_log(), pair("c", "b"))
+  first = at(estimate, 0)
+  expect counts(first) == "20 of 200 match, 8 rewarded, worth 20.000000"
+  expect first.reweighted.value == 0.4 and first.normalized.value == 0.4
+  expect at(estimate, 1) == at(estimate_of(the_log(), pair("c", "b")), 1)
+}
+
+test "a position may have no evidence, and the answer has none only if they all have none" {
+  ledger = one_visit(["c", "a"], ["c", "a"])
+  estimate = estimate_of(ledger, pair("c", "b"))
+  expect means(at(estimate, 0)) == "10.000000, 1.000000, 1.000000"
+  expect estimate.positions[1] == :no_evidence
+  expect estimate_of(ledger, pair("b", "a")).positions is [:no_evidence, :estimated(_)]
+  expect odds.evaluate_by_position(ledger, _ => pair("a", "b")) == :no_evidence
+  expect odds.evaluate_by_position(Ledger(), _ => usual()) == :no_evidence
+}
+
+test "an unsupported policy has the gap that whole lists give" {
+  ledger = one_visit(["a", "b"], logger: scored([3, 2, 1], no_floor))
+  gaps: List<Gap> = [Gap { receipt_id: "r0", list: ["b"] }]
+  expect odds.evaluate(ledger, _ => pair("b", "a")) == :unsupported(gaps)
+  expect odds.evaluate_by_position(ledger, _ => pair("b", "a")) == :unsupported(gaps)
+}
+
+test "a proportional policy may be the logger or the one that's tried" {
+  proportional = scored([3, 1, 0], Floor(1, 10), :proportional)
+  as_logger = estimate_of(one_visit(["c", "b"], ["b"], proportional), pair("a", "b"))
+  expect rounded(at(as_logger, 1).reweighted) == "1.687764"
+  as_tried = estimate_of(one_visit(["a", "b"], ["b"]), proportional)
+  expect rounded(at(as_tried, 1).reweighted) == "0.811644"
+}
+
+test "an unnamed reward on several slots counts for whole lists, and fails by position" {
+  var ledger = Ledger()
+  ledger.add_receipt(receipt_of("r", usual(), ["a", "b"]))
+  ledger.add_reward(Reward { id: "w", receipt_id: "r", value: 1.0, action: "a" })
+  ledger.add_reward(json.decode_strict<Reward>(`{"id":"old","receipt_id":"r","value":1.0}`))
+  expect odds.evaluate(ledger, _ => usual()) is :estimated(whole) and whole.logged.value == 2.0
+
+  // These would be estimated, without evidence, unsupported and refused.
+  target = each(usual(), pair("c", "a"), pair("d", "a"), scored([], no_floor))
+  expect odds.evaluate_by_position(ledger, _ => target) fails PositionError.unnamed_reward("old")
+  expect "{PositionError.unnamed_reward("old")}"
+    == "the reward old names no action, and its receipt shows several"
+}
+
+test "the unnamed reward that was added first is named, even if it's 0" {
+  var ledger = Ledger()
+  add_visits(edit ledger, 2, ["a", "b"])
+  ledger.add_reward(Reward { id: "z", receipt_id: "r1", value: 0.0 })
+  ledger.add_reward(Reward { id: "y", receipt_id: "r0", value: 1.0 })
+  expect odds.evaluate_by_position(ledger, _ => usual()) fails PositionError.unnamed_reward("z")
+}
+
+// It has two excluded actions too.
+fn wide(eligible: Size, rule: Rule) -> Policy {
+  actions =
+    List.filled_by(eligible + 2, n => Action { id: "{n}", score: n, is_excluded: n >= eligible })
+  Policy { actions, floor: Floor(1, 1000), rule }
+}
+
+fn add_drawn(edit ledger: Ledger, id: Str, logger: Policy, slots: Int) {
+  var rng = random.new(slots)
+  ledger.add_receipt(odds.draw(Request { id, policy: logger, slots }, () => rng.next()))
+}
+
+fn outcome(logged: Rule, tried: Rule, eligible: Size, slots: Int) -> Text {
+  var ledger = Ledger()
+  add_drawn(edit ledger, "r", wide(eligible, logged), slots)
+  expect odds.evaluate(ledger, _ => wide(eligible, tried)) is :estimated(_)
+  answer = odds.evaluate_by_position(
+    ledger,
+    _ => wide(eligible, tried),
+  ) catch PositionError.too_costly(id) {
+    return "{id} is too costly"
+  }
+
+  :estimated(estimate) = answer else panic("every receipt matches")
+  "{estimate.positions.count(position => position is :estimated(_))} positions"
+}
+
+test outcome {
+  :best, :best, 13, 12         => "12 positions"
+  :best, :best, 13, 13         => "r is too costly"
+  :best, :best, 1000, 12       => "12 positions"
+  :proportional, :best, 446, 3 => "3 positions"
+  :proportional, :best, 447, 3 => "r is too costly"
+  :best, :proportional, 446, 3 => "3 positions"
+  :best, :proportional, 447, 3 => "r is too costly"
+}
+
+test "the first receipt that's too costly is named, even if it and others are unsupported" {
+  var ledger = Ledger()
+  add_drawn(edit ledger, "short", wide(13, :best), 2)
+  add_drawn(edit ledger, "long", wide(13, :best), 13)
+  add_drawn(edit ledger, "longer", wide(14, :best), 14)
+  expect odds.evaluate_by_position(ledger, _ => wide(15, :best)) fails PositionError.too_costly(
+    "long"
+  )
+  expect "{PositionError.too_costly("long")}"
+    == "the receipt long is too costly to evaluate by position: it has over 12 slots, "
+      + "or a proportional policy with over 100,000 sets of earlier actions"
+
+  expect odds.evaluate_by_position(ledger, _ => wide(12, :best)) fails EvaluationError.bad_policy(
+    "long",
+    :too_few_actions(12, 13),
+  )
+}
+
+data UnknownContext {}
+
+test "a policy that fails stops the evaluation" {
+  expect odds.evaluate_by_position(the_log(), request => {
+    if request.context == "" { fail UnknownContext {} }
+    request.policy
+  }) fails UnknownContext {}
+}
+
+test "an overflow at one position is reported" {
+  var ledger = one_visit(["c", "b"])
+  ledger.add_reward(Reward {
+    id: "huge",
+    receipt_id: "r0",
+    value: F64.max_value(),
+    action: each("c", "b"),
+  })
+
+  expect odds.evaluate_by_position(ledger, _ => pair("c", "b")) fails EvaluationError.too_large
+}
