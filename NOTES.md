@@ -2,10 +2,9 @@
 
 ## Open questions
 - When lists differ in length, does a receipt's effect on a total include its effect on the shares?
-  The ticket's case 3 gives no errors. We take it that it does: a draw might have had another
-  length, and only then does the logger, tried on its own log, get `logged`'s error. The other
-  reading holds the shares fixed. It gives the same values, and the same errors if all lists are as
-  long.
+  The ticket's case 3 gives no errors. We take it that it does, since a draw might have had another
+  length, which `logged`'s error allows for too. The other reading holds the shares fixed. It gives
+  the same values, and the same errors if all lists are as long.
 
 ## Rules that must always hold
 1. The chance on a receipt is exactly the chance that the draw had, after floors and exclusions.

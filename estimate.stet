@@ -75,24 +75,11 @@ pub fn summarize(samples: [Sample]) -> Estimate? {
     }
   }
 
-  matching = samples.filter(sample => sample.weight > 0.0)
-  heaviest = (try matching.max_by(sample => sample.weight)).weight
+  Weighing { matching, heaviest, weights, total, effective_size, is_enough } = try weigh(samples)
 
-  // With the heaviest scaled to 1, the sum of the squares can't overflow or vanish.
-  weights = matching.map(sample => sample.weight / heaviest)
-  total = exact_sum(weights)
-  size_by_spread = total * total / math.exact_dot(weights, weights)
-
-  // n draws give a mean to within about 1 / √n, and what's unseen can move it by its whole share.
-  unseen = unseen_share(samples)
-  size_by_unseen = if unseen > 0.0 { 1.0 / (unseen * unseen) } else { F64.infinity() }
-  effective_size = min(size_by_spread, size_by_unseen)
-
-  // A standard error only measures how far the receipts are from their mean. So it can't see lists
-  // that are missing, that one receipt has so much of the weight that it sets the mean, or how
-  // rewards vary if these are all the same.
+  // A standard error can't see how rewards vary if these are all the same.
   rewards_vary = samples.any(sample => sample.reward != samples[0].reward)
-  has_error = rewards_vary and 2.0 <= size_by_spread <= size_by_unseen
+  has_error = rewards_vary and is_enough
   logged = mean(samples.map(sample => sample.reward), rewards_vary)
   reweighted = mean(samples.map(sample => sample.weight * sample.reward), has_error)
   normalized =
@@ -116,6 +103,41 @@ pub fn summarize(samples: [Sample]) -> Estimate? {
   }
 }
 
+// Whether the samples' weights would allow a standard error, however their rewards vary.
+pub fn is_enough_for_error(samples: [Sample]) -> Bool {
+  weigh(samples) is some(weighing) and weighing.is_enough
+}
+
+// The samples that have any weight, those weights as parts of the heaviest, and what they're worth.
+data Weighing {
+  matching: List<Sample>,
+  heaviest: F64,
+  weights: List<F64>,
+  total: F64,
+  effective_size: F64,
+  is_enough: Bool,
+}
+
+fn weigh(samples: [Sample]) -> Weighing? {
+  matching = samples.filter(sample => sample.weight > 0.0)
+  heaviest = (try matching.max_by(sample => sample.weight)).weight
+
+  // With the heaviest scaled to 1, the sum of the squares can't overflow or vanish.
+  weights = matching.map(sample => sample.weight / heaviest)
+  total = exact_sum(weights)
+  size_by_spread = total * total / math.exact_dot(weights, weights)
+
+  // n draws give a mean to within about 1 / √n, and what's unseen can move it by its whole share.
+  unseen = unseen_share(samples)
+  size_by_unseen = if unseen > 0.0 { 1.0 / (unseen * unseen) } else { F64.infinity() }
+  effective_size = min(size_by_spread, size_by_unseen)
+
+  // A standard error only measures how far the receipts are from their mean. So it can't see lists
+  // that are missing, or that one receipt has so much of the weight that it sets the mean.
+  is_enough = 2.0 <= size_by_spread <= size_by_unseen
+  Weighing { matching, heaviest, weights, total, effective_size, is_enough }
+}
+
 // Weights are 1 on average. If theirs is lower than chance explains, then that much of what the
 // policy would show is lists that the logger seldom draws, and that these receipts missed.
 fn unseen_share(samples: [Sample]) -> F64 {
@@ -124,7 +146,7 @@ fn unseen_share(samples: [Sample]) -> F64 {
   if shortfall > 0.0 { shortfall } else { 0.0 }
 }
 
-fn mean(values: [F64], has_error: Bool) -> Mean {
+pub fn mean(values: [F64], has_error: Bool) -> Mean {
   size = F64(values.size)
   value = exact_sum(values) / size
   if not has_error { return Mean { value, standard_error: none } }
@@ -145,7 +167,7 @@ fn weighted_mean(values: [F64], weights: [F64], draws: Size, has_error: Bool) ->
 }
 
 // An error that overflowed may be NaN, and has to stay so.
-fn Mean.with_error_at_least(self, least_error: F64?) -> Mean {
+internal fn Mean.with_error_at_least(self, least_error: F64?) -> Mean {
   if @standard_error is some(error) and least_error is some(least) and error < least {
     return Mean { ..self, standard_error: least }
   }
@@ -154,7 +176,7 @@ fn Mean.with_error_at_least(self, least_error: F64?) -> Mean {
 }
 
 // A pull is how far one draw moves the mean. hypot adds their squares without overflowing.
-fn standard_error(pulls: [F64], draws: Size) -> F64 {
+pub fn standard_error(pulls: [F64], draws: Size) -> F64 {
   var length = 0.0
   for pull in pulls { length = length.hypot(pull) }
   length * (F64(draws) / F64(draws - 1)).sqrt()
@@ -163,9 +185,13 @@ fn standard_error(pulls: [F64], draws: Size) -> F64 {
 internal fn Estimate.is_finite(self) -> Bool {
   claim result == (@reweighted.fits() and @normalized.fits() and @logged.fits())
 
-  [@reweighted, @normalized, @logged].all(each => {
-    each.value.is_finite() and (each.standard_error is not some(error) or error.is_finite())
-  })
+  @reweighted.is_finite() and @normalized.is_finite() and @logged.is_finite()
+}
+
+internal fn Mean.is_finite(self) -> Bool {
+  claim result == @fits()
+
+  @value.is_finite() and (@standard_error is not some(error) or error.is_finite())
 }
 
 spec fn Mean.fits(self) -> Bool {

@@ -32,7 +32,8 @@ pub PositionError is Shown {
 
 pub fn evaluate<E>(ledger: Ledger, policy_for: fn(Request) -> Policy fails E) -> PositionEvaluation
     fails EvaluationError | PositionError | E {
-  earnings = earnings_by_position(ledger)
+  by_position = earnings_by_position(ledger)
+  by_receipt = ledger.earnings()
   var rows = List<Row>(), gaps = List<Gap>()
   for id, receipt in ledger.receipts {
     target = policy_for(receipt.request)
@@ -42,10 +43,10 @@ pub fn evaluate<E>(ledger: Ledger, policy_for: fn(Request) -> Policy fails E) ->
       :gap(list) => gaps.push(Gap { receipt_id: id, list })
       :weights(weights) => {
         samples = List.filled_by(weights.size, at => {
-          Sample { weight: weights[at], reward: sum_of(earnings.get((id, at)) else []) }
+          Sample { weight: weights[at], reward: sum_of(by_position.get((id, at)) else []) }
         })
 
-        rows.push(Row { samples })
+        rows.push(Row { samples, earned: sum_of(by_receipt.get(id) else []) })
       }
     }
   }

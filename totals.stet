@@ -1,8 +1,9 @@
-// Estimates each position of a list by itself.
-import ./estimate { Estimate, Sample, summarize }
+// Estimates each position of a list by itself, and adds the positions up.
+import math { exact_sum }
+import ./estimate { Estimate, Mean, Sample, is_enough_for_error, mean, standard_error, summarize }
 
-// What one receipt says about a policy. It has a sample for each of its positions.
-pub data Row { samples: List<Sample> }
+// What one receipt says about a policy: a sample for each of its positions, and all that it earned.
+pub data Row { samples: List<Sample>, earned: F64 }
 
 pub type Position =
   // It's over just the receipts whose lists have this position.
@@ -11,6 +12,12 @@ pub type Position =
   | no_evidence
 
 pub data PositionEstimate {
+  // The sums of the positions' values, each times the fraction of receipts that have that position.
+  // One with no evidence adds 0. They have no errors if any position has too little for one.
+  reweighted: Mean,
+  normalized: Mean,
+  // What the logger itself earned per draw, to compare with.
+  logged: Mean,
   // From the first to the last of the longest list.
   positions: List<Position>,
 }
@@ -27,12 +34,74 @@ pub fn summarize_rows(rows: [Row]) -> PositionEstimate? {
   })
 
   if positions.all(position => position is :no_evidence) { return none }
-  PositionEstimate { positions }
+  earnings_vary = rows.any(row => row.earned != rows[0].earned)
+  logged = mean(rows.map(row => row.earned), earnings_vary)
+  var least_error = logged.standard_error
+  for at in 0..longest {
+    if not is_enough_for_error(column(rows, at)) { least_error = none }
+  }
+
+  PositionEstimate {
+    reweighted: total(rows, positions, :reweighted, least_error),
+    normalized: total(rows, positions, :normalized, least_error),
+    logged,
+    positions,
+  }
 }
 
 // Returns the samples of the rows that have this position.
 fn column(rows: [Row], at: Size) -> List<Sample> { rows.filter_map(row => row.samples.get(at)) }
 
+type Estimator = reweighted | normalized
+
+fn Estimator.mean_in(self, estimate: Estimate) -> Mean {
+  match self {
+    :reweighted => estimate.reweighted
+    :normalized => estimate.normalized
+  }
+}
+
+// Adds up one estimator's means. The total has an error just if there's a least one.
+fn total(rows: [Row], positions: [Position], estimator: Estimator, least_error: F64?) -> Mean {
+  draws = F64(rows.size)
+  var parts = List<F64>(), error_if_independent = 0.0, pulls = List.filled(rows.size, 0.0)
+  for at, position in positions {
+    :estimated(estimate) = position else continue
+    own = estimator.mean_in(estimate)
+    share = F64(estimate.evidence.receipts) / draws
+    parts.push(share * own.value)
+    if own.standard_error is some(error) {
+      error_if_independent = error_if_independent.hypot(share * error)
+    }
+
+    // One visitor's clicks go together, so a row's pulls are added up before they're squared.
+    for index, row in rows {
+      pulls[index] += estimator.pull(row.samples.get(at), estimate, share, draws)
+    }
+  }
+
+  value = exact_sum(parts)
+  if least_error is none { return Mean { value, standard_error: none } }
+  Mean { value, standard_error: standard_error(pulls, rows.size) }
+    .with_error_at_least(least_error)
+    .with_error_at_least(error_if_independent)
+}
+
+// Returns how far one row moves a position's share × value. It moves the share by having that
+// position or not, and the value by its sample there.
+fn Estimator.pull(self, sample: Sample?, estimate: Estimate, share: F64, draws: F64) -> F64 {
+  value = @mean_in(estimate).value
+  some(Sample { weight, reward }) = sample else return -share * value / draws
+  on_value = match self {
+    :reweighted => (weight * reward - value) / draws
+    :normalized if weight == 0.0 => 0.0
+    :normalized => (reward - value) * (weight / estimate.evidence.mean_weight / draws)
+  }
+
+  (1.0 - share) * value / draws + on_value
+}
+
 internal fn PositionEstimate.is_finite(self) -> Bool {
-  @positions.all(position => position is not :estimated(estimate) or estimate.is_finite())
+  [@reweighted, @normalized, @logged].all(each => each.is_finite())
+    and @positions.all(position => position is not :estimated(estimate) or estimate.is_finite())
 }

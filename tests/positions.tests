@@ -72,6 +72,10 @@ fn means(estimate: Estimate) -> Text {
   [estimate.reweighted, estimate.normalized, estimate.logged].map(rounded).join(", ")
 }
 
+fn totals(estimate: PositionEstimate) -> Text {
+  [estimate.reweighted, estimate.normalized, estimate.logged].map(rounded).join(", ")
+}
+
 fn counts(estimate: Estimate) -> Text {
   evidence = estimate.evidence
   "{evidence.matching} of {evidence.receipts} match, {evidence.rewarded} rewarded, worth {evidence.effective_size.to_fixed(6)}"
@@ -88,6 +92,14 @@ test "a list that matches once as a whole has evidence at each position" {
   expect counts(at(estimate, 0)) == "10 of 100 match, 3 rewarded, worth 10.000000"
   expect means(at(estimate, 1)) == "0.164384 ± 0.044740, 0.164384 ± 0.043597, 0.120000 ± 0.032660"
   expect counts(at(estimate, 1)) == "73 of 100 match, 12 rewarded, worth 73.000000"
+  expect totals(estimate) == "0.464384 ± 0.177188, 0.464384 ± 0.152477, 0.350000 ± 0.065713"
+}
+
+test "clicks that go together make a total's error larger than its positions' would" {
+  expect totals(estimate_of(the_log(), pair("a", "b")))
+    == "0.414384 ± 0.084593, 0.414384 ± 0.081092, 0.350000 ± 0.065713"
+  expect totals(estimate_of(the_log(), usual()))
+    == "0.350000 ± 0.065713, 0.350000 ± 0.065713, 0.350000 ± 0.065713"
 }
 
 test "a log that's delivered twice counts once" {
@@ -117,6 +129,54 @@ test "a position is estimated from just the receipts that have it" {
   expect counts(first) == "20 of 200 match, 8 rewarded, worth 20.000000"
   expect first.reweighted.value == 0.4 and first.normalized.value == 0.4
   expect at(estimate, 1) == at(estimate_of(the_log(), pair("c", "b")), 1)
+  expect [estimate.reweighted, estimate.normalized, estimate.logged].map(
+    mean => mean.value.to_fixed(6)
+  ) == ["0.482192", "0.482192", "0.200000"]
+}
+
+// Every match has a weight of 2, so 4 receipts add 4 to the sum, and 12 add 0. Their sample
+// variance is 3.2, and √(3.2 / 16) is the error. With the shares taken as fixed, it would be
+// 0.387298.
+test "a total's error allows for a draw's list having had another length" {
+  even = scored([0, 0], no_floor)
+  var ledger = Ledger()
+  add_visits(edit ledger, 4, ["a", "b"], ["a", "b"], even)
+  add_visits(edit ledger, 4, ["b", "a"], [], even)
+  add_visits(edit ledger, 4, ["a"], [], even)
+  add_visits(edit ledger, 4, ["b"], [], even)
+  expect rounded(estimate_of(ledger, pair("a", "b")).reweighted) == "1.000000 ± 0.447214"
+}
+
+test "a position whose rewards never vary has no error, but leaves the totals theirs" {
+  var ledger = Ledger()
+  add_visits(edit ledger, 2, ["a", "b"], ["a"])
+  add_visits(edit ledger, 2, ["a", "b"])
+  estimate = estimate_of(ledger, usual())
+  expect means(at(estimate, 1)) == "0.000000, 0.000000, 0.000000"
+  expect totals(estimate) == "0.500000 ± 0.288675, 0.500000 ± 0.288675, 0.500000 ± 0.288675"
+}
+
+test "one position with too little evidence withholds the totals' errors" {
+  var ledger = Ledger()
+  add_visits(edit ledger, 2, ["a", "c"], ["a"])
+  add_visits(edit ledger, 2, ["a", "c"])
+
+  // The second position has no match, or just one, whose reward may be like the rest or not.
+  add_visits(edit ledger, each(0, 1), ["a", "b"], if each(true, false) { ["b"] } else { [] })
+  estimate = estimate_of(ledger, pair("a", "b"))
+  expect at(estimate, 0).normalized.standard_error is not none
+  expect estimate.reweighted.standard_error is none and estimate.normalized.standard_error is none
+  expect estimate.logged.standard_error is not none
+}
+
+test "if every receipt earned the same, no total has an error, though each position has" {
+  var ledger = Ledger()
+  add_visits(edit ledger, 2, ["a", "b"], ["a"])
+  add_visits(edit ledger, 2, ["a", "b"], ["b"])
+  estimate = estimate_of(ledger, usual())
+  expect means(at(estimate, each(0, 1)))
+    == "0.500000 ± 0.288675, 0.500000 ± 0.288675, 0.500000 ± 0.288675"
+  expect totals(estimate) == "1.000000, 1.000000, 1.000000"
 }
 
 test "a position may have no evidence, and the answer has none only if they all have none" {
@@ -124,6 +184,7 @@ test "a position may have no evidence, and the answer has none only if they all 
   estimate = estimate_of(ledger, pair("c", "b"))
   expect means(at(estimate, 0)) == "10.000000, 1.000000, 1.000000"
   expect estimate.positions[1] == :no_evidence
+  expect totals(estimate) == "10.000000, 1.000000, 2.000000"
   expect estimate_of(ledger, pair("b", "a")).positions is [:no_evidence, :estimated(_)]
   expect odds.evaluate_by_position(ledger, _ => pair("a", "b")) == :no_evidence
   expect odds.evaluate_by_position(Ledger(), _ => usual()) == :no_evidence
@@ -139,9 +200,9 @@ test "an unsupported policy has the gap that whole lists give" {
 test "a proportional policy may be the logger or the one that's tried" {
   proportional = scored([3, 1, 0], Floor(1, 10), :proportional)
   as_logger = estimate_of(one_visit(["c", "b"], ["b"], proportional), pair("a", "b"))
-  expect rounded(at(as_logger, 1).reweighted) == "1.687764"
+  expect rounded(as_logger.reweighted) == "1.687764"
   as_tried = estimate_of(one_visit(["a", "b"], ["b"]), proportional)
-  expect rounded(at(as_tried, 1).reweighted) == "0.811644"
+  expect rounded(as_tried.reweighted) == "0.811644"
 }
 
 test "an unnamed reward on several slots counts for whole lists, and fails by position" {
@@ -240,4 +301,16 @@ test "an overflow at one position is reported" {
   })
 
   expect odds.evaluate_by_position(ledger, _ => pair("c", "b")) fails EvaluationError.too_large
+}
+
+test "a total that overflows is reported, though each position fits" {
+  // With the usual policy it's `logged` that overflows, and with the other it's `reweighted`.
+  (part, target) = each((0.6, usual()), (0.45, pair("a", "b")))
+  var ledger = one_visit(["a", "b"])
+  value = part * F64.max_value()
+  for action in ["a", "b"] {
+    ledger.add_reward(Reward { id: action, receipt_id: "r0", value, action })
+  }
+
+  expect odds.evaluate_by_position(ledger, _ => target) fails EvaluationError.too_large
 }
