@@ -1,15 +1,22 @@
 // Compares whole evaluations with a plain model, on ledgers in which each receipt has its own
 // logger, slots, rewards and policy to try.
-import odds { Estimate, EvaluationError, Floor, Ledger, Mean, Policy, Receipt, Request, Reward }
+import odds {
+  Estimate, EvaluationError, Floor, Ledger, Mean, Policy, PositionEstimate, Receipt, Request,
+  Reward,
+}
 import random { Rng }
-import ./model { Sketch, all_lists, large_policy, next_chance }
+import ./model { Sketch, all_lists, chance_in_place, large_policy, next_chance }
 
-data Visit { receipt: Receipt, target: Policy, rewards: List<F64> }
+// Each reward has the position that earned it.
+data Visit { receipt: Receipt, target: Policy, rewards: List<(Int, F64)> }
 
 fn visit(id: Str, logger: Policy, target: Policy, slots: Int, edit rng: Rng) -> Visit {
   request = Request { id, policy: logger, slots, context: "context of {id}" }
   receipt = odds.draw(request, () => rng.next())
-  rewards = List.filled_by(rng.below(2) * rng.below(7), _ => F64(rng.below(40) - 12) / 4.0)
+  rewards = List.filled_by(
+    rng.below(2) * rng.below(7),
+    _ => (rng.below(slots), F64(rng.below(40) - 12) / 4.0),
+  )
   Visit { receipt, target, rewards }
 }
 
@@ -20,8 +27,13 @@ fn ledger_of(visits: [Visit], edit rng: Rng) -> Ledger {
     for each in visits {
       receipt_id = each.receipt.request.id
       ledger.add_receipt(each.receipt)
-      for n, value in each.rewards {
-        rewards.push(Reward { id: "{receipt_id}/{n}", receipt_id, value })
+      for n, (position, value) in each.rewards {
+        var reward = Reward { id: "{receipt_id}/{n}", receipt_id, value }
+        if each.receipt.shown.size > 1 or n % 2 == 0 {
+          reward.action = each.receipt.shown[position]
+        }
+
+        rewards.push(reward)
       }
     }
   }
@@ -35,6 +47,18 @@ fn ledger_of(visits: [Visit], edit rng: Rng) -> Ledger {
 fn evaluated(visits: [Visit], edit rng: Rng) -> odds.Evaluation {
   var asked = 0
   evaluation = odds.evaluate(ledger_of(visits, edit rng), request => {
+    expect request == visits[asked].receipt.request
+    asked += 1
+    visits[asked - 1].target
+  })
+
+  expect asked == visits.size
+  evaluation
+}
+
+fn evaluated_by_position(visits: [Visit], edit rng: Rng) -> odds.PositionEvaluation {
+  var asked = 0
+  evaluation = odds.evaluate_by_position(ledger_of(visits, edit rng), request => {
     expect request == visits[asked].receipt.request
     asked += 1
     visits[asked - 1].target
@@ -63,6 +87,17 @@ fn Visit.weight(self) -> F64 {
   }
 
   weight
+}
+
+fn Visit.earned(self) -> F64 { total(@rewards.map(((_, value)) => value)) }
+
+fn Visit.weight_at(self, position: Int) -> F64 {
+  id = @receipt.shown[position]
+  chance_in_place(@target, id, position) / chance_in_place(@receipt.request.policy, id, position)
+}
+
+fn Visit.earned_at(self, position: Int) -> F64 {
+  total(@rewards.map(((at, value)) => if at == position { value } else { 0.0 }))
 }
 
 fn total(values: [F64]) -> F64 {
@@ -95,13 +130,16 @@ fn expect_mean(mean: Mean, terms: [F64], residual_of: fn(Int, F64) -> F64, least
 }
 
 fn expect_estimate(estimate: Estimate, visits: [Visit]) {
-  weights = visits.map(each => each.weight())
-  rewards = visits.map(each => total(each.rewards))
-  matching = weights.count(weight => weight > 0.0)
-  mean_weight = total(weights) / F64(visits.size)
-  terms = List.filled_by(visits.size, at => weights[at] * rewards[at])
+  _ = expect_figures(estimate, visits.map(each => each.weight()), visits.map(each => each.earned()))
+}
 
-  size = F64(visits.size)
+// Returns whether these weights are evidence enough for an error, or none if rounding decides.
+fn expect_figures(estimate: Estimate, weights: [F64], rewards: [F64]) -> Bool? {
+  matching = weights.count(weight => weight > 0.0)
+  mean_weight = total(weights) / F64(weights.size)
+  terms = List.filled_by(weights.size, at => weights[at] * rewards[at])
+
+  size = F64(weights.size)
   by_spread = total(weights).powi(2) / total(weights.map(weight => weight * weight))
   variance = total(weights.map(weight => (weight - mean_weight).powi(2))) / max(size - 1.0, 1.0)
   by_unseen = 1.0 / max(1.0 - mean_weight - 3.0 * (variance / size).sqrt(), 0.0).powi(2)
@@ -137,12 +175,70 @@ fn expect_estimate(estimate: Estimate, visits: [Visit]) {
   )
 
   evidence = estimate.evidence
-  expect evidence.receipts == visits.size and evidence.matching == matching
+  expect evidence.receipts == weights.size and evidence.matching == matching
   expect evidence.rewarded == terms.count(term => term != 0.0)
   heaviest = weights.max_by(weight => weight) else panic("there's a visit")
   expect is_near(evidence.effective_size / min(by_spread, by_unseen), 1.0, [1.0])
   expect is_near(evidence.mean_weight / mean_weight, 1.0, [1.0])
   expect is_near(evidence.largest_share * total(weights) / heaviest, 1.0, [1.0])
+  if is_tied { none } else { has_evidence }
+}
+
+// The textbook's mean of each visit's sum over its positions. With `errors`, the positions' shares
+// times their errors, it has the largest of three errors.
+fn expect_total(mean: Mean, terms: [F64], scale: [F64], errors: [F64], logged_error: F64?) {
+  value = total(terms) / F64(terms.size)
+  expect is_near(mean.value, value, scale)
+  expect (mean.standard_error is none) == (logged_error is none)
+  if mean.standard_error is some(error) and logged_error is some(least) {
+    own = error_of(terms.map(term => term - value))
+    apart = total(errors.map(each => each * each)).sqrt()
+    expect is_near(error, max(own, max(least, apart)), scale + [least])
+  }
+}
+
+fn expect_by_position(estimate: PositionEstimate, visits: [Visit]) {
+  size = F64(visits.size)
+  earned = visits.map(each => each.earned())
+  are_alike = earned.min() == earned.max()
+  expect_mean(
+    estimate.logged,
+    earned,
+    (at, mean) => earned[at] - mean,
+    if are_alike { none } else { 0.0 },
+  )
+  expect estimate.positions.size == visits.map(each => each.receipt.shown.size).max()
+
+  var reweighted = List.filled(visits.size, 0.0), normalized = List.filled(visits.size, 0.0)
+  var reweighted_errors = List<F64>(), normalized_errors = List<F64>(), scale = List<F64>()
+  var has_error = not are_alike
+  for at, position in estimate.positions {
+    having = List.filled_by(visits.size, n => n).filter(n => visits[n].receipt.shown.size > at)
+    weights = having.map(n => visits[n].weight_at(at))
+    rewards = having.map(n => visits[n].earned_at(at))
+    expect (position is :no_evidence) == (total(weights) == 0.0)
+    :estimated(own) = position else {
+      has_error = false
+      continue
+    }
+
+    is_enough =
+      expect_figures(own, weights, rewards) else (estimate.normalized.standard_error is not none)
+    has_error = has_error and is_enough
+    share = F64(having.size) / size
+    reweighted_errors.push(share * (own.reweighted.standard_error else 0.0))
+    normalized_errors.push(share * (own.normalized.standard_error else 0.0))
+    for k, n in having {
+      relative = weights[k] / own.evidence.mean_weight
+      reweighted[n] += weights[k] * rewards[k]
+      normalized[n] += own.normalized.value + relative * (rewards[k] - own.normalized.value)
+      scale.push((weights[k] + relative) * rewards[k])
+    }
+  }
+
+  least = if has_error { estimate.logged.standard_error } else { none }
+  expect_total(estimate.reweighted, reweighted, scale, reweighted_errors, least)
+  expect_total(estimate.normalized, normalized, scale, normalized_errors, least)
 }
 
 fn expect_as_model(visits: [Visit], edit rng: Rng) {
@@ -150,6 +246,11 @@ fn expect_as_model(visits: [Visit], edit rng: Rng) {
     eligible = refused.target.actions.count(action => not action.is_excluded)
     request = refused.receipt.request
     expect evaluated(visits, edit rng) fails EvaluationError.bad_policy(
+      request.id,
+      :too_few_actions(eligible, request.slots),
+    )
+
+    expect evaluated_by_position(visits, edit rng) fails EvaluationError.bad_policy(
       request.id,
       :too_few_actions(eligible, request.slots),
     )
@@ -172,6 +273,20 @@ fn expect_as_model(visits: [Visit], edit rng: Rng) {
     :estimated(estimate) => {
       expect flagged.is_empty() and visits.any(each => each.weight() > 0.0)
       expect_estimate(estimate, visits)
+    }
+  }
+
+  match evaluated_by_position(visits, edit rng) {
+    :unsupported(gaps) => expect evaluated(visits, edit rng) == :unsupported(gaps)
+    :no_evidence => {
+      expect flagged.is_empty()
+      for each in visits {
+        for at in 0..each.receipt.shown.size { expect each.weight_at(at) == 0.0 }
+      }
+    }
+    :estimated(estimate) => {
+      expect flagged.is_empty() and estimate.positions.any(position => position is :estimated(_))
+      expect_by_position(estimate, visits)
     }
   }
 }
@@ -215,4 +330,42 @@ test "a large ledger with long lists gets the model's estimate, and all of its g
 
   gaps = visits[1..].map(each => odds.Gap { receipt_id: each.receipt.request.id, list: ["new"] })
   expect evaluated(visits, edit rng) == :unsupported(gaps)
+}
+
+// With a floor, the logger supports any policy that has the same eligible actions.
+fn supported_visits(count: Int, most_slots: Int, edit rng: Rng) -> List<Visit> {
+  List.filled_by(count, n => {
+    size = most_slots + rng.below(3)
+    logger = Policy { ..large_policy(size, edit rng), floor: Floor(1, size + rng.below(10)) }
+    visit("r{n}", logger, large_policy(size, edit rng), 1 + rng.below(most_slots), edit rng)
+  })
+}
+
+test "a ledger with evidence enough for errors gets the model's totals" {
+  var rng = random.new(each(0..8))
+  visits = supported_visits(200, 4, edit rng)
+  :estimated(estimate) = evaluated_by_position(visits, edit rng) else panic("there's no estimate")
+  expect estimate.normalized.standard_error is not none
+  expect_by_position(estimate, visits)
+}
+
+fn is_same(total: Mean, whole: Mean) -> Bool {
+  (total.standard_error is none) == (whole.standard_error is none)
+    and total.value == whole.value
+    and (total.standard_error else 0.0).is_near(whole.standard_error else 0.0, 1e-12)
+}
+
+test "with one slot in every request, both evaluations agree" (seed: Int) {
+  var rng = random.new(seed)
+  visits = supported_visits(rng.below(12), 1, edit rng)
+  by_position = evaluated_by_position(visits, edit rng)
+  :estimated(whole) = evaluated(visits, edit rng) else {
+    expect by_position == :no_evidence
+    return
+  }
+
+  :estimated(estimate) = by_position else panic("there's no estimate")
+  expect estimate.positions == [:estimated(whole)] and estimate.logged == whole.logged
+  expect is_same(estimate.reweighted, whole.reweighted)
+    and is_same(estimate.normalized, whole.normalized)
 }

@@ -5,7 +5,7 @@ import odds {
 }
 import random
 import ./helpers { receipt_of, rounded }
-import ./model { scored }
+import ./model { Sketch, all_lists, names, scored }
 
 const no_floor = Floor(0, 1)
 
@@ -313,4 +313,79 @@ test "a total that overflows is reported, though each position fits" {
   }
 
   expect odds.evaluate_by_position(ledger, _ => target) fails EvaluationError.too_large
+}
+
+fn worth_at(id: Str, position: Int) -> F64 {
+  F64(((names.find(id) else panic("no such name")) * 5 + position + 1).pow(2) % 101 - 30)
+}
+
+test "over all the draws that the logger could make, the total is the true reward" (
+  logged: Sketch,
+  tried: Sketch,
+) {
+  logger = logged.policy()
+  target = tried.policy()
+  for slots in 1..=min(logged.eligible(), tried.eligible()) {
+    lists = all_lists(slots)
+    is_supported =
+      lists.all(list => model.chance(logger, list).top > 0 or model.chance(target, list).top == 0)
+    var truth = 0.0, expected = 0.0
+    for list in lists {
+      for position, id in list {
+        truth += model.chance(target, list).float() * worth_at(id, position)
+      }
+
+      chance = model.chance(logger, list).float()
+      if chance == 0.0 { continue }
+      var ledger = one_visit(list, logger: logger)
+      for position, action in list {
+        ledger.add_reward(Reward {
+          id: action,
+          receipt_id: "r0",
+          value: worth_at(action, position),
+          action,
+        })
+      }
+
+      evaluation = odds.evaluate_by_position(ledger, _ => target)
+      expect (evaluation is :unsupported(_)) == not is_supported
+      if evaluation is :estimated(estimate) { expected += chance * estimate.reweighted.value }
+    }
+
+    if is_supported { expect (expected - truth).abs() < 1e-9 }
+  }
+}
+
+// Only b, a earns anything, as if a's click came of b's being above it. "c then a" would earn 0.
+test "the total is biased if an action's reward depends on its neighbors" {
+  var ledger = Ledger()
+  for (count, list) in [
+    (72, ["a", "b"]),
+    (8, ["a", "c"]),
+    (1, ["b", "c"]),
+    (9, ["c", "a"]),
+    (1, ["c", "b"]),
+  ] {
+    add_visits(edit ledger, count, list.map(id => Text(id)))
+  }
+
+  add_visits(edit ledger, 9, ["b", "a"], ["a"])
+  expect odds.evaluate(ledger, _ => pair("c", "a")) is :estimated(whole)
+    and whole.reweighted.value == 0.0
+  expect estimate_of(ledger, pair("c", "a")).reweighted.value.to_fixed(6) == "0.500000"
+}
+
+// The logger's chance at the last position is about 1e-201.
+test "a weight is right at the limits of a floor and of the slots" {
+  rising = List.filled_by(12, n => Action { id: "{n}", score: n })
+  seldom = Policy { actions: rising, floor: Floor(1, Int.max_value()) }
+  always = Policy {
+    actions: rising.map(each => Action { ..each, score: -each.score }),
+    floor: no_floor,
+  }
+
+  var weight = 1.0
+  for others in 1..=11 { weight *= F64(Int.max_value()) / F64(others) }
+  estimate = estimate_of(one_visit(rising.map(action => action.id), ["11"], seldom), always)
+  expect (estimate.reweighted.value / weight - 1.0).abs() < 1e-12
 }
