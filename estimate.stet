@@ -105,6 +105,8 @@ pub fn summarize(samples: [Sample]) -> Estimate? {
 
 // Whether the samples' weights would allow a standard error, however their rewards vary.
 pub fn is_enough_for_error(samples: [Sample]) -> Bool {
+  claim if result { samples.any(sample => sample.weight != 0.0) }
+
   weigh(samples) is some(weighing) and weighing.is_enough
 }
 
@@ -147,6 +149,9 @@ fn unseen_share(samples: [Sample]) -> F64 {
 }
 
 pub fn mean(values: [F64], has_error: Bool) -> Mean {
+  claim identical(result.value, exact_sum(values) / F64(values.size))
+  claim (result.standard_error is not none) == has_error
+
   size = F64(values.size)
   value = exact_sum(values) / size
   if not has_error { return Mean { value, standard_error: none } }

@@ -4,6 +4,7 @@
 // Whatever is subtracted is a whole number, and floats are only added, multiplied and divided. So
 // nothing cancels, and a chance is off by at most a rounding for each term in its sums.
 import ./floor { Floor }
+import ./lottery { Rule }
 import ./policy { Pool }
 
 pub const max_slots = 12
@@ -11,12 +12,23 @@ pub const max_sets = 100_000
 
 // Whether it would take too long to work out this pool's chances for a list of this size.
 pub fn is_too_costly(pool: Pool, slots: Int) -> Bool {
+  require 0 <= slots <= pool.actions.size
+  claim result == is_over_limit(pool.rule, pool.actions.size, slots)
+
   if slots > max_slots { return true }
   if pool.rule == :best { return false }
   var sets: i128 = 0, of_this_size: i128 = 1
   for size in 0..slots {
+    invariant sets == sets_smaller_than(size, pool.actions.size) and 0 <= sets <= max_sets
+    invariant of_this_size == choose(pool.actions.size, size) and of_this_size <= max_sets << 56
+
     sets += of_this_size
-    if sets > max_sets { return true }
+    if sets > max_sets {
+      proof sets_only_grow(size + 1, slots, pool.actions.size)
+      return true
+    }
+
+    proof next_choose(pool.actions.size, size)
     of_this_size = of_this_size * (pool.actions.size - size) / (size + 1)
   }
 
@@ -89,6 +101,7 @@ fn Field.chance_for_tied(self, split: Split) -> F64 {
 data Start { chance: F64, scores_left: Int }
 
 fn chances_if_proportional(scores: [Int], floor: Floor, wanted: [Int?]) -> List<F64> {
+  proved require (every score in scores { score >= 0 }) and scores.sum() <= Int.max_value()
   claim result.size == wanted.size
 
   // A key has the indexes of the scores that have been drawn, in rising order.
@@ -147,4 +160,44 @@ fn Split.new(floor: Floor, actions: Int) -> Split {
     floor: F64(floor.numerator) / F64(floor.denominator),
     spare: F64(spare) / F64(floor.denominator),
   }
+}
+
+pub spec fn is_over_limit(rule: Rule, eligible: Int, slots: Int) -> Bool {
+  slots > 12 or (rule == :proportional and sets_smaller_than(slots, eligible) > 100_000)
+}
+
+spec fn sets_smaller_than(size: Int, actions: Int) -> Int {
+  if size <= 0 {
+    0
+  } else {
+    sets_smaller_than(size - 1, actions) + choose(actions, size - 1)
+  }
+}
+
+// A set either has the last action or doesn't.
+spec fn choose(actions: Int, size: Int) -> Int {
+  claim result >= 0
+
+  if size <= 0 {
+    return if size == 0 { 1 } else { 0 }
+  }
+
+  if actions <= 0 { 0 } else { choose(actions - 1, size - 1) + choose(actions - 1, size) }
+}
+
+proof fn next_choose(actions: Int, size: Int) {
+  require actions >= 0 and size >= 0
+  claim choose(actions, size + 1) * (size + 1) == choose(actions, size) * (actions - size)
+
+  if actions > 0 {
+    next_choose(actions - 1, size)
+    if size > 0 { next_choose(actions - 1, size - 1) }
+  }
+}
+
+proof fn sets_only_grow(size: Int, larger: Int, actions: Int) {
+  require 0 <= size <= larger
+  claim sets_smaller_than(size, actions) <= sets_smaller_than(larger, actions)
+
+  if size < larger { sets_only_grow(size, larger - 1, actions) }
 }

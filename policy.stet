@@ -309,6 +309,14 @@ pub proof fn possible_list_is_allowed(policy: Policy, list: [Text]) {
   }
 }
 
+// A list that has any chance at all starts in a way that has some.
+pub proof fn start_is_possible(policy: Policy, list: [Text], size: Int) {
+  require policy.winning_ways(list) != 0 and 0 <= size <= list.size
+  claim policy.winning_ways(list[..size]) != 0
+
+  if size < list.size { start_is_possible(policy, list[..list.size - 1], size) }
+}
+
 // No eligible action is starved. After any list that could be drawn, each one that isn't in it yet
 // comes next with at least the floor's chance.
 pub proof fn floor_is_kept(policy: Policy, list: [Text], action: Action) {

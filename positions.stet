@@ -4,7 +4,7 @@ import ./estimate { Sample, Weight }
 import ./evaluation { EvaluationError, Gap }
 import ./ledger { Ledger }
 import ./placement { chances_in_place, is_too_costly, max_sets, max_slots }
-import ./policy { Policy, PolicyError, Pool }
+import ./policy { Policy, PolicyError, Pool, start_is_possible }
 import ./receipt { Receipt, Request }
 import ./support { find_gap }
 import ./totals { PositionEstimate, Row, summarize_rows }
@@ -90,6 +90,7 @@ fn examine(receipt: Receipt, target: Policy) -> Finding fails PolicyError {
   // The first weight is worked out just as a one-slot list's is. Rounded another way, it could tip
   // an effective size of 2 to just under, and only one of the evaluations would give an error.
   first = receipt.shown[..1]
+  proof start_is_possible(logger, receipt.shown, 1)
   first_ratio = target.chance_of(first).ratio_to(logger.chance_of(first))
   logged = chances_in_place(logger_pool, receipt.shown)
   tried = chances_in_place(target_pool, receipt.shown)

@@ -24,6 +24,43 @@ pub data PositionEstimate {
 
 // Returns none if no sample has any weight. A figure that overflows isn't finite.
 pub fn summarize_rows(rows: [Row]) -> PositionEstimate? {
+  claim (result is none) == every row in rows {
+    every sample in row.samples { sample.weight == 0.0 }
+  }
+
+  // Each position up to the longest list is estimated from just the rows that have it.
+  claim if result is some(estimate) {
+    (every row in rows { row.samples.size <= estimate.positions.size })
+      and any row in rows { row.samples.size == estimate.positions.size }
+  }
+
+  claim if result is some(estimate) {
+    every at, position in estimate.positions {
+      identical(position.estimate(), summarize(column(rows, at)))
+    }
+  }
+
+  claim if result is some(estimate) {
+    identical(estimate.logged.value, exact_sum(rows.map(row => row.earned)) / F64(rows.size))
+  }
+
+  // No total is more precise than the logger's own mean, or has an error while a part is unknown.
+  claim if result is some(estimate) {
+    estimate.is_no_surer_than_logger(estimate.reweighted)
+      and estimate.is_no_surer_than_logger(estimate.normalized)
+  }
+
+  claim if result is some(estimate)
+      and estimate.positions.any(position => position is :no_evidence) {
+    estimate.reweighted.standard_error is none and estimate.normalized.standard_error is none
+  }
+
+  claim if result is some(estimate) {
+    (estimate.logged.standard_error is none) == every one in rows {
+      every other in rows { one.earned == other.earned }
+    }
+  }
+
   longest = try rows.map(row => row.samples.size).max()
   positions = List.filled_by(longest, at => {
     if summarize(column(rows, at)) is some(estimate) {
@@ -36,11 +73,7 @@ pub fn summarize_rows(rows: [Row]) -> PositionEstimate? {
   if positions.all(position => position is :no_evidence) { return none }
   earnings_vary = rows.any(row => row.earned != rows[0].earned)
   logged = mean(rows.map(row => row.earned), earnings_vary)
-  var least_error = logged.standard_error
-  for at in 0..longest {
-    if not is_enough_for_error(column(rows, at)) { least_error = none }
-  }
-
+  least_error = if is_enough_everywhere(rows, longest) { logged.standard_error } else { none }
   PositionEstimate {
     reweighted: total(rows, positions, :reweighted, least_error),
     normalized: total(rows, positions, :normalized, least_error),
@@ -51,6 +84,18 @@ pub fn summarize_rows(rows: [Row]) -> PositionEstimate? {
 
 // Returns the samples of the rows that have this position.
 fn column(rows: [Row], at: Size) -> List<Sample> { rows.filter_map(row => row.samples.get(at)) }
+
+fn is_enough_everywhere(rows: [Row], positions: Size) -> Bool {
+  claim if result {
+    every at in 0..positions { column(rows, at).any(sample => sample.weight != 0.0) }
+  }
+
+  for at in 0..positions {
+    if not is_enough_for_error(column(rows, at)) { return false }
+  }
+
+  true
+}
 
 type Estimator = reweighted | normalized
 
@@ -63,6 +108,11 @@ fn Estimator.mean_in(self, estimate: Estimate) -> Mean {
 
 // Adds up one estimator's means. The total has an error just if there's a least one.
 fn total(rows: [Row], positions: [Position], estimator: Estimator, least_error: F64?) -> Mean {
+  claim (result.standard_error is none) == (least_error is none)
+  claim if result.standard_error is some(error) and least_error is some(least) {
+    not (error < least)
+  }
+
   draws = F64(rows.size)
   var parts = List<F64>(), error_if_independent = 0.0, pulls = List.filled(rows.size, 0.0)
   for at, position in positions {
@@ -104,4 +154,15 @@ fn Estimator.pull(self, sample: Sample?, estimate: Estimate, share: F64, draws: 
 internal fn PositionEstimate.is_finite(self) -> Bool {
   [@reweighted, @normalized, @logged].all(each => each.is_finite())
     and @positions.all(position => position is not :estimated(estimate) or estimate.is_finite())
+}
+
+spec fn Position.estimate(self) -> Estimate? {
+  if self is :estimated(estimate) { estimate } else { none }
+}
+
+// An error that isn't a number passes, and `is_finite` refuses it.
+spec fn PositionEstimate.is_no_surer_than_logger(self, estimated: Mean) -> Bool {
+  error = estimated.standard_error else return true
+  logged_error = @logged.standard_error else return false
+  not (error < logged_error)
 }
