@@ -15,6 +15,7 @@ import ./floor
 import ./ledger
 import ./lottery
 import ./policy
+import ./position_answer { is_costly, is_unplaced }
 import ./positions
 import ./receipt
 import ./totals
@@ -95,5 +96,33 @@ pub fn evaluate_by_position<E>(
   log: Ledger,
   policy_for: fn(Request) -> Policy fails E,
 ) -> PositionEvaluation fails EvaluationError | PositionError | E {
+  claim if succeeds {
+    any targets: [Policy] {
+      are_targets(targets, log, policy_for) and position_answer.is_answer(result, log, targets)
+    }
+  }
+
+  claim if succeeds {
+    every _, reward in log.rewards { not is_unplaced(reward, log) }
+  }
+
+  claim if fails PositionError.unnamed_reward(id) {
+    log.rewards.get(id) is some(reward) and is_unplaced(reward, log)
+  }
+
+  claim if fails PositionError.too_costly(id) {
+    log.receipts.get(id) is some(kept) and is_costly(kept, policy_for(kept.request))
+  }
+
+  claim if fails EvaluationError.too_large {
+    any targets: [Policy] {
+      are_targets(targets, log, policy_for) and position_answer.is_too_large(log, targets)
+    }
+  }
+
+  claim if fails EvaluationError.bad_policy(id, _) {
+    log.receipts.get(id) is some(kept) and not policy_for(kept.request).can_fill(kept.request.slots)
+  }
+
   positions.evaluate(log, policy_for)
 }

@@ -1,12 +1,18 @@
 // Replays a ledger under another policy, one position at a time.
 import math
+import ./answer { are_gaps, are_targets, is_gap }
 import ./estimate { Sample, Weight }
 import ./evaluation { EvaluationError, Gap }
-import ./ledger { Ledger }
+import ./ledger { Ledger, Reward }
 import ./placement { chances_in_place, is_too_costly, max_sets, max_slots }
 import ./policy { Policy, PolicyError, Pool, start_is_possible }
+import ./position_answer {
+  are_allowed, counts_at, earned_at, is_answer, is_costly, is_row, is_sum, is_too_large,
+  is_unplaced, values_at,
+}
 import ./receipt { Receipt, Request }
 import ./support { find_gap }
+import ./tiers { supports }
 import ./totals { PositionEstimate, Row, summarize_rows }
 
 pub type PositionEvaluation =
@@ -32,10 +38,48 @@ pub PositionError is Shown {
 
 pub fn evaluate<E>(ledger: Ledger, policy_for: fn(Request) -> Policy fails E) -> PositionEvaluation
     fails EvaluationError | PositionError | E {
+  claim if succeeds {
+    any targets: [Policy] {
+      are_targets(targets, ledger, policy_for) and is_answer(result, ledger, targets)
+    }
+  }
+
+  claim if succeeds {
+    every _, reward in ledger.rewards { not is_unplaced(reward, ledger) }
+  }
+
+  claim if fails PositionError.unnamed_reward(id) {
+    ledger.rewards.get(id) is some(reward) and is_unplaced(reward, ledger)
+  }
+
+  claim if fails PositionError.too_costly(id) {
+    ledger.receipts.get(id) is some(kept) and is_costly(kept, policy_for(kept.request))
+  }
+
+  claim if fails EvaluationError.too_large {
+    any targets: [Policy] {
+      are_targets(targets, ledger, policy_for) and is_too_large(ledger, targets)
+    }
+  }
+
+  claim if fails EvaluationError.bad_policy(id, _) {
+    ledger.receipts.get(id) is some(kept)
+      and not policy_for(kept.request).can_fill(kept.request.slots)
+  }
+
+  spec receipts = ledger.receipts.values()
   by_position = earnings_by_position(ledger)
   by_receipt = ledger.earnings()
   var rows = List<Row>(), gaps = List<Gap>()
+  spec var asked: [Policy] = []
   for id, receipt in ledger.receipts {
+    invariant asked.size + _rest.size() == receipts.size
+    invariant every at, known in asked { known == policy_for(receipts[at].request) }
+    invariant are_allowed(receipts, asked) and are_gaps(gaps, receipts, asked)
+    invariant not gaps.is_empty()
+      or (rows.size == asked.size and every at, row in rows { is_row(row, receipts[at], ledger) })
+
+    prove receipt == receipts[asked.size] and receipt.request.id == id
     target = policy_for(receipt.request)
     finding = examine(receipt, target) catch reason { fail EvaluationError.bad_policy(id, reason) }
     match finding {
@@ -49,6 +93,8 @@ pub fn evaluate<E>(ledger: Ledger, policy_for: fn(Request) -> Policy fails E) ->
         rows.push(Row { samples, earned: sum_of(by_receipt.get(id) else []) })
       }
     }
+
+    spec asked += [target]
   }
 
   if not gaps.is_empty() { return :unsupported(gaps) }
@@ -59,27 +105,73 @@ pub fn evaluate<E>(ledger: Ledger, policy_for: fn(Request) -> Policy fails E) ->
 
 // Returns the values of the rewards, by their receipt's id and their action's position there.
 fn earnings_by_position(ledger: Ledger) -> Map<(Str, Size), List<F64>> fails PositionError {
+  claim succeeds == every _, reward in ledger.rewards { not is_unplaced(reward, ledger) }
+  claim if fails {
+    fails PositionError.unnamed_reward(id)
+      and ledger.rewards.get(id) is some(reward)
+      and is_unplaced(reward, ledger)
+  }
+
+  claim if succeeds {
+    every id: Text {
+      every position: Size {
+        identical(result.get((id, position)) else [], earned_at(ledger, id, position))
+      }
+    }
+  }
+
   var earnings = Map<(Str, Size), List<F64>>()
+  spec var done: [Reward] = []
   for id, reward in ledger.rewards {
+    invariant done.size + _rest.size() == ledger.rewards.size
+    invariant identical(done, ledger.rewards.values()[..done.size])
+    invariant every key: Text {
+      every at: Size {
+        identical(earnings.get((key, at)) else [], values_at(done, ledger, key, at))
+      }
+    }
+
+    prove identical(reward, ledger.rewards.values()[done.size])
     shown = ledger.receipts[reward.receipt_id].shown
     position = match reward.action {
       some(action) => shown.find(action) else panic("a reward's action was shown")
       none => if shown.size == 1 { 0 } else { fail PositionError.unnamed_reward(id) }
     }
 
+    prove every key: Text {
+      every at: Size {
+        counts_at(reward, ledger, key, at) == (key == reward.receipt_id and at == position)
+      }
+    }
+
     earnings.get_or_insert((reward.receipt_id, position), []).push(reward.value)
+    spec done += [reward]
   }
 
   earnings
 }
 
 fn sum_of(values: [F64]) -> F64 {
+  claim is_sum(result, values)
+
   if values.is_empty() { 0.0 } else { math.exact_sum(values) }
 }
 
 type Finding = too_costly | gap(List<Text>) | weights(List<Weight>)
 
 fn examine(receipt: Receipt, target: Policy) -> Finding fails PolicyError {
+  claim succeeds == target.can_fill(receipt.request.slots)
+  claim if succeeds { (result is :too_costly) == is_costly(receipt, target) }
+  claim if succeeds and result is :gap(list) {
+    is_gap(list, receipt.request, target)
+      and not supports(receipt.request.policy, target, receipt.request.slots)
+  }
+
+  claim if succeeds and result is :weights(weights) {
+    weights.size == receipt.shown.size
+      and supports(receipt.request.policy, target, receipt.request.slots)
+  }
+
   logger = receipt.request.policy
   slots = receipt.request.slots
   logger_pool = Pool(logger, slots)

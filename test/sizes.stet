@@ -1,9 +1,10 @@
 // Evaluates by position at the sizes that README.md promises, and at the limits of what's allowed.
 import odds { Action, Floor, Ledger, Policy, Request, Reward, Rule }
-import random { Rng }
+import random
 
 // With scores this close, best-wins policies have many ties, which cost the most.
-fn any_policy(rule: Rule, size: Size, edit rng: Rng) -> Policy {
+fn any_policy(rule: Rule, size: Size, seed: Int) -> Policy {
+  var rng = random.new(seed)
   actions = List.filled_by(size, n => Action { id: "item-{n}", score: rng.below(size / 2) })
   Policy { actions, floor: Floor(1, 2 * size), rule }
 }
@@ -12,16 +13,19 @@ fn any_policy(rule: Rule, size: Size, edit rng: Rng) -> Policy {
 fn check_size(receipts: Int, rule: Rule, size: Size, slots: Int) {
   var rng = random.new(1), ledger = Ledger()
   for n in 0..receipts {
-    request = Request { id: "r{n}", policy: any_policy(rule, size, edit rng), slots }
+    request = Request { id: "{n}", policy: any_policy(rule, size, n), slots }
     receipt = odds.draw(request, () => rng.next())
     ledger.add_receipt(receipt)
     for action in receipt.shown {
-      ledger.add_reward(Reward { id: "r{n}/{action}", receipt_id: "r{n}", value: 1.0, action })
+      ledger.add_reward(Reward { id: "{n}/{action}", receipt_id: "{n}", value: 1.0, action })
     }
   }
 
   start = Clock.monotonic()
-  answer = odds.evaluate_by_position(ledger, _ => any_policy(rule, size, edit rng))
+  answer = odds.evaluate_by_position(ledger, request => {
+    any_policy(rule, size, receipts + (request.id.to_int() else panic("an id is a number")))
+  })
+
   time = Clock.monotonic() - start
   Console.print("{receipts} receipts, {rule.name}, {size} actions, {slots} slots: {time}")
   :estimated(estimate) = answer else panic("every receipt matches")
