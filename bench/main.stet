@@ -28,9 +28,11 @@ fn main() -> u8 {
     "draw and file",
     count,
     () => for n in 0..count {
-      ledger.add_receipt(odds.draw(Request { id: "r{n}", policy: logger, slots }, () => rng.next()))
+      receipt = odds.draw(Request { id: "r{n}", policy: logger, slots }, () => rng.next())
+      action = copy receipt.shown[0]
+      ledger.add_receipt(receipt)
       if rng.chance(0.1) {
-        ledger.add_reward(Reward { id: "c{n}", receipt_id: "r{n}", value: 1.0 })
+        ledger.add_reward(Reward { id: "c{n}", receipt_id: "r{n}", value: 1.0, action })
       }
     },
   )
@@ -51,6 +53,18 @@ fn main() -> u8 {
     :estimated(estimate) = evaluation else panic("every receipt matches")
     Console.print("estimate {estimate.normalized.value.to_fixed(4)}, where the truth is 0.1")
   })
+
+  timed("evaluate by position", count, () => {
+    evaluation = odds.evaluate_by_position(ledger, request => Policy {
+      ..request.policy,
+      floor: Floor(1, 5 * size),
+    })
+
+    :estimated(estimate) = evaluation else panic("every receipt matches")
+    Console.print("estimate {estimate.normalized.value.to_fixed(4)}, where the truth is 0.1")
+  }) catch odds.PositionError(e) {
+    Console.print("{e}")
+  }
 
   0
 }

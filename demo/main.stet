@@ -49,7 +49,12 @@ fn run_site() -> (List<Text>, List<Reward>) {
     lines.push(json.encode(receipt))
     for position, id in receipt.shown {
       if rng.chance(click_rate(id, position, context)) {
-        clicks.push(Reward { id: "{request.id}/{id}", receipt_id: request.id, value: 1.0 })
+        clicks.push(Reward {
+          id: "{request.id}/{id}",
+          receipt_id: request.id,
+          value: 1.0,
+          action: id,
+        })
       }
     }
   }
@@ -81,6 +86,25 @@ fn report(title: Str, ledger: Ledger, policy_for: fn(Request) -> Policy) {
   }
 }
 
+// These visitors' clicks depend only on the time, the dish and its position, so this is sound too.
+fn report_by_position(title: Str, ledger: Ledger, policy_for: fn(Request) -> Policy) {
+  Console.print("\n{title}")
+  :estimated(estimate) = odds.evaluate_by_position(ledger, policy_for) else {
+    Console.print("  no estimate")
+    return
+  }
+
+  Console.print("  {describe(estimate.normalized)} clicks a visit")
+  for at, position in estimate.positions {
+    match position {
+      :estimated(own) => Console.print(
+        "  position {at + 1}: {describe(own.normalized)}, from {own.evidence.matching} receipts"
+      )
+      :no_evidence => Console.print("  position {at + 1}: no receipt matches yet")
+    }
+  }
+}
+
 fn main() {
   (lines, clicks) = run_site()
   var ledger = Ledger()
@@ -97,5 +121,6 @@ fn main() {
   // second.
   report("Pancakes and pasta, all day", ledger, _ => always(:pancakes, :pasta))
   report("Pancakes in the morning, curry in the evening", ledger, by_time_of_day)
+  report_by_position("The same, position by position", ledger, by_time_of_day)
   report("Pasta and oysters", ledger, _ => always(:pasta, :oysters))
 }
