@@ -83,7 +83,11 @@ pub fn summarize_rows(rows: [Row]) -> PositionEstimate? {
 }
 
 // Returns the samples of the rows that have this position.
-fn column(rows: [Row], at: Size) -> List<Sample> { rows.filter_map(row => row.samples.get(at)) }
+fn column(rows: [Row], at: Size) -> List<Sample> {
+  claim identical(result, rows.filter(row => at < row.samples.size).map(row => row.samples[at]))
+
+  rows.filter_map(row => row.samples.get(at))
+}
 
 fn is_enough_everywhere(rows: [Row], positions: Size) -> Bool {
   claim if result {

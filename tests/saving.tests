@@ -123,6 +123,11 @@ test "a reward that was saved before they could name an action names none" {
   expect bytes.try_decode<Reward>(saved_bytes) == reward
 }
 
+test "a strict read refuses a reward's misspelled action" {
+  line = `{"id":"w","receipt_id":"r","value":1.0,"acton":"a"}`
+  expect json.decode_strict<Reward>(line) fails json.Error { path: "acton", .. }
+}
+
 test "a reward whose value is lost isn't read as 0" {
   value = each("", `,"value":null`, `,"value":1e999`)
   expect json.decode<Reward>(`{"id":"sale","receipt_id":"r1"` + value + "}") fails json.Error { .. }
