@@ -23,10 +23,7 @@ pub fn is_too_costly(pool: Pool, slots: Int) -> Bool {
     invariant of_this_size == choose(pool.actions.size, size) and of_this_size <= max_sets << 56
 
     sets += of_this_size
-    if sets > max_sets {
-      proof sets_only_grow(size + 1, slots, pool.actions.size)
-      return true
-    }
+    if sets > max_sets { return true }
 
     proof next_choose(pool.actions.size, size)
     of_this_size = of_this_size * (pool.actions.size - size) / (size + 1)
@@ -193,11 +190,4 @@ proof fn next_choose(actions: Int, size: Int) {
     next_choose(actions - 1, size)
     if size > 0 { next_choose(actions - 1, size - 1) }
   }
-}
-
-proof fn sets_only_grow(size: Int, larger: Int, actions: Int) {
-  require 0 <= size <= larger
-  claim sets_smaller_than(size, actions) <= sets_smaller_than(larger, actions)
-
-  if size < larger { sets_only_grow(size, larger - 1, actions) }
 }
