@@ -48,8 +48,9 @@ fn main() {
 }
 ```
 
-demo/main.stet goes further, with ranked lists, a policy that depends on the visitor, and an idea
-that's flagged. Build it with `stet build demo/main.stet -o tmp/demo`, and run `tmp/demo`.
+demo/main.stet goes further, with both ways to evaluate ranked lists, a policy that depends on the
+visitor, and an idea that's flagged. Build it with `stet build demo/main.stet -o tmp/demo`, and run
+`tmp/demo`.
 
 ## Drawing
 `draw(request, next_bits)` returns a `Receipt`, which has the `request`, the ids that are to be
@@ -86,6 +87,10 @@ Put receipts in a `Ledger`, and then their rewards. Adding the same one again ch
 different one with the same id fails. A receipt's rewards add up, and **one with no reward counts as
 0**, so add every receipt of a period, once its rewards have had time to arrive.
 
+A reward may name the `action` that earned it, and is refused if its receipt doesn't show that
+action. Rewards that were saved before they could name one read back, and name none. Releases from
+before then can't read a reward's bytes as they're written now, so upgrade readers before writers.
+
 `evaluate(ledger, request => policy)` asks what your policy would have done with each request. Don't
 train that policy on the same rewards. The answer is one of these:
 - `:unsupported(gaps)`: the policy has some chance, however small, of a list that a receipt's logger
@@ -117,12 +122,104 @@ still be too small for a policy whose rewards vary more, and too large for one w
 less. Take most care if `effective_size` is under about 10, or few of the heavier receipts were
 rewarded.
 
-The errors take draws to be independent. A list only matches as a whole and in order, so each extra
-slot needs far more receipts.
+The errors take draws to be independent. `evaluate` ignores the action that a reward names. A list
+only matches as a whole and in order, so each extra slot needs far more receipts.
 
 A ledger is kept in memory. With 10 actions and 3 slots, a million receipts took 1 GB, about 3
 seconds to draw and 5 to evaluate. Memory grows with the number of actions, and time with actions ×
 slots. bench/main.stet measures other sizes.
+
+## Evaluating by position
+`evaluate_by_position` takes the same inputs, and matches each position of a list by itself. Here,
+whole lists match about once in 100 logs, and each position about 100 times in every log:
+
+```stet
+import you/odds { Action, Floor, Ledger, Policy, Request, Reward }
+
+fn main() {
+  // Show three items out of twenty. The launched ranker prefers low numbers.
+  actions = List.filled_by(20, n => Action { id: "item-{n}", score: -n })
+  launched = Policy { actions, floor: Floor(1, 100) }
+  var ledger = Ledger()
+  for visit in 0..10_000 {
+    id = "visit-{visit}"
+    request = Request { id, policy: copy launched, slots: 3 }
+    receipt = odds.draw(request, () => Random.bytes(8).load_le64(0))
+    ledger.add_receipt(copy receipt)
+
+    // These visitors click on 30% of item-19s, and 5% of the others. A click names its action.
+    for action in receipt.shown {
+      if Random.below(100) < (if action == "item-19" { 30 } else { 5 }) {
+        ledger.add_reward(Reward { id: "{id}/{action}", receipt_id: id, value: 1.0, action })
+      }
+    }
+  }
+
+  // How would a ranker that prefers high numbers have done?
+  reversed = actions.map(action => Action { ..action, score: -action.score })
+  ranker = Policy { actions: reversed, floor: Floor(0, 1) }
+  match odds.evaluate_by_position(ledger, _request => ranker) {
+    :estimated(estimate) => {
+      Console.print("{estimate.normalized.value.to_fixed(2)} clicks a visit")  // About 0.40.
+      for at, position in estimate.positions {
+        match position {
+          :estimated(own) => Console.print("position {at + 1}: {own.evidence.matching} receipts")
+          :no_evidence => Console.print("position {at + 1}: no evidence, so it added 0")
+        }
+      }
+    }
+    :unsupported(gaps) => Console.print("the logger could never show {gaps[0].list}")
+    :no_evidence => Console.print("no position matches yet")
+  }
+}
+```
+
+**It's biased if an action's reward depends on its neighbors,** as when similar items share clicks,
+or a visitor stops at the first good one. It credits each action with what it earned beside the
+logger's other choices, and not beside yours. More receipts don't cure that, and the errors don't
+show it.
+
+| Use | When |
+|-|-|
+| `evaluate_by_position` | Whole lists seldom match, and what an action earns depends only on the request, the action and its position. The `reweighted` total is then right on average, if no evidence is counted as 0. |
+| `evaluate` | Actions affect each other, a reward belongs to the whole list, or enough whole lists match. It assumes nothing about how a list earns its reward. |
+| Either | Every request has one slot. They agree, apart from rounding. |
+
+It has the same three answers, and flags the same policies with the same gaps. The answer is
+`:no_evidence` only if no position has any.
+
+At each position, a receipt's weight is your policy's chance of putting the shown action there, over
+the logger's. Each chance covers every way of filling the earlier positions. Weights are right to
+one part in a billion, and are never sampled. The reward there is the sum of the receipt's rewards
+that name that action. With one slot, those that name none count too.
+
+| Field | What it is |
+|-|-|
+| `positions` | One for each position of the longest list, in order. It's `:estimated`, with all of `evaluate`'s fields and rules, over just the receipts that have that position. Or it's `:no_evidence`, if none of those has any weight. |
+| `reweighted`, `normalized` | Totals per draw: the sum of the positions' values, each times its *share*, the fraction of receipts that have that position. **A position with no evidence adds 0.** |
+| `logged` | What the logger itself earned per draw, as in `evaluate`. |
+
+A total's error takes a receipt as one draw, and adds up its effects on all the positions, since one
+visitor's clicks go together. It's at least `logged`'s error, and at least the root of the summed
+squares of share × error over the positions that have one. **If it's none, don't rely on the total.**
+Then some position has no evidence or too little for an error, or every receipt earned the same.
+
+It fails as `evaluate` does, for a refused policy or an overflow. It also fails, ahead of any answer,
+with a `PositionError`:
+- `:unnamed_reward(id)` names the first reward that has no action, on a receipt with several slots.
+  If you read rewards from JSON, use `json.decode_strict`, which refuses a misspelled `action`.
+- `:too_costly(id)` names the first receipt that has over 12 slots, or for which either policy is
+  proportional with over 100,000 sets of eligible actions smaller than the list, counting the empty
+  set. `draw` and `evaluate` have no such limits, and best-wins policies have none on actions.
+
+| Slots | 1 | 2 | 3 | 4 | 5 | 6 | 7 | 8 | 9 or 10 | 11 or 12 |
+|-|-|-|-|-|-|-|-|-|-|-|
+| Most eligible actions, if proportional | Any | 99,999 | 446 | 84 | 39 | 26 | 21 | 19 | 17 | 16 |
+
+10,000 best-wins receipts of 100 actions and 10 slots took about 1 second, and 10,000 proportional
+ones of 20 actions and 4 slots about 3. A million of 10 actions and 3 slots took 12 seconds and 1.2
+GB. A proportional policy's time grows with its sets × slots, and near the limit, one receipt takes
+up to about 70 ms. Nothing is cached, so that's over 10 minutes for 10,000.
 
 ## What's proved
 Drawing:
@@ -144,6 +241,8 @@ Saving and the ledger:
 - A reward with a finite value reads back unchanged, from JSON or from bytes.
 - A new reward is credited once, to its own receipt and no other. A repeat or a refusal changes
   nothing, and no receipt or reward is ever dropped or replaced.
+- A reward in a ledger names no action, or one that its own receipt shows. One with a known id is
+  accepted only if it's the same, action and all.
 
 Evaluating, with a function that gives the same policy whenever it's given the same request:
 - A policy is flagged as unsupported exactly when, for some receipt, it might show a list that the
@@ -161,6 +260,21 @@ Evaluating, with a function that gives the same policy whenever it's given the s
 - Unless your function fails, `evaluate` fails just when `draw` would refuse one of its policies, or
   when a mean or a standard error overflows as it's worked out, even if only its sum does. For a
   refusal, it names such a receipt. That ordinary rewards and weights don't overflow is only tested.
+
+Evaluating by position, with such a function too:
+- A policy is flagged by the same rule, with one real gap for each such receipt, in order. That a
+  gap's list is the very one that `evaluate` gives is only tested.
+- Each reward counts at exactly one position, where its own receipt showed its action. A receipt's
+  reward there is the `math.exact_sum` of those, or 0 if it has none.
+- There's a position for each of the longest list's. Its figures come from just the receipts that
+  have it, by the same formulas as above. It has no evidence exactly when its weights are all 0, and
+  so has a supported policy's whole answer. What the weights are is only tested.
+- `logged.value` is as above. An error on a total is never under `logged`'s, and there's none if
+  every receipt earned the same total, or a position has no evidence. The totals' values, and the
+  rest of the rules for their errors, are only tested.
+- There's never an answer if a reward on several slots is unnamed, a receipt is too costly or a
+  policy is refused. Each of those errors names a reward or a receipt that it's true of. That it's
+  the first, and which figures count as an overflow, are only tested.
 
 In this package's own code, no index is out of range and no integer overflows, whatever the scores
 and the floor. The proofs are about calls that return, and take the claims of `big` and std as given.
@@ -185,12 +299,22 @@ They don't show that `big` and `math` round correctly.
   | 1,000 | Clicks at 1% and 20% | About 9 |
   | 1,000 | Clicks at 0.2% and 10% | About 22 |
 
+- The weights by position. For policies of up to 6 actions, each chance is compared with the sum over
+  every list, to one part in 10¹². For 12 slots, the chances add up to 1 by position and by action,
+  and there are examples at the extremes of scores and floors.
+- That the `reweighted` total is right on average, over every possible draw of small policies, and
+  that both evaluations agree on one slot. The totals and their errors are compared with the model.
+- That on 100 simulated logs of 10,000 rows of three items out of twenty, with clicks at 1% to 8%,
+  the `normalized` total is within two errors of the truth at least 85 times. Two rankers got 96
+  and 98. And that each of the logs of 10,000 that are timed above takes under a minute.
 - That a list of 1,500 is drawn, read back and evaluated without a long wait.
 - That your function is asked about each request once, in order.
 - That bits become lists at the right rates. For small policies, every ticket is tried, and each
   list comes up exactly as often as its receipt says. Longer lists are sampled.
-- That `json.decode_strict` refuses a misspelled field in a request, a policy or a receipt.
-- That saved receipts read back, that fractions are in lowest terms, and which error a ledger gives.
+- That `json.decode_strict` refuses a misspelled field in a request, a policy, a receipt or a
+  reward.
+- That saved receipts and older rewards read back, that fractions are in lowest terms, and which
+  error a ledger gives.
 
 That reducing a fraction leaves no remainder, and that a weight isn't negative, are checked on every
 call. A `Floor` outside 0 to 1, or fewer than 1 slot, panics where it's made. Nothing can check that
