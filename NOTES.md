@@ -1,10 +1,12 @@
 # Notes
 
 ## Open questions
-- When lists differ in length, does a receipt's effect on a total include its effect on the shares?
-  The ticket's case 3 gives no errors. We take it that it does, since a draw might have had another
-  length, which `logged`'s error allows for too. The other reading holds the shares fixed. It gives
-  the same values, and the same errors if all lists are as long.
+- What becomes of a waiting reward that names an action which its receipt turns out not to show?
+  The ticket says that every waiting reward counts, but rule 9 forbids this one, and it would have
+  been refused had it come later. We keep rule 9. The receipt is accepted and its other rewards
+  count. This one stops waiting, counts in neither evaluation, and is listed in `ledger.refused`, so
+  it doesn't vanish unseen. Its id is free again, as after any refusal. The other choice is to leave
+  it waiting, but it would then look like a lost receipt, and block a corrected reward for good.
 
 ## Rules that must always hold
 1. The chance on a receipt is exactly the chance that the draw had, after floors and exclusions.
@@ -21,9 +23,12 @@
    a total by position, that means at least `logged`'s error, and at least the root of the summed
    squares of share × error over the positions that have one.
 8. A standard error is never 0 just because the few receipts that matter happened to earn the same.
-9. A reward in a ledger names no action, or one that its receipt shows.
+9. Each of a ledger's rewards names no action, or one that its receipt shows.
 10. A position's weight is right to one part in a billion, and is never sampled.
 11. With one slot in every request, both evaluations agree, apart from rounding.
+12. No reward is lost by coming early. It waits until its receipt is added, and then counts, unless
+    rule 9 would have refused it anyway.
+13. A reward that's waiting changes no evaluation's answer.
 
 ## Other rules
 - The floor comes first: every eligible action gets it, and the scores share out the rest.
@@ -38,9 +43,15 @@
   doesn't test the bits: all zeros always give a list, and all ones sometimes do.
 - A request's JSON keeps its defaults, so `is_excluded` may be left out. A misspelled field is only
   refused by `json.decode_strict`, which has to work on requests, policies and receipts.
-- A reward's id is unique in the whole ledger, so one reward can't be credited to two receipts.
-- A reward may be negative. It's refused if it isn't finite, or if its receipt hasn't been added
-  yet.
+- A reward's id is unique in the whole ledger, wait list included, so one reward can't be credited
+  to two receipts.
+- A reward may be negative. It's refused if it isn't finite. If its receipt hasn't been added yet,
+  `add_reward` refuses it, even if it's already waiting, and `add_reward_or_wait` lets it wait.
+- A value that isn't finite is reported ahead of a conflict, and a conflict ahead of an unknown
+  receipt.
+- A waiting reward never expires, and a repeat doesn't move it in the wait list.
+- Two ledgers are equal if they have the same receipts and rewards, in any order, and the same lists
+  of waiting and refused rewards. Whether a reward once waited makes no difference.
 - A reward that reuses an id with another action is a conflict, even if its receipt doesn't show
   that action. Naming none differs from naming any, even with one slot.
 - Thin evidence still gets an estimate, and no answer of its own. Its standard error may be raised or
@@ -56,7 +67,9 @@
 - By position, those rules apply to each position's own weights and rewards. So a position has no
   errors if every receipt earned the same there, but that alone doesn't withhold the totals' errors.
   They're withheld if its weights are too little for an error, whether or not its rewards vary.
+- When lists differ in length, a receipt's effect on a total includes its effect on the shares.
 - By position, an unnamed reward on a receipt with several slots fails even if its value is 0. The
-  first is the first that was added, and it's reported before any policy is asked for.
+  first is the first that was added, and it's reported before any policy is asked for. A reward
+  that waited was added when its receipt was.
 - After that, the first receipt that's too costly or whose policy is refused is reported. If one
   receipt is both, its policy is refused.
