@@ -2,6 +2,7 @@
 import bytes { Bytes }
 import json { Json }
 import ./receipt { Receipt }
+import ./wait_list { WaitList }
 
 // Something that followed from a draw, such as a click or a sale. A receipt may earn several, which
 // add up. If it can earn only one, the receipt's id will do for both ids.
@@ -43,6 +44,9 @@ pub LedgerError is Shown {
 pub type Ledger {
   pub readonly receipts: Map<Text, Receipt>,
   pub readonly rewards: Map<Text, Reward>,
+  // Rewards that waited for a receipt which turned out not to show their action. They don't count.
+  pub readonly refused: List<Reward>,
+  wait_list: WaitList,
 }
   // Each is kept under its own id, so none can be here twice.
   claim every id, receipt in @receipts { receipt.request.id == id }
@@ -64,14 +68,16 @@ pub type Ledger {
       and every id, reward in old @rewards { @rewards.get(id) == reward }
   }
 
+pub Ledger is Equal
+
 pub fn Ledger.new() -> Ledger {
   claim result.receipts.is_empty() and result.rewards.is_empty()
 
-  Ledger { receipts: Map(), rewards: Map() }
+  Ledger { receipts: Map(), rewards: Map(), refused: [], wait_list: WaitList() }
 }
 
 // Adds a receipt, unless it's here already. Add those that earned nothing too, since they count
-// as 0.
+// as 0. The rewards that wait for it are added too, in the order in which they came.
 pub fn Ledger.add_receipt(edit self, take receipt: Receipt) fails LedgerError {
   spec new = old receipt
   spec known = (old @receipts).get(new.request.id)
@@ -83,7 +89,9 @@ pub fn Ledger.add_receipt(edit self, take receipt: Receipt) fails LedgerError {
     id == new.request.id or @receipts.get(id) == (old @receipts).get(id)
   }
 
-  claim identical(@rewards, old @rewards)
+  claim if (old @wait_list).waiting_for(new.request.id).is_empty() {
+    identical(@rewards, old @rewards)
+  }
 
   id = copy receipt.request.id
   if @receipts.get(id) is some(kept) {
@@ -91,7 +99,13 @@ pub fn Ledger.add_receipt(edit self, take receipt: Receipt) fails LedgerError {
     return
   }
 
+  early = @wait_list.release(id)
   @receipts[id] = receipt
+
+  // A bad reward mustn't cost the ledger a receipt, and its sender is no longer here to be told.
+  for reward in early {
+    @add_reward(reward) catch _ { @refused.push(reward) }
+  }
 }
 
 // Adds a reward, unless it's here already. Its receipt has to be added first.
@@ -102,7 +116,8 @@ pub fn Ledger.add_reward(edit self, reward: Reward) fails LedgerError {
     == (reward.value.is_finite()
       and @receipts.get(reward.receipt_id) is some(earner)
       and (reward.action is not some(named) or earner.shown.has(named))
-      and (known is none or known == reward))
+      and (known is none or known == reward)
+      and (old @wait_list).get(reward.id) is none)
   claim identical(@receipts, old @receipts)
   claim if fails or known is not none { identical(self, old self) }
   claim if succeeds { @rewards.get(reward.id) == reward }
@@ -126,6 +141,10 @@ pub fn Ledger.add_reward(edit self, reward: Reward) fails LedgerError {
     return
   }
 
+  if @wait_list.get(reward.id) is some(waiting) and waiting != reward {
+    fail :conflicting_reward(reward.id)
+  }
+
   receipt = @receipts.get(reward.receipt_id) else fail :unknown_receipt(reward.receipt_id)
   if reward.action is some(action) and not receipt.shown.has(action) {
     fail :action_not_shown(reward.id)
@@ -136,6 +155,14 @@ pub fn Ledger.add_reward(edit self, reward: Reward) fails LedgerError {
   // It goes after all the others, so each receipt's earlier values keep their places.
   prove identical(@rewards.values(), (old @rewards).values() + [reward])
 }
+
+// Does what `add_reward` does, but if the receipt isn't here yet, the reward waits for it.
+pub fn Ledger.add_reward_or_wait(edit self, reward: Reward) fails LedgerError {
+  @add_reward(reward) catch :unknown_receipt(_) { @wait_list.add(reward) }
+}
+
+// Returns the rewards that are waiting for their receipts, in the order in which they first came.
+pub fn Ledger.waiting(self) -> List<Reward> { @wait_list.in_order() }
 
 // Returns the values of each receipt's rewards, by the receipt's id. One that has none is left out.
 internal fn Ledger.earnings(self) -> Map<Str, List<F64>> {

@@ -25,6 +25,10 @@ pub fn WaitList.get(self, id: Str) -> read Reward? {
   @by_receipt[place.receipt_id][place.at]
 }
 
+pub spec fn WaitList.waiting_for(self, receipt_id: Str) -> [Reward] {
+  @by_receipt.get(receipt_id) else []
+}
+
 // Adds a reward, unless one with its id is here already.
 pub fn WaitList.add(edit self, reward: Reward) {
   if @places.has(reward.id) { return }

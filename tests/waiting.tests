@@ -1,0 +1,148 @@
+// Rewards that come before their receipts.
+import odds { Action, Floor, Ledger, LedgerError, Mean, Policy, PositionError, Receipt, Reward }
+import ./helpers { receipt_of, rounded }
+import ./model { scored }
+
+fn logger() -> Policy { scored([2, 1], Floor(1, 10)) }
+
+fn always_b() -> Policy {
+  Policy { actions: [Action { id: "b", score: 1 }], floor: Floor(0, 1) }
+}
+
+fn showing(id: Str, list: List<Text>) -> Receipt { receipt_of(id, logger(), list) }
+
+fn r1() -> Receipt { showing("r1", ["b"]) }
+
+fn r2() -> Receipt { showing("r2", ["a"]) }
+
+fn w() -> Reward {
+  Reward { id: "w", receipt_id: "r1", value: 1.0, action: "b" }
+}
+
+fn joined(means: [Mean]) -> Text { means.map(rounded).join(", ") }
+
+// Both evaluations give these `reweighted`, `normalized` and `logged` for always b.
+fn expect_answers(ledger: Ledger, receipts: Int, means: Str) {
+  expect odds.evaluate(ledger, _ => always_b()) is :estimated(whole)
+    and whole.evidence.receipts == receipts
+    and joined([whole.reweighted, whole.normalized, whole.logged]) == means
+  expect odds.evaluate_by_position(ledger, _ => always_b()) is :estimated(total)
+    and total.positions is [:estimated(only)]
+    and only.evidence.receipts == receipts
+    and joined([total.reweighted, total.normalized, total.logged]) == means
+}
+
+test "a reward waits, and counts once its receipt comes" {
+  var ledger = Ledger()
+  ledger.add_reward_or_wait(w())
+  expect ledger.waiting() == [w()] and ledger.rewards.is_empty()
+  expect odds.evaluate(ledger, _ => always_b()) is :no_evidence
+  expect odds.evaluate_by_position(ledger, _ => always_b()) is :no_evidence
+
+  ledger.add_receipt(r1())
+  expect ledger.waiting().is_empty() and ledger.rewards.values() == [w()]
+  expect_answers(ledger, 1, "10.000000, 1.000000, 1.000000")
+}
+
+test "a repeat changes nothing, before or after the receipt" {
+  var ledger = Ledger()
+  for _ in 0..3 { ledger.add_reward_or_wait(w()) }
+  expect ledger.waiting() == [w()]
+
+  for _ in 0..2 { ledger.add_receipt(r1()) }
+  ledger.add_reward_or_wait(w())
+  ledger.add_reward(w())
+  expect ledger.waiting().is_empty() and ledger.rewards.values() == [w()]
+  expect_answers(ledger, 1, "10.000000, 1.000000, 1.000000")
+}
+
+test "a reward whose receipt never comes changes no answer" {
+  x = Reward { id: "x", receipt_id: "r9", value: 100.0 }
+  early: List<Reward> = if each(true, false) { [x] } else { [] }
+  var ledger = Ledger()
+  for reward in early { ledger.add_reward_or_wait(reward) }
+  ledger.add_receipt(r1())
+  ledger.add_receipt(r2())
+  ledger.add_reward_or_wait(w())
+  expect ledger.waiting() == early
+  expect_answers(ledger, 2, "5.000000, 1.000000, 0.500000 ± 0.500000")
+}
+
+test "a waiting reward's id is taken" {
+  var ledger = Ledger()
+  ledger.add_receipt(r2())
+  ledger.add_reward_or_wait(w())
+  for other in [
+    Reward { ..w(), value: 2.0 },
+    Reward { ..w(), action: none },
+    Reward { ..w(), receipt_id: "r2" },
+    Reward { ..w(), receipt_id: "r2", action: "a" },
+  ] {
+    expect ledger.add_reward_or_wait(other) fails LedgerError.conflicting_reward("w")
+    expect ledger.add_reward(other) fails LedgerError.conflicting_reward("w")
+  }
+
+  expect ledger.add_reward(w()) fails LedgerError.unknown_receipt("r1")
+  for id in ["v", "w"] {
+    endless = Reward { id, receipt_id: "r1", value: each(F64.infinity(), 0.0 / 0.0) }
+    expect ledger.add_reward_or_wait(endless) fails LedgerError.reward_not_finite(id)
+  }
+
+  expect ledger.waiting() == [w()] and ledger.rewards.is_empty()
+}
+
+test "rewards that waited count at their actions' positions" {
+  var ledger = Ledger()
+  ledger.add_reward_or_wait(Reward { id: "x", receipt_id: "r", value: 1.0, action: "a" })
+  ledger.add_reward_or_wait(Reward { id: "y", receipt_id: "r", value: 2.0, action: "b" })
+  ledger.add_receipt(showing("r", ["a", "b"]))
+  expect odds.evaluate(ledger, _ => logger()) is :estimated(whole) and whole.logged.value == 3.0
+  expect odds.evaluate_by_position(ledger, _ => logger()) is :estimated(total)
+    and total.positions is [:estimated(first), :estimated(second)]
+    and [first.logged.value, second.logged.value, total.logged.value] == [1.0, 2.0, 3.0]
+}
+
+test "rewards are listed as they came, and added when their receipts are" {
+  var ledger = Ledger()
+  for (id, receipt_id) in [("x", "r2"), ("y", "r1"), ("z", "r2")] {
+    ledger.add_reward_or_wait(Reward { id, receipt_id, value: 1.0 })
+  }
+
+  expect ledger.waiting().map(reward => reward.id) == ["x", "y", "z"]
+  expect odds.evaluate_by_position(ledger, _ => logger()) is :no_evidence
+
+  ledger.add_receipt(showing("r1", ["a", "b"]))
+  expect ledger.waiting().map(reward => reward.id) == ["x", "z"]
+
+  ledger.add_receipt(showing("r2", ["a", "b"]))
+  expect ledger.waiting().is_empty() and ledger.rewards.keys() == ["y", "x", "z"]
+  expect odds.evaluate(ledger, _ => logger()) is :estimated(whole)
+    and rounded(whole.logged) == "1.500000 ± 0.500000"
+  expect odds.evaluate_by_position(ledger, _ => logger()) fails PositionError.unnamed_reward("y")
+}
+
+test "a waiting reward whose action wasn't shown is set aside, and the others count" {
+  unseen = Reward { id: "u", receipt_id: "r1", value: 100.0, action: "a" }
+  var ledger = Ledger()
+  ledger.add_reward_or_wait(unseen)
+  ledger.add_reward_or_wait(w())
+  ledger.add_receipt(r1())
+  expect ledger.waiting().is_empty() and ledger.rewards.values() == [w()]
+  expect_answers(ledger, 1, "10.000000, 1.000000, 1.000000")
+
+  // From here on, it's as if it had come late and been refused then.
+  expect ledger.add_reward_or_wait(unseen) fails LedgerError.action_not_shown("u")
+  ledger.add_reward_or_wait(Reward { ..unseen, action: "b" })
+  expect ledger.rewards.keys() == ["w", "u"] and ledger.refused == [unseen]
+}
+
+test "a ledger is the same whether a reward came early or late" {
+  var early = Ledger(), late = Ledger()
+  early.add_reward_or_wait(w())
+  expect early != late
+
+  early.add_receipt(r1())
+  late.add_receipt(r1())
+  late.add_reward(w())
+  expect early == late
+}
