@@ -89,10 +89,15 @@ type ActionName = a | b
 
 type Delivery =
   | receipt(Name, is_altered: Bool)
-  | reward(Name, receipt: Name, is_altered: Bool, action: ActionName?)
+  | reward(Name, receipt: Name, is_altered: Bool, action: ActionName?, may_wait: Bool)
 
-test "any run of deliveries leaves what two plain lists would hold" (deliveries: List<Delivery>) {
+fn deliver(edit ledger: Ledger, reward: Reward, may_wait: Bool) {
+  if may_wait { ledger.add_reward_or_wait(reward) } else { ledger.add_reward(reward) }
+}
+
+test "any run of deliveries leaves what plain lists would hold" (deliveries: List<Delivery>) {
   var ledger = Ledger(), receipts = List<Receipt>(), rewards = List<Reward>()
+  var waiting = List<Reward>(), refused = List<Reward>()
   for delivery in deliveries {
     match delivery {
       :receipt(name, is_altered) => {
@@ -102,26 +107,45 @@ test "any run of deliveries leaves what two plain lists would hold" (deliveries:
         } else {
           ledger.add_receipt(receipt)
           receipts.push_unique(receipt)
+          for reward in waiting.filter(early => early.receipt_id == name.name) {
+            if reward.action is some(action) and receipt.shown != [action] {
+              refused.push(reward)
+            } else {
+              rewards.push(reward)
+            }
+          }
+
+          waiting.retain(early => early.receipt_id != name.name)
         }
       }
-      :reward(name, earner, is_altered, named) => {
+      :reward(name, earner, is_altered, named, may_wait) => {
         value = F64(Int(name)) + if is_altered { 0.5 } else { 0.0 }
         var reward = Reward { id: name.name, receipt_id: earner.name, value }
         if named is some(action) { reward.action = action.name }
-        if rewards.any(kept => kept.id == reward.id and kept != reward) {
-          expect ledger.add_reward(reward) fails LedgerError.conflicting_reward(reward.id)
+        if (rewards + waiting).any(kept => kept.id == reward.id and kept != reward) {
+          expect deliver(edit ledger, reward, may_wait) fails LedgerError.conflicting_reward(
+            reward.id
+          )
         } else if not receipts.any(kept => kept.request.id == earner.name) {
-          expect ledger.add_reward(reward) fails LedgerError.unknown_receipt(earner.name)
+          if may_wait {
+            ledger.add_reward_or_wait(reward)
+            waiting.push_unique(reward)
+          } else {
+            expect ledger.add_reward(reward) fails LedgerError.unknown_receipt(earner.name)
+          }
         } else if named is some(action)
             and not receipts.has(receipt_for(earner.name, action.name)) {
-          expect ledger.add_reward(reward) fails LedgerError.action_not_shown(reward.id)
+          expect deliver(edit ledger, reward, may_wait) fails LedgerError.action_not_shown(
+            reward.id
+          )
         } else {
-          ledger.add_reward(reward)
+          deliver(edit ledger, reward, may_wait)
           rewards.push_unique(reward)
         }
       }
     }
 
     expect ledger.receipts.values() == receipts and ledger.rewards.values() == rewards
+    expect ledger.waiting() == waiting and ledger.refused == refused
   }
 }

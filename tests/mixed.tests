@@ -369,3 +369,29 @@ test "with one slot in every request, both evaluations agree" (seed: Int) {
   expect is_same(estimate.reweighted, whole.reweighted)
     and is_same(estimate.normalized, whole.normalized)
 }
+
+test "no answer depends on which rewards came early, or on those that still wait" (seed: Int) {
+  var rng = random.new(seed)
+  visits = supported_visits(rng.below(12), 3, edit rng)
+  orderly = ledger_of(visits, edit rng)
+  strays =
+    orderly.rewards.map((id, _) => Reward { id: "stray {id}", receipt_id: "lost", value: 9.0 })
+
+  // The rewards are delivered twice, in any order, before and between the receipts.
+  var queue = orderly.rewards.values() + orderly.rewards.values() + strays, ledger = Ledger()
+  rng.shuffle(edit queue)
+  for each in visits {
+    for reward in queue.split_off(rng.below(queue.size + 1)) { ledger.add_reward_or_wait(reward) }
+    ledger.add_receipt(each.receipt)
+  }
+
+  for reward in queue { ledger.add_reward_or_wait(reward) }
+  expect ledger.rewards == orderly.rewards and ledger.refused.is_empty()
+  expect ledger.waiting().sorted_by(stray => stray.id) == strays.sorted_by(stray => stray.id)
+
+  targets = Map.of(visits, each => (each.receipt.request.id, each.target))
+  expect odds.evaluate(ledger, request => targets[request.id])
+    == odds.evaluate(orderly, request => targets[request.id])
+  expect odds.evaluate_by_position(ledger, request => targets[request.id])
+    == odds.evaluate_by_position(orderly, request => targets[request.id])
+}
