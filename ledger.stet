@@ -62,6 +62,26 @@ pub type Ledger {
     }
   }
 
+  // A reward only waits while its receipt is missing, and it doesn't count yet.
+  claim every id: Text {
+    if @wait_list.get(id) is some(reward) {
+      reward.value.is_finite() and not @receipts.has(reward.receipt_id) and not @rewards.has(id)
+    }
+  }
+
+  // No reward is lost by coming early. It's only refused if it would have been had it come late.
+  claim every reward in @refused {
+    @receipts.get(reward.receipt_id) is some(receipt) and not can_earn(receipt, reward)
+  }
+
+  claim every method {
+    every id: Text {
+      if (old @wait_list).get(id) is some(reward) {
+        @wait_list.get(id) == reward or @rewards.get(id) == reward or @refused.has(reward)
+      }
+    }
+  }
+
   // Nothing is ever dropped or replaced, or a later repeat would count again.
   claim every method {
     (every id, receipt in old @receipts { @receipts.get(id) == receipt })
@@ -71,7 +91,8 @@ pub type Ledger {
 pub Ledger is Equal
 
 pub fn Ledger.new() -> Ledger {
-  claim result.receipts.is_empty() and result.rewards.is_empty()
+  claim result.receipts.is_empty() and result.rewards.is_empty() and result.refused.is_empty()
+  claim every id: Text { result.wait_list.get(id) is none }
 
   Ledger { receipts: Map(), rewards: Map(), refused: [], wait_list: WaitList() }
 }
@@ -89,12 +110,26 @@ pub fn Ledger.add_receipt(edit self, take receipt: Receipt) fails LedgerError {
     id == new.request.id or @receipts.get(id) == (old @receipts).get(id)
   }
 
-  claim if (old @wait_list).waiting_for(new.request.id).is_empty() {
-    identical(@rewards, old @rewards)
+  // Its waiting rewards go after all the others, in order. No other reward is added or stops
+  // waiting.
+  spec waited = (old @wait_list).waiting_for(new.request.id)
+  claim if waited.is_empty() { identical(@rewards, old @rewards) }
+  claim if succeeds {
+    identical(
+      @rewards.values(),
+      (old @rewards).values() + waited.filter(reward => can_earn(new, reward)),
+    ) and identical(@refused, old @refused + waited.filter(reward => not can_earn(new, reward)))
+  }
+
+  claim every id: Text {
+    id == new.request.id or identical(@wait_list.waiting_for(id), (old @wait_list).waiting_for(id))
   }
 
   id = copy receipt.request.id
   if @receipts.get(id) is some(kept) {
+    // Nothing waits for a receipt that's here.
+    prove if waited.first() is some(first) { identical(@wait_list.get(first.id), some(first)) }
+    prove waited.is_empty()
     if kept != receipt { fail :conflicting_receipt(id) }
     return
   }
@@ -103,7 +138,20 @@ pub fn Ledger.add_receipt(edit self, take receipt: Receipt) fails LedgerError {
   @receipts[id] = receipt
 
   // A bad reward mustn't cost the ledger a receipt, and its sender is no longer here to be told.
-  for reward in early {
+  spec start = self
+  for at, reward in early {
+    invariant identical(@receipts, start.receipts) and identical(@wait_list, start.wait_list)
+    invariant every later in early[at..] { not @rewards.has(later.id) }
+    invariant every done in early[..at] { @rewards.get(done.id) == done or @refused.has(done) }
+    invariant identical(
+      @rewards.values(),
+      start.rewards.values() + early[..at].filter(each => can_earn(new, each)),
+    )
+    invariant identical(
+      @refused,
+      start.refused + early[..at].filter(each => not can_earn(new, each)),
+    )
+
     @add_reward(reward) catch _ { @refused.push(reward) }
   }
 }
@@ -119,6 +167,7 @@ pub fn Ledger.add_reward(edit self, reward: Reward) fails LedgerError {
       and (known is none or known == reward)
       and (old @wait_list).get(reward.id) is none)
   claim identical(@receipts, old @receipts)
+  claim identical(@wait_list, old @wait_list) and identical(@refused, old @refused)
   claim if fails or known is not none { identical(self, old self) }
   claim if succeeds { @rewards.get(reward.id) == reward }
   claim every id: Text {
@@ -126,6 +175,10 @@ pub fn Ledger.add_reward(edit self, reward: Reward) fails LedgerError {
   }
 
   // A new reward is earned once, by its own receipt and no other.
+  claim if succeeds and known is none {
+    identical(@rewards.values(), (old @rewards).values() + [reward])
+  }
+
   claim if succeeds and known is none {
     @rewards.has(reward.id) and every id: Text {
       identical(
@@ -158,11 +211,48 @@ pub fn Ledger.add_reward(edit self, reward: Reward) fails LedgerError {
 
 // Does what `add_reward` does, but if the receipt isn't here yet, the reward waits for it.
 pub fn Ledger.add_reward_or_wait(edit self, reward: Reward) fails LedgerError {
+  spec is_early = not (old @receipts).has(reward.receipt_id)
+  spec known = (old @rewards).get(reward.id) else (old @wait_list).get(reward.id)
+
+  claim succeeds
+    == (reward.value.is_finite()
+      and (known is none or known == reward)
+      and (@receipts.get(reward.receipt_id) is not some(earner) or can_earn(earner, reward)))
+  claim if fails or known is not none { identical(self, old self) }
+
+  // Evaluations read only the receipts and the rewards, so a reward that waits changes no answer.
+  claim identical(@receipts, old @receipts) and identical(@refused, old @refused)
+  claim if is_early {
+    identical(@rewards, old @rewards)
+  } else {
+    identical(@wait_list, old @wait_list)
+  }
+
+  claim if succeeds and known is none and not is_early {
+    identical(@rewards.values(), (old @rewards).values() + [reward])
+  }
+
+  claim if succeeds and known is none and is_early {
+    @wait_list.get(reward.id) == reward and every id: Text {
+      identical(
+        @wait_list.waiting_for(id),
+        (old @wait_list).waiting_for(id) + if id == reward.receipt_id { [reward] } else { [] },
+      )
+    }
+  }
+
   @add_reward(reward) catch :unknown_receipt(_) { @wait_list.add(reward) }
 }
 
 // Returns the rewards that are waiting for their receipts, in the order in which they first came.
-pub fn Ledger.waiting(self) -> List<Reward> { @wait_list.in_order() }
+pub fn Ledger.waiting(self) -> List<Reward> {
+  claim every reward in result { @wait_list.get(reward.id) == reward }
+  claim every id: Text {
+    (@wait_list.get(id) is not none) == any reward in result { reward.id == id }
+  }
+
+  @wait_list.in_order()
+}
 
 // Returns the values of each receipt's rewards, by the receipt's id. One that has none is left out.
 internal fn Ledger.earnings(self) -> Map<Str, List<F64>> {
@@ -178,4 +268,8 @@ internal fn Ledger.earnings(self) -> Map<Str, List<F64>> {
 
 pub spec fn Ledger.earned_by(self, id: Str) -> [F64] {
   @rewards.values().filter(reward => reward.receipt_id == id).map(reward => reward.value)
+}
+
+spec fn can_earn(receipt: Receipt, reward: Reward) -> Bool {
+  reward.action is not some(action) or receipt.shown.has(action)
 }

@@ -12,13 +12,32 @@ pub type WaitList {
   places: Map<Text, Place>,
   next_turn: Int,
 }
+  // Each reward has a place that leads to it, and there are no other places.
+  claim every receipt_id, rewards in @by_receipt {
+    every at, reward in rewards {
+      reward.receipt_id == receipt_id
+        and @places.get(reward.id) is some(place)
+        and place.receipt_id == receipt_id
+        and place.at == at
+    }
+  }
+
+  claim every id, place in @places {
+    @by_receipt.get(place.receipt_id) is some(rewards)
+      and place.at < rewards.size
+      and rewards[place.at].id == id
+  }
 
 // The turns depend on what has come and gone, which callers can't see.
 pub WaitList is Equal {
   fn equals(self, other: Self) -> Bool { @in_order() == other.in_order() }
 }
 
-pub fn WaitList.new() -> WaitList { WaitList { by_receipt: Map(), places: Map(), next_turn: 0 } }
+pub fn WaitList.new() -> WaitList {
+  claim every id: Text { result.get(id) is none }
+
+  WaitList { by_receipt: Map(), places: Map(), next_turn: 0 }
+}
 
 pub fn WaitList.get(self, id: Str) -> read Reward? {
   place = try @places.get(id)
@@ -31,6 +50,18 @@ pub spec fn WaitList.waiting_for(self, receipt_id: Str) -> [Reward] {
 
 // Adds a reward, unless one with its id is here already.
 pub fn WaitList.add(edit self, reward: Reward) {
+  spec is_new = (old self).get(reward.id) is none
+
+  claim is_new or identical(self, old self)
+  claim if is_new { identical(@get(reward.id), some(reward)) }
+  claim every id: Text { id == reward.id or identical(@get(id), (old self).get(id)) }
+  claim every id: Text {
+    identical(
+      @waiting_for(id),
+      (old self).waiting_for(id) + if is_new and id == reward.receipt_id { [reward] } else { [] },
+    )
+  }
+
   if @places.has(reward.id) { return }
   edit rewards = @by_receipt.get_or_insert(reward.receipt_id, [])
   @places[reward.id] = Place { receipt_id: reward.receipt_id, at: rewards.size, turn: @next_turn }
@@ -40,6 +71,27 @@ pub fn WaitList.add(edit self, reward: Reward) {
 
 // Removes the rewards that wait for this receipt, and returns them in the order in which they came.
 pub fn WaitList.release(edit self, receipt_id: Str) -> List<Reward> {
+  claim identical(result, (old self).waiting_for(receipt_id))
+  claim every reward in result {
+    reward.receipt_id == receipt_id and identical((old self).get(reward.id), some(reward))
+  }
+
+  claim every at, reward in result {
+    every earlier in result[..at] { earlier.id != reward.id }
+  }
+
+  claim every id: Text {
+    identical(@waiting_for(id), if id == receipt_id { [] } else { (old self).waiting_for(id) })
+  }
+
+  claim every id: Text {
+    if (old self).get(id) is some(reward) and reward.receipt_id == receipt_id {
+      @get(id) is none and any released in result { identical(released, reward) }
+    } else {
+      identical(@get(id), (old self).get(id))
+    }
+  }
+
   rewards = @by_receipt.swap_remove(receipt_id) else return []
   for reward in rewards { @places.swap_remove(reward.id) }
   rewards
@@ -47,6 +99,11 @@ pub fn WaitList.release(edit self, receipt_id: Str) -> List<Reward> {
 
 // Returns all the rewards, in the order in which they came.
 pub fn WaitList.in_order(self) -> List<Reward> {
+  claim every reward in result { identical(@get(reward.id), some(reward)) }
+  claim every id: Text {
+    (@get(id) is not none) == any reward in result { reward.id == id }
+  }
+
   var places = @places.values()
   places.sort_by_int(place => place.turn)
   places.map(place => @by_receipt[place.receipt_id][place.at])
