@@ -83,9 +83,10 @@ chance agrees with its policy and its list. That isn't a checksum or a signature
 to the id or the context, and a list that's changed to another with the same chance.
 
 ## Evaluating
-Put receipts in a `Ledger`, and then their rewards. Adding the same one again changes nothing, and a
-different one with the same id fails. A receipt's rewards add up, and **one with no reward counts as
-0**, so add every receipt of a period, once its rewards have had time to arrive.
+Put receipts in a `Ledger`, and then their rewards, or let early rewards wait (see below).
+Adding the same one again changes nothing, and a different one with the same id fails. A receipt's
+rewards add up, and **one with no reward counts as 0**, so add every receipt of a period, once its
+rewards have had time to arrive.
 
 A reward may name the `action` that earned it, and is refused if its receipt doesn't show that
 action. Rewards that were saved before they could name one read back, and name none. Releases from
@@ -128,6 +129,48 @@ only matches as a whole and in order, so each extra slot needs far more receipts
 A ledger is kept in memory. With 10 actions and 3 slots, a million receipts took 1 GB, about 3
 seconds to draw and 5 to evaluate. Memory grows with the number of actions, and time with actions ×
 slots. bench/main.stet measures other sizes.
+
+## Rewards that come early
+`add_reward` refuses a reward whose receipt isn't in the ledger. If the two come through separate
+queues, use `add_reward_or_wait`. It does the same if the receipt is there, and otherwise the reward
+waits for it:
+
+```stet
+import you/odds { Action, Floor, Ledger, Policy, Request, Reward }
+
+fn main() {
+  policy = Policy { actions: [Action { id: "red", score: 1 }], floor: Floor(0, 1) }
+  receipt = odds.draw(Request { id: "visit-1", policy }, () => Random.bytes(8).load_le64(0))
+
+  // Both clicks get here first, and the second has a mistyped id.
+  var ledger = Ledger()
+  ledger.add_reward_or_wait(Reward { id: "click-1", receipt_id: "visit-1", value: 1.0 })
+  ledger.add_reward_or_wait(Reward { id: "click-2", receipt_id: "vist-1", value: 1.0 })
+  ledger.add_receipt(receipt)
+  Console.print("{ledger.rewards.keys().join(", ")} counts")  // click-1 counts
+
+  // At the end of the period, look at what didn't count.
+  for click in ledger.waiting() { Console.print("{click.id} still waits for {click.receipt_id}") }
+  for click in ledger.refused { Console.print("{click.id} names an action that wasn't shown") }
+}
+```
+
+A waiting reward isn't in `ledger.rewards`, and changes neither evaluation, but its id is taken. A
+repeat changes nothing, and a different reward with that id is a conflict, by either way of adding.
+A value that isn't finite is refused at once. `waiting()` lists them in the order in which they
+first came, and they never expire. When a receipt is added, its waiting rewards are added at that
+moment, in that order.
+
+**Rewards that still wait at the end of a period may mean that receipts were lost or ids mistyped.**
+They're in no estimate, so look into them before you rely on one.
+
+**Check `ledger.refused` too.** A waiting reward's action can't be checked until its receipt comes.
+If the receipt doesn't show it, the reward goes to that list and doesn't count, as it wouldn't have
+if it had come later. Its id is then free for a corrected reward. The receipt is still accepted, and
+its other rewards count.
+
+A long wait list doesn't slow adding. 200,000 rewards and then their receipts took about 0.3 seconds
+and 200 MB. `waiting()` copies and sorts the whole list, so don't call it after every addition.
 
 ## Evaluating by position
 `evaluate_by_position` takes the same inputs, and matches each position of a list by itself. Here,
@@ -239,10 +282,18 @@ Saving and the ledger:
   text that `chance_of` gives. It keeps its request and its list. The whole trip through JSON or
   bytes is only tested.
 - A reward with a finite value reads back unchanged, from JSON or from bytes.
-- A new reward is credited once, to its own receipt and no other. A repeat or a refusal changes
-  nothing, and no receipt or reward is ever dropped or replaced.
-- A reward in a ledger names no action, or one that its own receipt shows. One with a known id is
-  accepted only if it's the same, action and all.
+- A new reward is credited once, to its own receipt and no other. A repeat or a call that fails
+  changes nothing, and nothing in `receipts` or `rewards` is ever dropped or replaced.
+- Each of `rewards` names no action, or one that its own receipt shows. A reward whose id is there or
+  is waiting is accepted only if it's the same, action and all.
+- No reward is lost by coming early. With a finite value and a free id, `add_reward_or_wait` accepts
+  it, and it waits until its receipt is added, and no longer. That receipt's waiting rewards then
+  join `rewards` in the order in which they came. The only exceptions are those that name an action
+  which it doesn't show, and they join `refused`. What's waiting never gets a receipt refused.
+- A reward that starts to wait leaves `receipts` and `rewards` as they were. That both evaluations'
+  answers are then the same to the last digit is only tested.
+- `waiting()` lists every reward that's waiting, and no other. That it lists each once, in the order
+  in which they came, is only tested.
 
 Evaluating, with a function that gives the same policy whenever it's given the same request:
 - A policy is flagged as unsupported exactly when, for some receipt, it might show a list that the
@@ -277,8 +328,9 @@ Evaluating by position, with such a function too:
   the first, and which figures count as an overflow, are only tested.
 
 In this package's own code, no index is out of range and no integer overflows, whatever the scores
-and the floor. The proofs are about calls that return, and take the claims of `big` and std as given.
-They don't show that `big` and `math` round correctly.
+and the floor. The count of rewards that have ever waited is taken to stay under 2⁶³. The proofs are
+about calls that return, and take the claims of `big` and std as given. They don't show that `big`
+and `math` round correctly.
 
 ## What's only tested
 - That the reweighted estimate is right on average. The proofs give its formula, and stop there. For
@@ -307,6 +359,8 @@ They don't show that `big` and `math` round correctly.
 - That on 100 simulated logs of 10,000 rows of three items out of twenty, with clicks at 1% to 8%,
   the `normalized` total is within two errors of the truth at least 85 times. Two rankers got 96
   and 98. And that each of the logs of 10,000 that are timed above takes under a minute.
+- That 200,000 waiting rewards and then their receipts are added in under 10 seconds, with the
+  receipts in order or in reverse, or with one receipt for them all.
 - That a list of 1,500 is drawn, read back and evaluated without a long wait.
 - That your function is asked about each request once, in order.
 - That bits become lists at the right rates. For small policies, every ticket is tried, and each
