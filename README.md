@@ -270,10 +270,11 @@ Drawing:
   list, after floors and exclusions, and that chance isn't 0. `chance_of` is exact for every list.
 - A receipt's list fills its slots, has only eligible actions, and has none twice.
 - At each position, the chances add up to 1, and no eligible action that's left is below the floor.
-- A list is drawn once. Each position gets a new ticket out of all that its lottery has, and shows
-  that ticket's holder. Each action holds exactly its share of the tickets, and every ticket has the
-  same number of bit patterns. Making a pattern from fresh words of your bits is only tested.
-- A list that's been drawn isn't thrown away: `BitsNotRandom` only comes of 128 unusable tries.
+- Each position is filled by a fair lottery of its own. Each action holds exactly its share of the
+  tickets, and if your bits are random, no ticket is likelier than another. That each try uses fresh
+  bits of yours is only tested.
+- A list is drawn once, and never thrown away. `draw` fails with `BitsNotRandom` only after 128
+  unusable tries in a row.
 - `draw` refuses a policy only for the reasons above, and always for those. Which reason it gives is
   only tested.
 
@@ -286,10 +287,12 @@ Saving and the ledger:
   changes nothing, and nothing in `receipts` or `rewards` is ever dropped or replaced.
 - Each of `rewards` names no action, or one that its own receipt shows. A reward whose id is there or
   is waiting is accepted only if it's the same, action and all.
-- No reward is lost by coming early. With a finite value and a free id, `add_reward_or_wait` accepts
-  it, and it waits until its receipt is added, and no longer. That receipt's waiting rewards then
-  join `rewards` in the order in which they came. The only exceptions are those that name an action
-  which it doesn't show, and they join `refused`. What's waiting never gets a receipt refused.
+- `add_reward_or_wait` accepts an early reward if its value is finite and its id is free. A
+  correction to a waiting reward has the same id, so it's refused, and you have to keep it yourself.
+- No early reward is lost once it's accepted. It waits until its receipt is added, and no longer.
+  That receipt's waiting rewards then join `rewards` in the order in which they came, except that
+  any which name an action that it doesn't show join `refused`, and don't count.
+- A receipt is never refused because of the rewards that wait for it.
 - A reward that starts to wait leaves `receipts` and `rewards` as they were. That both evaluations'
   answers are then the same to the last digit is only tested.
 - `waiting()` lists every reward that's waiting, and no other. That it lists each once, in the order
@@ -298,39 +301,43 @@ Saving and the ledger:
 Evaluating, with a function that gives the same policy whenever it's given the same request:
 - A policy is flagged as unsupported exactly when, for some receipt, it might show a list that the
   logger never could. There's one gap for each such receipt, in order, and each gap is real.
-- A receipt's weight is your policy's exact chance of its list over the logger's, as `big` rounds it
-  to a float. Its reward is the `math.exact_sum` of all its own rewards, or 0 if it has none.
-- `reweighted.value` is the `math.exact_sum` of weight × reward over every receipt, divided by their
-  number, and `logged.value` is the same without the weights. Nothing is capped or left out. The
-  counts `receipts`, `matching` and `rewarded` are right.
+- A receipt's weight is your policy's exact chance of its list over the logger's, rounded once to a
+  float. Its reward is the sum of all its own rewards, or 0 if it has none.
+- `reweighted.value` is the sum of weight × reward over every receipt, divided by their number, and
+  `logged.value` is the same without the weights. Nothing is capped or left out. The counts
+  `receipts`, `matching` and `rewarded` are right.
 - An error on `reweighted` or `normalized` is never under `logged`'s × √(`receipts` /
   `effective_size`). None of the three has an error if every receipt earned the same total, and
   otherwise `logged` has one. That `logged`'s error and `effective_size` are right, and when else
   the two estimates have no error, are only tested.
 - The answer is `:no_evidence` exactly when the policy is supported and every weight is 0.
 - Unless your function fails, `evaluate` fails just when `draw` would refuse one of its policies, or
-  when a mean or a standard error overflows as it's worked out, even if only its sum does. For a
-  refusal, it names such a receipt. That ordinary rewards and weights don't overflow is only tested.
+  when working out a mean or a standard error overflows. For a refused policy, it names a receipt
+  that was given one. That ordinary rewards and weights don't overflow is only tested.
 
-Evaluating by position, with such a function too:
+Evaluating by position, with such a function too. **Here the weights are only tested.** So it isn't
+proved that any `reweighted` or `normalized` figure is right, or that a log with matching receipts
+gets an estimate, and not `:no_evidence` or an overflow. This much is proved:
 - A policy is flagged by the same rule, with one real gap for each such receipt, in order. That a
   gap's list is the very one that `evaluate` gives is only tested.
 - Each reward counts at exactly one position, where its own receipt showed its action. A receipt's
-  reward there is the `math.exact_sum` of those, or 0 if it has none.
-- There's a position for each of the longest list's. Its figures come from just the receipts that
-  have it, by the same formulas as above. It has no evidence exactly when its weights are all 0, and
-  so has a supported policy's whole answer. What the weights are is only tested.
+  reward at a position is the sum of those that count there, or 0 if there are none.
+- `positions` is as long as the longest list. Each position's figures come from the weights and
+  rewards of just the receipts that have it, by the same formulas as in `evaluate`.
+- A position has no evidence exactly when its weights are all 0. A supported policy's answer is
+  `:no_evidence` exactly when no position has any.
 - `logged.value` is as above. An error on a total is never under `logged`'s, and there's none if
   every receipt earned the same total, or a position has no evidence. The totals' values, and the
   rest of the rules for their errors, are only tested.
-- There's never an answer if a reward on several slots is unnamed, a receipt is too costly or a
-  policy is refused. Each of those errors names a reward or a receipt that it's true of. That it's
-  the first, and which figures count as an overflow, are only tested.
+- There's never an answer if a reward names no action on a receipt with several slots, a receipt is
+  too costly or a policy is refused. The error names a reward or a receipt that has that fault. That
+  it names the first one, and which figures count as an overflow, are only tested.
 
 In this package's own code, no index is out of range and no integer overflows, whatever the scores
 and the floor. The count of rewards that have ever waited is taken to stay under 2⁶³. The proofs are
-about calls that return, and take the claims of `big` and std as given. They don't show that `big`
-and `math` round correctly.
+about calls that return, so they don't show that a call never panics. They take the claims of Stet's
+libraries as given, and don't show that those round correctly: `big` rounds the weights above, and
+`math.exact_sum` the sums.
 
 ## What's only tested
 - That the reweighted estimate is right on average. The proofs give its formula, and stop there. For
