@@ -46,3 +46,51 @@ prefers a to b, and "always b" lists only b.
 7. **Some bad input goes unnoticed.** Plain `json.decode` skips `"excluded": true`, and that action was
    then drawn. A saved receipt whose id was changed reads back. Bits that are all zeros showed the
    first action, with a chance of 1/10 on its receipt.
+
+## 2027-01-07, at 6e80bad
+**No bug was found.** This review looked where the one above didn't.
+
+### What was tried
+- 600 random logs with up to 12 slots and 13 actions, against a new model in fractions and 60-digit
+  decimals. They mixed loggers, list lengths, and extreme scores and floors. Every receipt's chance
+  was exact. Every figure of both evaluations agreed to one part in 10¹⁰, leaving out 80 logs that
+  were within rounding of a threshold for having an error. A JavaScript build gave the same digits.
+- Receipts and rewards written by builds of cfa7ecf and df28650, in lists, maps, a caller's own
+  record and a stream. All read back. Going the other way, df28650 refuses today's rewards in bytes,
+  as README.md warns.
+- A restart: 100,000 receipts, their rewards and 1,000 waiting ones were saved as JSON, and added
+  again in another order. The ledger was equal, and so were its answers, apart from rounding.
+- Two million drawn lists of three, half of them with over 2¹²⁴ tickets. They came at the right
+  rates.
+- Eleven ways for an importer to change a receipt or a ledger directly, none of which compiled. Nulls,
+  wrong types and repeated fields in strict JSON.
+- A receipt with a million actions and 200,000 rewards, a proportional list of 8,000, and 300,000
+  refused rewards. No step took over 2 s. Also the benchmark's arguments, and `stet release --scripts`.
+
+### For the owner to decide
+These are in addition to the seven above. Each follows the documents, but could hurt a user.
+
+8. **`reweighted` can be sure and wrong when rewards are large beside their spread.** The logger
+   prefers a to b, with a floor of 1/100. Both earn ratings of 4 or 5, equally often. 100 visits all
+   show a. For the same policy with a floor of 1/10, the truth is 4.5, but both evaluations give
+   `reweighted` 4.09 ± 0.05. `effective_size` is 100, and only `mean_weight`, at 0.91, hints at it.
+   Of 1,000 such logs, 358 missed by over five errors. So did 374 logs of 1,000 visits that succeed
+   99 times in 100, going from a floor of 1/1,000 to 1/40. `normalized` missed in 0 and 2.
+   README.md's warnings are about rewards that vary more under the new policy, or about few
+   receipts with weight, and neither is so here. Should it warn of this, or the error allow for it?
+9. **Giving a draw the same random word twice can take away all exploration.** To keep a visitor's
+   choice stable, a caller might pass `() => hash`, with a well-mixed hash for each visitor. With a
+   floor of 1/10 on two actions, the rates were right. With 1/30, all 30,000 draws showed a, each with
+   a receipt of 29/30. With three tied actions and no floor, all showed the first, at 1/3. Nothing
+   failed. `draw`'s comment asks for fresh bits each time, but README.md's "Drawing" doesn't. Should
+   it say so, and show how to seed a generator from a hash?
+10. **Two draws with one request id are often taken for a repeat.** If they show the same list, they
+    become one receipt, which gets both draws' rewards. With 50,000 ids that were each drawn twice,
+    as on a reload, 8,944 second draws were conflicts, and were skipped with their rewards. The rest
+    merged silently. a was clicked 1 time in 10, and always a got 0.191 ± 0.002. README.md says that
+    a request has an id of its own, but not that a reload or a retry needs a new one.
+11. **One odd record can spoil evaluation by position for a whole ledger.** On 100,000 receipts of
+    three slots, the `normalized` total was 0.299 ± 0.002. One more receipt, of four slots, took away
+    both estimated totals' errors, though its last position has a share of 1 in 100,001. One receipt
+    of 13 slots, or one unnamed reward of 0, made the call fail. `evaluate` still answered with errors.
+    Nothing can be taken out of a ledger, so the caller has to build another without that record.
