@@ -1,13 +1,5 @@
 # Notes
 
-## Open questions
-- What becomes of a waiting reward that names an action which its receipt turns out not to show?
-  The ticket says that every waiting reward counts, but rule 9 forbids this one, and it would have
-  been refused had it come later. We keep rule 9. The receipt is accepted and its other rewards
-  count. This one stops waiting, counts in neither evaluation, and is listed in `ledger.refused`, so
-  it doesn't vanish unseen. Its id is free again, as after any refusal. The other choice is to leave
-  it waiting, but it would then look like a lost receipt, and block a corrected reward for good.
-
 ## Rules that must always hold
 1. The chance on a receipt is exactly the chance that the draw had, after floors and exclusions.
 2. An excluded action is never shown, and no action is shown twice in one list.
@@ -27,7 +19,7 @@
 10. A position's weight is right to one part in a billion, and is never sampled.
 11. With one slot in every request, both evaluations agree, apart from rounding.
 12. No reward is lost by coming early. It waits until its receipt is added, and then counts, unless
-    rule 9 would have refused it anyway.
+    the caller withdraws it first, or rule 9 would have refused it anyway.
 13. A reward that's waiting changes no evaluation's answer.
 
 ## Other rules
@@ -50,6 +42,10 @@
 - A value that isn't finite is reported ahead of a conflict, and a conflict ahead of an unknown
   receipt.
 - A waiting reward never expires, and a repeat doesn't move it in the wait list.
+- A waiting reward whose action its receipt turns out not to show stops waiting, doesn't count, is
+  listed in `refused`, and frees its id.
+- Only a waiting reward can be withdrawn. The ledger then keeps no trace of it, so if a queue
+  delivers it again, it's new. An earlier reward with that id stays in `refused`.
 - Two ledgers are equal if they have the same receipts and rewards, in any order, and the same lists
   of waiting and refused rewards. Whether a reward once waited makes no difference.
 - A reward that reuses an id with another action is a conflict, even if its receipt doesn't show
