@@ -1,5 +1,6 @@
 import odds { Action, BitsNotRandom, Chance, Floor, Policy, PolicyError, Receipt, Request, Rule }
 import random
+import sha256
 import ./model { Sketch, all_lists, is_chance_of, large_policy, scored }
 
 // Draws with bits that spell these numbers, one for each slot.
@@ -112,6 +113,55 @@ test "a list that can't be filled is refused before any bits are used" {
 test "stuck bits give no receipt" {
   request = Request { id: "r", policy: scored([1, 2], Floor(1, 3)) }
   expect odds.draw(request, () => u64.max_value()) fails BitsNotRandom {}
+}
+
+test "a source that gives one word every time gives no receipt" {
+  word: u64 = each(12345, 0, u64.max_value())
+  tied = scored([1, 1, 1], Floor(0, 1))
+  always_b = Policy { actions: [Action { id: "b", score: 1 }], floor: Floor(0, 1) }
+  (policy, slots) = each((scored([1, 0], Floor(1, 100)), 1), (tied, 1), (tied, 2), (always_b, 1))
+  expect odds.draw(Request { id: "r", policy, slots }, () => word) fails BitsNotRandom {}
+}
+
+test "a refused policy is reported ahead of a stuck source, which is asked for nothing" {
+  request = Request { id: "r", policy: scored([1, 0], Floor(2, 3)) }
+  var asked = 0
+  expect odds.draw(request, () => {
+    asked += 1
+    12345
+  }) fails PolicyError.floor_too_high(2)
+
+  expect asked == 0
+}
+
+// This is how README.md keeps a visitor's choice stable.
+fn stable_list(visitor: Str) -> List<Text> {
+  var rng = random.new(sha256.sha256("banner/{visitor}").load_le64(0))
+  odds.draw(Request { id: "r", policy: scored([1, 0], Floor(1, 30)) }, () => rng.next()).shown
+}
+
+test "a generator that's seeded with a visitor's hash is stable, and still explores" {
+  lists = List.filled_by(30_000, n => stable_list("visitor-{n}"))
+  expect 850 <= lists.count(list => list == ["b"]) <= 1150
+  for n, list in lists { expect stable_list("visitor-{n}") == list }
+}
+
+fn counted_draw(scores: [Int], floor: Floor, rule: Rule, slots: Int) -> Text {
+  var word: u64 = 0
+  receipt = odds.draw(Request { id: "r", policy: scored(scores, floor, rule), slots }, () => {
+    word += 1
+    word
+  })
+
+  "{receipt.shown.join(", ")} at {receipt.chance}"
+}
+
+// A stream has to keep its list from one release to the next. This one is 1, 2, 3 and so on.
+test counted_draw {
+  [1, 0], Floor(1, 100), :best, 1             => "a at 99/100"
+  [1, 0], Floor(1, 30), :best, 1              => "a at 29/30"
+  [1, 1, 1], Floor(0, 1), :best, 2            => "b, a at 1/6"
+  [1, 3, 6, 2], Floor(1, 7), :proportional, 4 => "a, b, c, d at 2185/60368"
 }
 
 data OutOfBits {}
