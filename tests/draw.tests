@@ -123,6 +123,13 @@ test "a source that gives one word every time gives no receipt" {
   expect odds.draw(Request { id: "r", policy, slots }, () => word) fails BitsNotRandom {}
 }
 
+test "no word gets a receipt by being repeated, whatever the policy" (sketch: Sketch, word: u64) {
+  for slots in 1..=sketch.eligible() {
+    request = Request { id: "r", policy: sketch.policy(), slots }
+    expect odds.draw(request, () => word) fails BitsNotRandom {}
+  }
+}
+
 test "a refused policy is reported ahead of a stuck source, which is asked for nothing" {
   request = Request { id: "r", policy: scored([1, 0], Floor(2, 3)) }
   var asked = 0
