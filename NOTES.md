@@ -1,5 +1,12 @@
 # Notes
 
+## Open questions
+- Should a draw still give up after 128 unusable tries in a row? The ticket says that refusing
+  random bits mustn't favor any list, however slightly. The check for a repeated word favors none.
+  But this older limit can, in a list of several slots, since how often a try is unusable may depend
+  on what came earlier in the list. It moves a chance by under one part in 2¹²⁸ for each slot. We
+  keep it, because without it, a source that's stuck at all ones would hang the draw, and not fail.
+
 ## Rules that must always hold
 1. The chance on a receipt is exactly the chance that the draw had, after floors and exclusions.
 2. An excluded action is never shown, and no action is shown twice in one list.
@@ -21,6 +28,9 @@
 12. No reward is lost by coming early. It waits until its receipt is added, and then counts, unless
     the caller withdraws it first, or rule 9 would have refused it anyway.
 13. A reward that's waiting changes no evaluation's answer.
+14. A source that gives the same word every time gets no receipt. Random bits are refused at most
+    once in 2⁶⁰ draws, and the check for a repeat favors no list.
+15. The same request and the same stream of bits give the same list in every release.
 
 ## Other rules
 - The floor comes first: every eligible action gets it, and the scores share out the rest.
@@ -31,8 +41,8 @@
 - A list is never cut short, and a floor is never lowered to fit. The policy is refused instead.
 - If `evaluate` is given a policy that `draw` would refuse, it fails and names the first such
   receipt, even if other receipts are unsupported.
-- A draw fails with `BitsNotRandom` if 128 tries in a row are unusable. That prevents a hang, and
-  doesn't test the bits: all zeros always give a list, and all ones sometimes do.
+- A draw also fails with `BitsNotRandom` if 128 tries in a row are unusable, which prevents a hang.
+- A draw asks for bits and checks them even if its policy leaves nothing to chance.
 - A request's JSON keeps its defaults, so `is_excluded` may be left out. A misspelled field is only
   refused by `json.decode_strict`, which has to work on requests, policies and receipts.
 - A reward's id is unique in the whole ledger, wait list included, so one reward can't be credited

@@ -70,6 +70,39 @@ gives any list's chance without drawing. A policy fails with a `PolicyError` if 
 more than 1, it has too few eligible actions for the slots, it lists an id twice, or it has
 proportional scores that are negative or whose sum doesn't fit in an Int.
 
+**`next_bits` has to give 64 fresh random bits each time.** A draw usually asks for two words a slot,
+and then two more. If those last two are the same, as they are from `() => hash`, it fails with
+`BitsNotRandom`. Random bits are refused less than once in 2⁶³ draws. **Other bad bits can pass,**
+such as a counter's, or those of a generator that has the same seed for everyone. Their receipts
+look sound, but the chances on them are untrue.
+
+To keep a visitor's choice stable, seed a generator with that visitor's hash:
+
+```stet
+import random
+import sha256
+import you/odds { Action, Floor, Policy, Receipt, Request }
+
+// The same visitor and policy always give the same list.
+fn draw_for(visitor: Str, request: Request) -> Receipt {
+  // With the experiment's name in the hash, a visitor's choices in two experiments are unrelated.
+  hash = sha256.sha256("banner/{visitor}").load_le64(0)
+  var rng = random.new(hash)
+  odds.draw(request, () => rng.next())
+}
+
+fn main() {
+  actions = [Action { id: "red", score: 1 }, Action { id: "blue", score: 0 }]
+  policy = Policy { actions, floor: Floor(1, 30) }
+  for id in ["visit-1", "visit-2"] {
+    Console.print("{draw_for("ada", Request { id, policy }).shown}")  // The same both times.
+  }
+}
+```
+
+One visitor's draws then aren't independent, so if visitors come back often, the standard errors can
+be too small.
+
 **Show what was drawn.** If you filter the list afterward, or draw again until you like it, the
 receipt's chance is no longer true. Exclude actions before the draw.
 
@@ -273,8 +306,11 @@ Drawing:
 - Each position is filled by a fair lottery of its own. Each action holds exactly its share of the
   tickets, and if your bits are random, no ticket is likelier than another. That each try uses fresh
   bits of yours is only tested.
-- A list is drawn once, and never thrown away. `draw` fails with `BitsNotRandom` only after 128
-  unusable tries in a row.
+- A source that gives the same word every time never gets a receipt. That the failure is then
+  `BitsNotRandom`, unless the policy is refused, is only tested.
+- A list is drawn once, and never thrown away for what it shows. `draw` fails with `BitsNotRandom`
+  only after 128 unusable tries in a row, or at one check that follows the last ticket, and refuses
+  just two equal words. That it takes two fresh words of yours is only tested.
 - `draw` refuses a policy only for the reasons above, and always for those. Which reason it gives is
   only tested.
 
@@ -354,9 +390,9 @@ libraries as given, and don't show that those round correctly: `big` rounds the 
   |-|-|-|
   | 30 to 1,000 | 0.2 and 0.5, each with noise of up to ± 0.5 | At most 1 |
   | 1,000 | Clicks at 3% and 5%, 1% and 2%, or 5% and 1% | At most 1 |
-  | 1,000 | Clicks at 3% and 30% | About 3 |
-  | 1,000 | Clicks at 1% and 20% | About 9 |
-  | 1,000 | Clicks at 0.2% and 10% | About 22 |
+  | 1,000 | Clicks at 3% and 30% | About 2 |
+  | 1,000 | Clicks at 1% and 20% | About 12 |
+  | 1,000 | Clicks at 0.2% and 10% | About 25 |
 
 - The weights by position. For policies of up to 6 actions, each chance is compared with the sum over
   every list, to one part in 10¹². For 12 slots, the chances add up to 1 by position and by action,
@@ -364,14 +400,16 @@ libraries as given, and don't show that those round correctly: `big` rounds the 
 - That the `reweighted` total is right on average, over every possible draw of small policies, and
   that both evaluations agree on one slot. The totals and their errors are compared with the model.
 - That on 100 simulated logs of 10,000 rows of three items out of twenty, with clicks at 1% to 8%,
-  the `normalized` total is within two errors of the truth at least 85 times. Two rankers got 96
-  and 98. And that each of the logs of 10,000 that are timed above takes under a minute.
+  the `normalized` total is within two errors of the truth at least 85 times. Two rankers got 98
+  and 94. And that each of the logs of 10,000 that are timed above takes under a minute.
 - That 200,000 waiting rewards and then their receipts are added in under 10 seconds, with the
   receipts in order or in reverse, or with one receipt for them all.
 - That a list of 1,500 is drawn, read back and evaluated without a long wait.
 - That your function is asked about each request once, in order.
 - That bits become lists at the right rates. For small policies, every ticket is tried, and each
   list comes up exactly as often as its receipt says. Longer lists are sampled.
+- That a stream of bits keeps its list from one release to the next, and that choices from the
+  hashes of 30,000 visitors are stable and explore at the floor's rate.
 - That `json.decode_strict` refuses a misspelled field in a request, a policy, a receipt or a
   reward.
 - That saved receipts and older rewards read back, that fractions are in lowest terms, and which

@@ -2,14 +2,24 @@
 import ./lottery { ticket_limit }
 
 // A try is accepted more than half the time, so real random bits fail this many in a row less than
-// once in 2^128 draws. Without a limit, a source that's stuck would hang its caller.
+// once in 2^128 tickets. Without a limit, a source that's stuck would hang its caller.
 const max_tries = 128
 
-// The source of random bits gave nothing usable, as one that's stuck at all ones does.
+// The source of random bits repeated itself, or gave nothing usable.
 pub data BitsNotRandom {}
 
 pub BitsNotRandom is Shown {
-  fn text(self) -> Text { "the random bits were unusable {max_tries} times in a row" }
+  fn text(self) -> Text {
+    "the random bits repeated a word, or were unusable {max_tries} times in a row"
+  }
+}
+
+// Takes two words, and fails if they're the same, as random ones are once in 2^64 times. Nothing
+// else may use them: among the words that make a ticket, refusing a repeat would favor some
+// tickets.
+pub fn check_not_stuck<E>(next_bits: fn() -> u64 fails E) fails BitsNotRandom | E {
+  first = next_bits()
+  if next_bits() == first { fail BitsNotRandom {} }
 }
 
 // Returns a ticket from 0 to total - 1. Each try takes two words of 64 bits.

@@ -40,13 +40,22 @@ test "whatever the total, a try takes two new words" (size: u64, shift: u8, high
   expect words.is_empty() and ticket == pattern_of(high / 2, low) % total
 }
 
-test "stuck bits aren't noticed if their pattern is usable" {
+test "a ticket doesn't refuse a repeated word, which would favor the other tickets" {
   expect random_ticket(3, () => 0) == 0 and random_ticket(4, () => all_ones) == 3
 }
 
 test "a stuck source fails, and doesn't hang" {
   expect random_ticket(3, () => all_ones) fails BitsNotRandom {}
-  expect "{BitsNotRandom {}}" == "the random bits were unusable 128 times in a row"
+  expect "{BitsNotRandom {}}"
+    == "the random bits repeated a word, or were unusable 128 times in a row"
+}
+
+test "two words are refused just if they're the same in every bit" (word: u64) {
+  expect check_not_stuck(() => word) fails BitsNotRandom {}
+  for bit in 0..64 {
+    var words: List<u64> = [word, word ^ (1 << bit)]
+    check_not_stuck(() => words.pop() else panic("two words are enough"))
+  }
 }
 
 // With a plain remainder, the lower half of these tickets would win two thirds of the time.

@@ -1,10 +1,16 @@
+import random
 import ./floor { Floor }
 import ./policy { Action, Policy }
 import ./receipt { Request, draw }
 
+fn drawn(request: Request) -> Receipt {
+  var rng = random.new(1)
+  draw(request, () => rng.next())
+}
+
 fn receipt_for(id: Str, action: Str = "a") -> Receipt {
   policy = Policy { actions: [Action { id: action, score: 1 }], floor: Floor(0, 1) }
-  draw(Request { id, policy }, () => 0)
+  drawn(Request { id, policy })
 }
 
 fn ledger_with_click() -> Ledger {
@@ -51,7 +57,7 @@ test "a reward may name an action that its own receipt shows, and no other" {
   ]
   policy = Policy { actions, floor: Floor(0, 1) }
   var ledger = Ledger()
-  ledger.add_receipt(draw(Request { id: "r", policy, slots: 2 }, () => 0))
+  ledger.add_receipt(drawn(Request { id: "r", policy, slots: 2 }))
   ledger.add_receipt(receipt_for("another", "c"))
   before = copy ledger
   click = Reward { id: "w", receipt_id: "r", value: 1.0, action: "c" }

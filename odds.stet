@@ -47,8 +47,9 @@ pub type Slots = receipt.Slots
 // Draws a list of request.slots actions, and returns its receipt.
 //
 // next_bits has to return 64 fresh, evenly random bits each time. It's usually called twice for
-// each slot, and not at all if the policy is refused. The same request and bits give the same
-// receipt. If next_bits fails, so does the draw.
+// each slot and twice more, and not at all if the policy is refused. If those last two words are
+// the same, the draw fails with BitsNotRandom. The same request and bits give the same receipt. If
+// next_bits fails, so does the draw.
 pub fn draw<E>(take request: Request, next_bits: fn() -> u64 fails E) -> Receipt
     fails PolicyError | BitsNotRandom | E {
   claim (fails PolicyError) == not (old request).policy.can_fill((old request).slots)

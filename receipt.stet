@@ -1,7 +1,7 @@
 // Draws a list, and issues the receipt for it. A receipt can only be made here.
 import bytes { Bytes }
 import json { Json }
-import ./bits { BitsNotRandom, random_ticket }
+import ./bits { BitsNotRandom, check_not_stuck, random_ticket }
 import ./chance { Chance, product_is_positive }
 import ./policy {
   Policy, PolicyError, Pool, has_no_repeats, holder_is_picked, one_more_position,
@@ -44,10 +44,14 @@ pub fn draw<E>(take request: Request, next_bits: fn() -> u64 fails E) -> Receipt
     fails PolicyError | BitsNotRandom | E {
   claim if succeeds { result.request == old request }
   claim (fails PolicyError) == not (old request).policy.can_fill((old request).slots)
-  claim if fails PolicyError(_) { random_ticket never called }
+  claim if fails PolicyError(_) { random_ticket never called and check_not_stuck never called }
 
-  // A list that's been drawn is never thrown away, since the caller would draw again.
-  claim if fails BitsNotRandom(_) { random_ticket failed _ }
+  // A list is never thrown away for what it shows, since the caller would draw again. Each gets the
+  // same one check, which comes after all its tickets and sees nothing of them.
+  claim if fails BitsNotRandom(_) { random_ticket failed _ or check_not_stuck failed _ }
+  claim if succeeds { check_not_stuck returned _ }
+  claim check_not_stuck.calls.size <= 1
+  claim before random_ticket(_, _) { check_not_stuck never called }
 
   // A ticket is drawn from all that its lottery has.
   claim before random_ticket(total, _) {
@@ -82,6 +86,7 @@ pub fn draw<E>(take request: Request, next_bits: fn() -> u64 fails E) -> Receipt
     shown.push(pool.remove(winner))
   }
 
+  check_not_stuck(next_bits)
   proof possible_list_is_allowed(request.policy, shown)
   Receipt { request, shown, chance }
 }

@@ -1,5 +1,6 @@
 // A long wait list mustn't make adding slow.
 import odds { Action, Floor, Ledger, Policy, Request, Reward }
+import random
 
 const rewards = 200_000
 
@@ -7,7 +8,7 @@ const rewards = 200_000
 fn check_wait(receipts: Int, is_reversed: Bool) {
   policy = Policy { actions: [Action { id: "a", score: 1 }], floor: Floor(0, 1) }
   start = Clock.monotonic()
-  var ledger = Ledger()
+  var rng = random.new(1), ledger = Ledger()
   for n in 0..rewards {
     ledger.add_reward_or_wait(Reward { id: "w{n}", receipt_id: "r{n % receipts}", value: 1.0 })
   }
@@ -15,7 +16,7 @@ fn check_wait(receipts: Int, is_reversed: Bool) {
   if ledger.waiting().size != rewards { panic("a reward isn't waiting") }
   for n in 0..receipts {
     id = "r{if is_reversed { receipts - 1 - n } else { n }}"
-    ledger.add_receipt(odds.draw(Request { id, policy }, () => 0))
+    ledger.add_receipt(odds.draw(Request { id, policy }, () => rng.next()))
   }
 
   time = Clock.monotonic() - start

@@ -3,9 +3,9 @@ import random
 import sha256
 import ./model { Sketch, all_lists, is_chance_of, large_policy, scored }
 
-// Draws with bits that spell these numbers, one for each slot.
-fn draw_with(request: Request, numbers: [Int]) -> Receipt {
-  words = numbers.flat_map(number => [0, 2 * number])
+// Draws with bits that spell these numbers, one for each slot, and then end with these words.
+fn draw_with(request: Request, numbers: [Int], ending: [Int] = [1, 2]) -> Receipt {
+  words = numbers.flat_map(number => [0, 2 * number]) + ending
   var used = 0
   odds.draw(request, () => {
     used += 1
@@ -99,7 +99,7 @@ test "at each position of a long list, each action comes up about as often as it
     }
   }
 
-  expect words == 2000 * 8 * 2
+  expect words == 2000 * (8 * 2 + 2)
   for place, expected in due {
     expect (F64(counts.get(place) else 0) - expected).abs() <= 4.0 * expected.sqrt()
   }
@@ -107,7 +107,7 @@ test "at each position of a long list, each action comes up about as often as it
 
 test "a list that can't be filled is refused before any bits are used" {
   request = Request { id: "r", policy: scored([1, 2], Floor(0, 1)), slots: 3 }
-  expect draw_with(request, []) fails PolicyError.too_few_actions(2, 3)
+  expect draw_with(request, [], []) fails PolicyError.too_few_actions(2, 3)
 }
 
 test "stuck bits give no receipt" {
@@ -128,6 +128,15 @@ test "no word gets a receipt by being repeated, whatever the policy" (sketch: Sk
     request = Request { id: "r", policy: sketch.policy(), slots }
     expect odds.draw(request, () => word) fails BitsNotRandom {}
   }
+}
+
+// The number 0 is spelled by two words that are the same, and the ending may repeat those too.
+test "whether a draw is refused depends on its last two words, and never on its list" {
+  request = Request { id: "r", policy: scored([1, 1, 0], Floor(1, 4)), slots: 2 }
+  numbers = [each(0..8), each(0..8)]
+  word = each(0, 2, 12345)
+  expect draw_with(request, numbers, [word, word]) fails BitsNotRandom {}
+  expect draw_with(request, numbers, [word, word + 1]) == draw_with(request, numbers)
 }
 
 test "a refused policy is reported ahead of a stuck source, which is asked for nothing" {
@@ -175,6 +184,6 @@ data OutOfBits {}
 
 test "a source that runs out passes its own failure on" {
   request = Request { id: "r", policy: scored([1, 2], Floor(1, 3)), slots: 2 }
-  var words: List<u64> = [1, 2, 3]
+  var words = List.filled_by(each(3, 4, 5), n => u64(n))
   expect odds.draw(request, () => words.pop() else fail OutOfBits {}) fails OutOfBits {}
 }

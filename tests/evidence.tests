@@ -108,7 +108,7 @@ test "at low click rates that are alike, a standard error is seldom far too smal
 // README.md gives these figures as the limit of going by how the logger's rewards vary.
 test "a standard error is more often too small for a rare action that's clicked far more" {
   set_time_limit(120s)
-  (usual_rate, rare_rate, misses_in_100) = each((0.03, 0.3, 3), (0.01, 0.2, 9), (0.002, 0.1, 22))
+  (usual_rate, rare_rate, misses_in_100) = each((0.03, 0.3, 2), (0.01, 0.2, 12), (0.002, 0.1, 25))
   (_, misses) = tally_click_logs(usual_rate, rare_rate)
   expect misses.ceil_div(3) == misses_in_100
 }
