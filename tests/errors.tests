@@ -1,0 +1,85 @@
+// Standard errors that would claim more than a log shows.
+import odds { Estimate, Floor, Ledger, Mean, Policy, PositionEstimate, Reward }
+import ./helpers { receipt_of }
+import ./model { scored }
+
+fn logger() -> Policy { scored([1, 0], Floor(1, 100)) }
+
+fn wider() -> Policy { scored([1, 0], Floor(1, 10)) }
+
+// Adds this many of the logger's receipts, each with these rewards for the actions that it shows.
+fn add_visits(edit ledger: Ledger, count: Int, list: [Text], rewards: [(Str, F64)]) {
+  for _ in 0..count {
+    receipt_id = "r{ledger.receipts.size}"
+    ledger.add_receipt(receipt_of(receipt_id, logger(), list))
+    for n, (action, value) in rewards {
+      ledger.add_reward(Reward { id: "{receipt_id}/{n}", receipt_id, value, action })
+    }
+  }
+}
+
+fn whole_of(ledger: Ledger, target: Policy) -> Estimate {
+  :estimated(estimate) = odds.evaluate(ledger, _ => target) else panic("there's no estimate")
+  estimate
+}
+
+fn totals_of(ledger: Ledger, target: Policy) -> PositionEstimate {
+  :estimated(estimate) =
+    odds.evaluate_by_position(ledger, _ => target) else panic("there's no estimate")
+  estimate
+}
+
+fn at(totals: PositionEstimate, position: Size) -> Estimate {
+  :estimated(estimate) = totals.positions[position] else panic("the position has no evidence")
+  estimate
+}
+
+fn described(means: [Mean], places: Int = 4) -> Text {
+  means
+    .map(mean => {
+      error = mean.standard_error else return mean.value.to_fixed(places)
+      "{mean.value.to_fixed(places)} ± {error.to_fixed(places)}"
+    })
+    .join(", ")
+}
+
+// With one slot, whole lists, the position and the totals all have these three means.
+fn expect_means(ledger: Ledger, target: Policy, means: Str, places: Int = 4) {
+  whole = whole_of(ledger, target)
+  totals = totals_of(ledger, target)
+  expect described([whole.reweighted, whole.normalized, whole.logged], places) == means
+  expect described([totals.reweighted, totals.normalized, totals.logged], places) == means
+  expect at(totals, 0) == whole
+}
+
+// 100 visits. Half rate a at 4 and the rest at 5, but this many of the rest were shown b.
+fn ratings(bs: Int, sign: F64 = 1.0) -> Ledger {
+  var ledger = Ledger()
+  add_visits(edit ledger, 50, ["a"], [("a", 4.0 * sign)])
+  add_visits(edit ledger, 50 - bs, ["a"], [("a", 5.0 * sign)])
+  add_visits(edit ledger, bs, ["b"], [("b", 5.0 * sign)])
+  ledger
+}
+
+test "a log that missed a rare action leaves reweighted unsure by all that it's short" {
+  expect_means(ratings(0), wider(), "4.0909 ± 0.4091, 4.5000 ± 0.0503, 4.5000 ± 0.0503")
+  expect_means(ratings(0, -1.0), wider(), "-4.0909 ± 0.4091, -4.5000 ± 0.0503, -4.5000 ± 0.0503")
+}
+
+test "where the two estimates agree, reweighted keeps its own error" {
+  expect_means(ratings(0), logger(), "4.5000 ± 0.0503, 4.5000 ± 0.0503, 4.5000 ± 0.0503")
+  expect_means(ratings(1), wider(), "4.5455 ± 0.4614, 4.5455 ± 0.0678, 4.5000 ± 0.0503")
+}
+
+test "positions that are all short make a total unsure by their sum" {
+  var ledger = Ledger()
+  for (first, second) in [(4.0, 4.0), (4.0, 5.0), (5.0, 4.0), (5.0, 5.0)] {
+    add_visits(edit ledger, 25, ["a", "b"], [("a", first), ("b", second)])
+  }
+
+  totals = totals_of(ledger, wider())
+  expect described([at(totals, each(0, 1)).reweighted]) == "4.0909 ± 0.4091"
+  expect described([totals.reweighted, totals.normalized]) == "8.1818 ± 0.8182, 9.0000 ± 0.0711"
+  whole = whole_of(ledger, wider())
+  expect described([whole.reweighted, whole.normalized]) == "8.1818 ± 0.8182, 9.0000 ± 0.0711"
+}
