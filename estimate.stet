@@ -68,6 +68,8 @@ pub fn summarize(samples: [Sample]) -> Estimate? {
       and estimate.is_no_surer_than_logger(estimate.normalized)
   }
 
+  claim if result is some(estimate) { estimate.reweighted.reaches(estimate.normalized) }
+
   // There's an error to go by exactly when some two rewards differ.
   claim if result is some(estimate) {
     (estimate.logged.standard_error is none) == every one in samples {
@@ -201,6 +203,12 @@ internal fn Mean.is_finite(self) -> Bool {
 
 spec fn Mean.fits(self) -> Bool {
   @value.is_finite() and (@standard_error else 0.0).is_finite()
+}
+
+// Whether the other's value is within one standard error, if there is one. A figure that isn't a
+// number passes, and `is_finite` refuses it.
+internal spec fn Mean.reaches(self, other: Mean) -> Bool {
+  @standard_error is not some(error) or not (error < (@value - other.value).abs())
 }
 
 // An error that isn't a number passes, and `is_finite` refuses it.

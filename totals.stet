@@ -50,6 +50,7 @@ pub fn summarize_rows(rows: [Row]) -> PositionEstimate? {
       and estimate.is_no_surer_than_logger(estimate.normalized)
   }
 
+  claim if result is some(estimate) { estimate.reweighted.reaches(estimate.normalized) }
   claim if result is some(estimate)
       and estimate.positions.any(position => position is :no_evidence) {
     estimate.reweighted.standard_error is none and estimate.normalized.standard_error is none

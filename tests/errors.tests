@@ -1,6 +1,7 @@
 // Standard errors that would claim more than a log shows.
-import odds { Estimate, Floor, Ledger, Mean, Policy, PositionEstimate, Reward }
-import ./helpers { receipt_of }
+import odds { Estimate, Floor, Ledger, Mean, Policy, PositionEstimate, Request, Reward }
+import random
+import ./helpers { is_far_off, receipt_of }
 import ./model { scored }
 
 fn logger() -> Policy { scored([1, 0], Floor(1, 100)) }
@@ -82,4 +83,35 @@ test "positions that are all short make a total unsure by their sum" {
   expect described([totals.reweighted, totals.normalized]) == "8.1818 ± 0.8182, 9.0000 ± 0.0711"
   whole = whole_of(ledger, wider())
   expect described([whole.reweighted, whole.normalized]) == "8.1818 ± 0.8182, 9.0000 ± 0.0711"
+}
+
+// Both actions earn the same, so every policy's true reward is `level` a slot.
+test "however far from 0 the rewards are, reweighted is seldom off by over five errors" {
+  set_time_limit(120s)
+  level = each(0.0, 4.5, -1000.0)
+  slots = each(1, 2)
+  var rng = random.new(3), given = 0, misses = 0
+  for _ in 0..200 {
+    var ledger = Ledger()
+    for n in 0..100 {
+      receipt = odds.draw(Request { id: "{n}", policy: logger(), slots }, () => rng.next())
+      ledger.add_receipt(receipt)
+      for action in receipt.shown {
+        value = level + if rng.chance(0.5) { 0.5 } else { -0.5 }
+        ledger.add_reward(Reward { id: "{n}/{action}", receipt_id: "{n}", value, action })
+      }
+    }
+
+    totals = totals_of(ledger, wider())
+    means = [
+      (whole_of(ledger, wider()).reweighted, level * F64(slots)),
+      (totals.reweighted, level * F64(slots)),
+      (at(totals, slots - 1).reweighted, level),
+    ]
+
+    if means.all(((mean, _)) => mean.standard_error is not none) { given += 1 }
+    if means.any(((mean, truth)) => is_far_off(mean, truth)) { misses += 1 }
+  }
+
+  expect misses <= 2 and given == 200
 }

@@ -1,6 +1,7 @@
 // A log that says little about a policy must never look as if it said a lot.
-import odds { Action, Estimate, Floor, Ledger, Mean, Policy, Request, Reward }
+import odds { Action, Estimate, Floor, Ledger, Policy, Request, Reward }
 import random { Rng }
+import ./helpers { is_far_off }
 import ./model { large_policy }
 
 // Draws this many lists, and gives each a reward that's near its true worth.
@@ -65,10 +66,6 @@ test "from a log too small to a large one, a standard error is seldom far too sm
   }
 
   expect misses <= 1 and given >= least_given
-}
-
-fn is_far_off(mean: Mean, truth: F64) -> Bool {
-  mean.standard_error is some(error) and (mean.value - truth).abs() > 5.0 * error
 }
 
 // Draws 300 logs of 1,000 visits that show item 0 once in 100, and tries always showing it. Returns

@@ -14,3 +14,7 @@ pub fn rounded(mean: Mean) -> Text {
   error = mean.standard_error else return mean.value.to_fixed(6)
   "{mean.value.to_fixed(6)} ± {error.to_fixed(6)}"
 }
+
+pub fn is_far_off(mean: Mean, truth: F64) -> Bool {
+  mean.standard_error is some(error) and (mean.value - truth).abs() > 5.0 * error
+}
