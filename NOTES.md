@@ -31,6 +31,8 @@
 14. A source that gives the same word every time gets no receipt. Random bits are refused at most
     once in 2⁶⁰ draws, and the check for a repeat favors no list.
 15. The same request and the same stream of bits give the same list in every release.
+16. Where `reweighted` has an error, `normalized` is within one such error of it. That goes for whole
+    lists, each position and the totals.
 
 ## Other rules
 - The floor comes first: every eligible action gets it, and the scores share out the rest.
@@ -73,6 +75,8 @@
 - By position, those rules apply to each position's own weights and rewards. So a position has no
   errors if every receipt earned the same there, but that alone doesn't withhold the totals' errors.
   They're withheld if its weights are too little for an error, whether or not its rewards vary.
+- A position's error that rule 16 raised enters the `reweighted` total's as raised, by rule 7. So
+  that total's error can grow even where the two totals agree.
 - When lists differ in length, a receipt's effect on a total includes its effect on the shares.
 - By position, an unnamed reward on a receipt with several slots fails even if its value is 0. The
   first is the first that was added, and it's reported before any policy is asked for. A reward

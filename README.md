@@ -156,6 +156,10 @@ still be too small for a policy whose rewards vary more, and too large for one w
 less. Take most care if `effective_size` is under about 10, or few of the heavier receipts were
 rewarded.
 
+An error on `reweighted` is also at least the distance between its value and `normalized`'s, since
+weights that don't average 1 can put it far off even if the rewards hardly vary. **Both can still be
+wrong together,** as when the log missed a rare action that earns far more than the others.
+
 The errors take draws to be independent. `evaluate` ignores the action that a reward names. A list
 only matches as a whole and in order, so each extra slot needs far more receipts.
 
@@ -277,8 +281,9 @@ that name that action. With one slot, those that name none count too.
 
 A total's error takes a receipt as one draw, and adds up its effects on all the positions, since one
 visitor's clicks go together. It's at least `logged`'s error, and at least the root of the summed
-squares of share × error over the positions that have one. **If it's none, don't rely on the total.**
-Then some position has no evidence or too little for an error, or every receipt earned the same.
+squares of share × error over the positions that have one. On `reweighted`, it's also at least the
+distance between the two totals. **If it's none, don't rely on the total.** Then some position has
+no evidence or too little for an error, or every receipt earned the same.
 
 It fails as `evaluate` does, for a refused policy or an overflow. It also fails, ahead of any answer,
 with a `PositionError`:
@@ -346,6 +351,7 @@ Evaluating, with a function that gives the same policy whenever it's given the s
   `effective_size`). None of the three has an error if every receipt earned the same total, and
   otherwise `logged` has one. That `logged`'s error and `effective_size` are right, and when else
   the two estimates have no error, are only tested.
+- Where `reweighted` has an error, `normalized` is within one such error of it.
 - The answer is `:no_evidence` exactly when the policy is supported and every weight is 0.
 - Unless your function fails, `evaluate` fails just when `draw` would refuse one of its policies, or
   when working out a mean or a standard error overflows. For a refused policy, it names a receipt
@@ -365,6 +371,7 @@ gets an estimate, and not `:no_evidence` or an overflow. This much is proved:
 - `logged.value` is as above. An error on a total is never under `logged`'s, and there's none if
   every receipt earned the same total, or a position has no evidence. The totals' values, and the
   rest of the rules for their errors, are only tested.
+- Where `reweighted` has an error, at a position or in total, `normalized` is within one such error.
 - There's never an answer if a reward names no action on a receipt with several slots, a receipt is
   too costly or a policy is refused. The error names a reward or a receipt that has that fault. That
   it names the first one, and which figures count as an overflow, are only tested.
@@ -394,6 +401,9 @@ libraries as given, and don't show that those round correctly: `big` rounds the 
   | 1,000 | Clicks at 1% and 20% | About 12 |
   | 1,000 | Clicks at 0.2% and 10% | About 25 |
 
+- That `reweighted` misses by over five errors in at most 1 of 100 logs of 100 visits, going from a
+  floor of 1/100 to 1/10, when every action earns the same on average, whether that's 0, 4.5 or
+  −1,000.
 - The weights by position. For policies of up to 6 actions, each chance is compared with the sum over
   every list, to one part in 10¹². For 12 slots, the chances add up to 1 by position and by action,
   and there are examples at the extremes of scores and floors.

@@ -13,7 +13,7 @@ pub data Mean { value: F64, standard_error: F64? }
 
 pub data Estimate {
   // The mean of weight * reward, or inverse propensity score. It's right on average, if a log that
-  // has no evidence counts as 0.
+  // has no evidence counts as 0. Its error is at least its distance from `normalized`.
   reweighted: Mean,
   // The same sum over the sum of the weights. It's usually steadier, but is a little biased.
   normalized: Mean,
@@ -91,7 +91,7 @@ pub fn summarize(samples: [Sample]) -> Estimate? {
   least_error =
     logged.standard_error.map(error => error * (F64(samples.size) / effective_size).sqrt())
   Estimate {
-    reweighted: reweighted.with_error_at_least(least_error),
+    reweighted: reweighted.with_error_at_least(least_error).with_error_reaching(normalized),
     normalized: normalized.with_error_at_least(least_error),
     logged,
     evidence: Evidence {
@@ -180,6 +180,12 @@ internal fn Mean.with_error_at_least(self, least_error: F64?) -> Mean {
   }
 
   self
+}
+
+// Weights that don't average 1 move `reweighted` by a part of the whole reward, however little the
+// rewards vary. They don't move `normalized` that way, so the distance between the two shows it.
+internal fn Mean.with_error_reaching(self, normalized: Mean) -> Mean {
+  @with_error_at_least((@value - normalized.value).abs())
 }
 
 // A pull is how far one draw moves the mean. hypot adds their squares without overflowing.

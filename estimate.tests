@@ -54,7 +54,8 @@ test "one matching receipt gives no standard error, rather than a perfect one" {
 test "weights whose squares don't fit in a float still give sound figures" {
   heavy = summary([(1e200, 1.0), (1e200, 3.0)])
   expect heavy.is_finite() and heavy.evidence.effective_size == 2.0
-  expect is_near(heavy.reweighted.standard_error, 1e200)
+  expect is_near(heavy.reweighted.standard_error, 2e200)
+  expect is_near(summary([(1e200, -1.0), (1e200, 2.0)]).reweighted.standard_error, 1.5e200)
   expect heavy.normalized.value == 2.0 and is_near(heavy.normalized.standard_error, 1.0)
 
   light = summary([(1e-200, 1.0), (1e-200, 3.0)])

@@ -75,9 +75,10 @@ pub fn summarize_rows(rows: [Row]) -> PositionEstimate? {
   earnings_vary = rows.any(row => row.earned != rows[0].earned)
   logged = mean(rows.map(row => row.earned), earnings_vary)
   least_error = if is_enough_everywhere(rows, longest) { logged.standard_error } else { none }
+  normalized = total(rows, positions, :normalized, least_error)
   PositionEstimate {
-    reweighted: total(rows, positions, :reweighted, least_error),
-    normalized: total(rows, positions, :normalized, least_error),
+    reweighted: total(rows, positions, :reweighted, least_error).with_error_reaching(normalized),
+    normalized,
     logged,
     positions,
   }

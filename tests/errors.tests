@@ -85,6 +85,21 @@ test "positions that are all short make a total unsure by their sum" {
   expect described([whole.reweighted, whole.normalized]) == "8.1818 ± 0.8182, 9.0000 ± 0.0711"
 }
 
+// The totals agree, but each position is unsure by 0.4091.
+test "a total is no surer than its positions, even if their distances cancel" {
+  var ledger = Ledger()
+  for (first, second) in [(4.0, -4.0), (4.0, -5.0), (5.0, -4.0), (5.0, -5.0)] {
+    add_visits(edit ledger, 25, ["a", "b"], [("a", first), ("b", second)])
+  }
+
+  totals = totals_of(ledger, wider())
+  expect described([totals.reweighted, totals.normalized]) == "0.0000 ± 0.5785, 0.0000 ± 0.0711"
+}
+
+test "an error that's missing stays missing, however far apart the estimates are" {
+  expect_means(ratings(0), scored([1, 0], Floor(1, 2)), "2.2727, 4.5000, 4.5000 ± 0.0503")
+}
+
 // Both actions earn the same, so every policy's true reward is `level` a slot.
 test "however far from 0 the rewards are, reweighted is seldom off by over five errors" {
   set_time_limit(120s)

@@ -166,7 +166,13 @@ fn expect_figures(estimate: Estimate, weights: [F64], rewards: [F64]) -> Bool? {
     (at, mean) => rewards[at] - mean,
     if are_alike { none } else { 0.0 },
   )
-  expect_mean(estimate.reweighted, terms, (at, mean) => terms[at] - mean, least_error)
+  distance = (total(terms) / size - total(terms) / total(weights)).abs()
+  expect_mean(
+    estimate.reweighted,
+    terms,
+    (at, mean) => terms[at] - mean,
+    least_error.map(least => max(least, distance)),
+  )
   expect_mean(
     estimate.normalized,
     terms.map(term => term / mean_weight),
@@ -186,11 +192,11 @@ fn expect_figures(estimate: Estimate, weights: [F64], rewards: [F64]) -> Bool? {
 
 // The textbook's mean of each visit's sum over its positions. With `errors`, the positions' shares
 // times their errors, it has the largest of three errors.
-fn expect_total(mean: Mean, terms: [F64], scale: [F64], errors: [F64], logged_error: F64?) {
+fn expect_total(mean: Mean, terms: [F64], scale: [F64], errors: [F64], least_error: F64?) {
   value = total(terms) / F64(terms.size)
   expect is_near(mean.value, value, scale)
-  expect (mean.standard_error is none) == (logged_error is none)
-  if mean.standard_error is some(error) and logged_error is some(least) {
+  expect (mean.standard_error is none) == (least_error is none)
+  if mean.standard_error is some(error) and least_error is some(least) {
     own = error_of(terms.map(term => term - value))
     apart = total(errors.map(each => each * each)).sqrt()
     expect is_near(error, max(own, max(least, apart)), scale + [least])
@@ -237,7 +243,9 @@ fn expect_by_position(estimate: PositionEstimate, visits: [Visit]) {
   }
 
   least = if has_error { estimate.logged.standard_error } else { none }
-  expect_total(estimate.reweighted, reweighted, scale, reweighted_errors, least)
+  distance = (total(reweighted) - total(normalized)).abs() / size
+  least_reweighted = least.map(error => max(error, distance))
+  expect_total(estimate.reweighted, reweighted, scale, reweighted_errors, least_reweighted)
   expect_total(estimate.normalized, normalized, scale, normalized_errors, least)
 }
 
