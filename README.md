@@ -70,6 +70,12 @@ gives any list's chance without drawing. A policy fails with a `PolicyError` if 
 more than 1, it has too few eligible actions for the slots, it lists an id twice, or it has
 proportional scores that are negative or whose sum doesn't fit in an Int.
 
+**Every draw needs a new id, even for a reload or a retry.** If two draws have the same request and
+show the same list, a ledger can't tell the second receipt from a repeat. They silently become one
+receipt with both draws' rewards, so if you draw twice for each id, a click rate of 0.10 can come
+out near 0.19, with a small error. If they differ, the second is refused as a conflict, and its
+rewards go to the first, unless they name an action that the first doesn't show.
+
 **`next_bits` has to give 64 fresh random bits each time.** A draw usually asks for two words a slot,
 and then two more. If those last two are the same, as they are from `() => hash`, it fails with
 `BitsNotRandom`. Random bits are refused less than once in 2⁶³ draws. **Other bad bits can pass,**

@@ -12,7 +12,7 @@ pub type Slots = Int where it >= 1
 
 // Everything that's known before a draw.
 pub data Request is Json {
-  // Rewards name their receipt by this, so give each draw its own.
+  // Rewards name their receipt by this, so give each draw its own, even a reload or a retry.
   id: Text,
   policy: Policy,
   // How many actions to draw.

@@ -74,6 +74,15 @@ test "a receipt's rewards add up, and a log that's delivered twice counts once" 
   expect estimate_of(ledger, usual()) == estimate_of(once, usual())
 }
 
+// README.md warns of this.
+test "two draws that share an id are one receipt, which gets the rewards of both" {
+  var ledger = ledger_of(usual(), [("a", 1.0)])
+  ledger.add_receipt(receipt_of("r0", usual(), ["a"]))
+  ledger.add_reward(Reward { id: "after a reload", receipt_id: "r0", value: 1.0 })
+  estimate = estimate_of(ledger, usual())
+  expect estimate.evidence.receipts == 1 and estimate.logged.value == 2.0
+}
+
 test "all of a receipt's rewards count, however many there are" {
   count = each(0, 1, 2, 3, 1000)
   var ledger = ledger_of(usual(), [("a", 0.0), ("b", 0.0)])
