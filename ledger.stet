@@ -74,7 +74,7 @@ pub type Ledger {
     @receipts.get(reward.receipt_id) is some(receipt) and not can_earn(receipt, reward)
   }
 
-  claim every method {
+  claim every method except [withdraw] {
     every id: Text {
       if (old @wait_list).get(id) is some(reward) {
         @wait_list.get(id) == reward or @rewards.get(id) == reward or @refused.has(reward)
@@ -243,6 +243,10 @@ pub fn Ledger.add_reward_or_wait(edit self, reward: Reward) fails LedgerError {
 
   @add_reward(reward) catch :unknown_receipt(_) { @wait_list.add(reward) }
 }
+
+// Takes back the waiting reward that has this id, which is then free. Returns none, and changes
+// nothing, if none is waiting, so a reward that counts can't be withdrawn.
+pub fn Ledger.withdraw(edit self, reward_id: Str) -> Reward? { @wait_list.withdraw(reward_id) }
 
 // Returns the rewards that are waiting for their receipts, in the order in which they first came.
 pub fn Ledger.waiting(self) -> List<Reward> {

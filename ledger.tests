@@ -96,6 +96,7 @@ type ActionName = a | b
 type Delivery =
   | receipt(Name, is_altered: Bool)
   | reward(Name, receipt: Name, is_altered: Bool, action: ActionName?, may_wait: Bool)
+  | withdrawal(Name)
 
 fn deliver(edit ledger: Ledger, reward: Reward, may_wait: Bool) {
   if may_wait { ledger.add_reward_or_wait(reward) } else { ledger.add_reward(reward) }
@@ -148,6 +149,10 @@ test "any run of deliveries leaves what plain lists would hold" (deliveries: Lis
           deliver(edit ledger, reward, may_wait)
           rewards.push_unique(reward)
         }
+      }
+      :withdrawal(name) => {
+        expect ledger.withdraw(name.name) == waiting.first_where(early => early.id == name.name)
+        waiting.retain(early => early.id != name.name)
       }
     }
 

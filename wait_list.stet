@@ -1,12 +1,12 @@
-// Holds the rewards that came before their receipts. Neither adding one nor releasing a receipt's
-// has to look at the others.
+// Holds the rewards that came before their receipts. Adding one, withdrawing one and releasing a
+// receipt's don't have to look at the others.
 import ./ledger { Reward }
 
-// A Map loses its order when an entry is removed, so each reward has a numbered turn.
+// A removal moves the last reward into the gap, so each has a numbered turn to keep its order.
 type Place { receipt_id: Text, at: Size, turn: Int }
 
 pub type WaitList {
-  // Each receipt's rewards, in the order in which they came.
+  // Each receipt's rewards, in any order.
   by_receipt: Map<Text, List<Reward>>,
   // Where each of those is, by its own id.
   places: Map<Text, Place>,
@@ -92,9 +92,22 @@ pub fn WaitList.release(edit self, receipt_id: Str) -> List<Reward> {
     }
   }
 
-  rewards = @by_receipt.swap_remove(receipt_id) else return []
+  var rewards = @by_receipt.swap_remove(receipt_id) else return []
+  rewards.sort_by_int(reward => @places[reward.id].turn)
   for reward in rewards { @places.swap_remove(reward.id) }
   rewards
+}
+
+// Removes the reward that has this id, and returns it.
+pub fn WaitList.withdraw(edit self, id: Str) -> Reward? {
+  place = try @places.swap_remove(id)
+  edit rewards = @by_receipt[place.receipt_id]
+  reward = rewards.swap_remove(place.at)
+  if rewards.get(place.at) is some(moved) { @places[moved.id].at = place.at }
+
+  // A mistyped receipt never comes to release its list.
+  if rewards.is_empty() { @by_receipt.swap_remove(place.receipt_id) }
+  reward
 }
 
 // Returns all the rewards, in the order in which they came.

@@ -146,3 +146,57 @@ test "a ledger is the same whether a reward came early or late" {
   late.add_reward(w())
   expect early == late
 }
+
+test "a reward with a mistyped receipt is withdrawn, and its correction counts" {
+  mistyped = Reward { ..w(), receipt_id: "rl" }
+  var ledger = Ledger()
+  ledger.add_receipt(r1())
+  untouched = copy ledger
+  ledger.add_reward_or_wait(mistyped)
+  expect ledger.add_reward_or_wait(w()) fails LedgerError.conflicting_reward("w")
+
+  expect ledger.withdraw("w") == mistyped
+  expect ledger.waiting().is_empty() and ledger.refused.is_empty() and ledger == untouched
+
+  ledger.add_reward_or_wait(w())
+  expect_logged(ledger, 1.0)
+
+  corrected = copy ledger
+  expect ledger.withdraw(each("w", "never used", "r1")) is none and ledger == corrected
+}
+
+fn expect_logged(ledger: Ledger, value: F64) {
+  expect odds.evaluate(ledger, _ => logger()) is :estimated(whole) and whole.logged.value == value
+  expect odds.evaluate_by_position(ledger, _ => logger()) is :estimated(total)
+    and total.logged.value == value
+}
+
+test "the others keep their order, and a withdrawn reward that's added again is new" {
+  x = Reward { ..w(), id: "x", value: 1.0 }
+  y = Reward { ..w(), id: "y", value: 2.0 }
+  z = Reward { ..w(), id: "z", value: 4.0 }
+  var ledger = Ledger()
+  for reward in [x, y, z] { ledger.add_reward_or_wait(reward) }
+  expect ledger.withdraw("y") == y and ledger.waiting() == [x, z]
+
+  ledger.add_reward_or_wait(y)
+  expect ledger.waiting() == [x, z, y]
+
+  expect ledger.withdraw("x") == x
+  ledger.add_receipt(r1())
+  expect ledger.rewards.values() == [z, y]
+  expect ledger.waiting().is_empty() and ledger.refused.is_empty()
+  expect_logged(ledger, 6.0)
+}
+
+test "a refused reward can't be withdrawn, and stays listed when another with its id is" {
+  unseen = Reward { ..w(), action: "a" }
+  var ledger = Ledger()
+  ledger.add_reward_or_wait(unseen)
+  ledger.add_receipt(r1())
+  expect ledger.withdraw("w") is none
+
+  moved = Reward { ..unseen, receipt_id: "r2" }
+  ledger.add_reward_or_wait(moved)
+  expect ledger.withdraw("w") == moved and ledger.refused == [unseen]
+}
