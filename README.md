@@ -195,6 +195,13 @@ fn main() {
   // At the end of the period, look at what didn't count.
   for click in ledger.waiting() { Console.print("{click.id} still waits for {click.receipt_id}") }
   for click in ledger.refused { Console.print("{click.id} names an action that wasn't shown") }
+
+  // To correct a waiting reward, withdraw it, and add it again.
+  if ledger.withdraw("click-2") is some(click) {
+    ledger.add_reward_or_wait(Reward { ..click, receipt_id: "visit-1" })
+  }
+
+  Console.print("{ledger.rewards.keys().join(", ")} count")  // click-1, click-2 count
 }
 ```
 
@@ -204,6 +211,10 @@ A value that isn't finite is refused at once. `waiting()` lists them in the orde
 first came, and they never expire. When a receipt is added, its waiting rewards are added at that
 moment, in that order.
 
+`withdraw(id)` takes a waiting reward out of the ledger, and returns it. Its id is then free, the
+others keep their order, and if it's added again, it's new. If nothing waits under that id, it
+returns none and changes nothing, so a reward that counts can't be withdrawn.
+
 **Rewards that still wait at the end of a period may mean that receipts were lost or ids mistyped.**
 They're in no estimate, so look into them before you rely on one.
 
@@ -212,8 +223,9 @@ If the receipt doesn't show it, the reward goes to that list and doesn't count, 
 if it had come later. Its id is then free for a corrected reward. The receipt is still accepted, and
 its other rewards count.
 
-A long wait list doesn't slow adding. 200,000 rewards and then their receipts took about 0.3 seconds
-and 200 MB. `waiting()` copies and sorts the whole list, so don't call it after every addition.
+A long wait list doesn't slow adding or withdrawing. 200,000 rewards and then their receipts took
+about 0.3 seconds and 200 MB, and withdrawing them instead took about 0.1. `waiting()` copies and
+sorts the whole list, so don't call it after every addition.
 
 ## Evaluating by position
 `evaluate_by_position` takes the same inputs, and matches each position of a list by itself. Here,
@@ -419,7 +431,8 @@ libraries as given, and don't show that those round correctly: `big` rounds the 
   the `normalized` total is within two errors of the truth at least 85 times. Two rankers got 98
   and 94. And that each of the logs of 10,000 that are timed above takes under a minute.
 - That 200,000 waiting rewards and then their receipts are added in under 10 seconds, with the
-  receipts in order or in reverse, or with one receipt for them all.
+  receipts in order or in reverse, or with one receipt for them all. Withdrawing them, in order or
+  in reverse, is as quick, and leaves a ledger that equals a new one.
 - That a list of 1,500 is drawn, read back and evaluated without a long wait.
 - That your function is asked about each request once, in order.
 - That bits become lists at the right rates. For small policies, every ticket is tried, and each
