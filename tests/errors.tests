@@ -1,5 +1,5 @@
 // Standard errors that would claim more than a log shows.
-import odds { Estimate, Floor, Ledger, Mean, Policy, PositionEstimate, Request, Reward }
+import odds { Action, Estimate, Floor, Ledger, Mean, Policy, PositionEstimate, Request, Reward }
 import random
 import ./helpers { is_far_off, receipt_of }
 import ./model { scored }
@@ -129,4 +129,36 @@ test "however far from 0 the rewards are, reweighted is seldom off by over five 
   }
 
   expect misses <= 2 and given == 200
+}
+
+fn always_b() -> Policy {
+  Policy { actions: [Action { id: "b", score: 1 }], floor: Floor(0, 1) }
+}
+
+// Three visits show b, b and a, and only the third earns anything.
+fn third_earning(values: [F64]) -> Ledger {
+  var ledger = Ledger()
+  add_visits(edit ledger, 2, ["b"], [])
+  add_visits(edit ledger, 1, ["a"], values.map(value => ("a", value)))
+  ledger
+}
+
+test "sales that were refunded in full give no errors, like visits that earned nothing" {
+  ledger = third_earning([19.99, 4.99, -24.98])
+  expect_means(ledger, always_b(), "0.0000, 0.0000, -0.0000")
+  expect_means(ledger, logger(), "-0.0000, -0.0000, -0.0000")
+}
+
+test "a refund that's a cent short still gives errors" {
+  means = "0.00000 ± 0.00408, 0.00000 ± 0.00408, 0.00333 ± 0.00333"
+  expect_means(third_earning([19.99, 4.99, -24.97]), always_b(), means, places: 5)
+}
+
+test "a tiny reward still gives an error, even while a large one is waiting" {
+  var ledger = third_earning([1e-20])
+  ledger.add_reward_or_wait(Reward { id: "waiting", receipt_id: "lost", value: 100.0 })
+  target = each(always_b(), logger())
+  for logged in [whole_of(ledger, target).logged, totals_of(ledger, target).logged] {
+    expect described([logged], 23) == "0.00000000000000000000333 ± 0.00000000000000000000333"
+  }
 }
