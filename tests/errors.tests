@@ -162,3 +162,40 @@ test "a tiny reward still gives an error, even while a large one is waiting" {
     expect described([logged], 23) == "0.00000000000000000000333 ± 0.00000000000000000000333"
   }
 }
+
+// An action's sales in cents. A last reward, often a refund, brings their sum to 30, or 31.
+type Takings { sales: [u16; 3], has_extra_cent: Bool }
+
+fn Takings.sum(self) -> Int {
+  if @has_extra_cent { 31 } else { 30 }
+}
+
+fn Takings.rewards(self, action: Str, cent: F64) -> List<(Str, F64)> {
+  sales = @sales.map(sale => Int(sale))
+  (sales + [@sum() - sales.sum()]).map(cents => (action, F64(cents) * cent))
+}
+
+fn expect_errors(means: [Mean], sums: [Int]) {
+  expect means.all(mean => (mean.standard_error is none) == (sums.min() == sums.max()))
+}
+
+test "in any unit, there are errors just if the receipts' exact takings differ" (
+  visits: [(Takings, Takings); 3],
+) {
+  cent = each(0.01, -1e-30, 1e30)
+  var ledger = Ledger()
+  for (a, b) in visits {
+    add_visits(edit ledger, 1, ["a", "b"], a.rewards("a", cent) + b.rewards("b", cent))
+  }
+
+  whole = whole_of(ledger, logger())
+  totals = totals_of(ledger, logger())
+  sums = visits.map(((a, b)) => a.sum() + b.sum())
+  expect_errors([whole.reweighted, whole.normalized, whole.logged], sums)
+  expect_errors([totals.reweighted, totals.normalized, totals.logged], sums)
+  for position in 0..2 {
+    own = at(totals, position)
+    own_sums = visits.map(((a, b)) => if position == 0 { a.sum() } else { b.sum() })
+    expect_errors([own.reweighted, own.normalized, own.logged], own_sums)
+  }
+}
