@@ -65,8 +65,9 @@
 - Thin evidence still gets an estimate, and no answer of its own. Its standard error may be raised or
   withheld, but its value is left alone.
 - An estimate has no standard error if its `effective_size` is under 2.
-- No mean has a standard error if every receipt earned the same total. Totals are compared exactly,
-  as floats, so 0.1 + 0.2 isn't the same as 0.3.
+- No mean has a standard error if every receipt earned the same total, to within 10⁻¹² times the
+  largest reward that counts. That's a single reward, and not a receipt's total, and its receipt
+  needn't have any weight. The totals by position go by all the rewards that count.
 - If `mean_weight` is short of 1 by more than three of its own standard errors, the rest of the
   shortfall, u, is taken to be lists that the log missed. `effective_size` is then at most 1 / u²,
   and if that lowers it, the estimate has no standard error.

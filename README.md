@@ -155,6 +155,11 @@ none, don't rely on the value.** The receipts are then worth fewer than two draw
 of what your policy would show, or all earned the same total. In that last case the log shows nothing
 of how rewards vary, so none of the three has an error.
 
+Floats round, so totals are taken to be the same if the highest and the lowest differ by at most
+10⁻¹² times the largest reward that counts, ignoring its sign. Sales of 19.99 and 4.99 and a refund
+of 24.98 are then the same as nothing. A position goes by the rewards that count there. That only
+withholds errors, and changes no value or count.
+
 A few receipts can agree by luck. So an error on `reweighted` or `normalized` is at least what the
 logger itself would have on so few draws: `logged`'s error × √(`receipts` / `effective_size`). One
 that's already larger stays as it is. **That goes by how much the logger's rewards vary.** It can
@@ -366,9 +371,9 @@ Evaluating, with a function that gives the same policy whenever it's given the s
   `logged.value` is the same without the weights. Nothing is capped or left out. The counts
   `receipts`, `matching` and `rewarded` are right.
 - An error on `reweighted` or `normalized` is never under `logged`'s × √(`receipts` /
-  `effective_size`). None of the three has an error if every receipt earned the same total, and
-  otherwise `logged` has one. That `logged`'s error and `effective_size` are right, and when else
-  the two estimates have no error, are only tested.
+  `effective_size`). None of the three has an error if every receipt earned the same total, to
+  within the limit above, and otherwise `logged` has one. That `logged`'s error and `effective_size`
+  are right, and when else the two estimates have no error, are only tested.
 - Where `reweighted` has an error, `normalized` is within one such error of it.
 - The answer is `:no_evidence` exactly when the policy is supported and every weight is 0.
 - Unless your function fails, `evaluate` fails just when `draw` would refuse one of its policies, or
@@ -387,8 +392,8 @@ gets an estimate, and not `:no_evidence` or an overflow. This much is proved:
 - A position has no evidence exactly when its weights are all 0. A supported policy's answer is
   `:no_evidence` exactly when no position has any.
 - `logged.value` is as above. An error on a total is never under `logged`'s, and there's none if
-  every receipt earned the same total, or a position has no evidence. The totals' values, and the
-  rest of the rules for their errors, are only tested.
+  every receipt earned the same total, to within the limit, or a position has no evidence. The
+  totals' values, and the rest of the rules for their errors, are only tested.
 - Where `reweighted` has an error, at a position or in total, `normalized` is within one such error.
 - There's never an answer if a reward names no action on a receipt with several slots, a receipt is
   too costly or a policy is refused. The error names a reward or a receipt that has that fault. That

@@ -2,6 +2,7 @@
 //
 // `targets` has the policy that's being tried on each of the ledger's receipts, in their order.
 import math
+import ./alike { is_largest }
 import ./chance { is_rounded }
 import ./estimate { Sample, summarize }
 import ./evaluation { Evaluation, Gap }
@@ -73,12 +74,14 @@ pub spec fn are_gaps(gaps: [Gap], receipts: [Receipt], targets: [Policy]) -> Boo
     and are_gaps(gaps[..gaps.size - 1], receipts, earlier)
 }
 
-// Each receipt has one sample, with its own weight and the sum of all its own rewards.
+// Each receipt has one sample, with its own weight, and the sum and the largest of all its own
+// rewards.
 pub spec fn are_samples(samples: [Sample], ledger: Ledger, targets: [Policy]) -> Bool {
   receipts = ledger.receipts.values()
   samples.size == targets.size and targets.size <= receipts.size and every at, sample in samples {
     is_weight(sample.weight, receipts[at], targets[at])
       and is_reward(sample.reward, receipts[at], ledger)
+      and is_largest(sample.largest_reward, ledger.earned_by(receipts[at].request.id))
   }
 }
 

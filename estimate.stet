@@ -1,9 +1,11 @@
 // Turns reweighted rewards into estimates, with measures of how far to trust them.
 import math { exact_sum }
+import ./alike { are_alike, are_all_near, largest_of }
 
 // What one receipt says about a policy. The weight is the policy's chance of showing the same list,
-// divided by the chance on the receipt.
-pub data Sample { weight: Weight, reward: F64 }
+// divided by the chance on the receipt. The reward is a sum, and `largest_reward` is the largest of
+// its terms, ignoring signs.
+pub data Sample { weight: Weight, reward: F64, largest_reward: F64 }
 pub type Weight = F64 where it >= 0.0
 
 // A mean reward per draw. The standard error takes the draws to be independent, and is at least
@@ -70,19 +72,22 @@ pub fn summarize(samples: [Sample]) -> Estimate? {
 
   claim if result is some(estimate) { estimate.reweighted.reaches(estimate.normalized) }
 
-  // There's an error to go by exactly when some two rewards differ.
+  // There's an error to go by exactly when some two rewards differ by more than rounding.
   claim if result is some(estimate) {
-    (estimate.logged.standard_error is none) == every one in samples {
-      every other in samples { one.reward == other.reward }
+    largest = largest_of(samples.map(sample => sample.largest_reward))
+    if largest.is_finite() {
+      (estimate.logged.standard_error is none)
+        == are_all_near(samples.map(sample => sample.reward), largest)
     }
   }
 
   Weighing { matching, heaviest, weights, total, effective_size, is_enough } = try weigh(samples)
 
   // A standard error can't see how rewards vary if these are all the same.
-  rewards_vary = samples.any(sample => sample.reward != samples[0].reward)
+  rewards = samples.map(sample => sample.reward)
+  rewards_vary = not are_alike(rewards, largest_of(samples.map(sample => sample.largest_reward)))
   has_error = rewards_vary and is_enough
-  logged = mean(samples.map(sample => sample.reward), rewards_vary)
+  logged = mean(rewards, rewards_vary)
   reweighted = mean(samples.map(sample => sample.weight * sample.reward), has_error)
   normalized =
     weighted_mean(matching.map(sample => sample.reward), weights, samples.size, has_error)

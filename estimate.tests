@@ -1,5 +1,10 @@
+// Its receipt has just one reward.
+fn sample_of(weight: F64, reward: F64) -> Sample {
+  Sample { weight, reward, largest_reward: reward.abs() }
+}
+
 fn summary(pairs: [(F64, F64)]) -> Estimate {
-  summarize(pairs.map(((weight, reward)) => Sample { weight, reward })) else panic("no weight")
+  summarize(pairs.map(((weight, reward)) => sample_of(weight, reward))) else panic("no weight")
 }
 
 fn is_near(actual: F64?, expected: F64) -> Bool {
@@ -40,7 +45,7 @@ test "an example by hand in which the heavy receipts vary most, and keep their o
 
 test "with no weight there's no estimate" {
   expect summarize([]) is none
-  expect summarize([Sample { weight: 0.0, reward: 1.0 }]) is none
+  expect summarize([sample_of(0.0, 1.0)]) is none
 }
 
 test "one matching receipt gives no standard error, rather than a perfect one" {
@@ -97,7 +102,7 @@ test "missing weight lowers the evidence only once it matters more than chance" 
 
 // These weights average 0.3, with a standard error of 0.1.
 test "a shortfall of weight only counts beyond three standard errors" {
-  expect is_near(unseen_share([0.2, 0.4].map(weight => Sample { weight, reward: 0.0 })), 0.4)
+  expect is_near(unseen_share([0.2, 0.4].map(weight => sample_of(weight, 0.0))), 0.4)
 }
 
 test "a small reward isn't lost beside large ones that cancel" {
@@ -105,8 +110,7 @@ test "a small reward isn't lost beside large ones that cancel" {
 }
 
 test "the evidence is never overstated" (pairs: List<(u32, i16)>) {
-  samples =
-    pairs.map(((weight, reward)) => Sample { weight: F64(weight) / 7.0, reward: F64(reward) })
+  samples = pairs.map(((weight, reward)) => sample_of(F64(weight) / 7.0, F64(reward)))
   estimate = summarize(samples) else return
   evidence = estimate.evidence
   expect 1.0 <= evidence.effective_size <= F64(evidence.matching) * (1.0 + 1e-12)
@@ -119,10 +123,7 @@ test "the evidence is never overstated" (pairs: List<(u32, i16)>) {
 }
 
 test "no one receipt moves the normalized mean by many standard errors" (pairs: List<(u8, i8)>) {
-  samples = pairs.map(((halvings, reward)) => {
-    Sample { weight: 4.0 * 0.5.powi(halvings % 40), reward: F64(reward) }
-  })
-
+  samples = pairs.map(((halvings, reward)) => sample_of(4.0 * 0.5.powi(halvings % 40), F64(reward)))
   estimate = (summarize(samples) else return).normalized
   error = estimate.standard_error else return
   for at in 0..samples.size {
@@ -149,7 +150,7 @@ table Outcome | reward: F64 {
 test "no mean is more precise than the rewards' spread allows on so few draws" (
   visits: List<(Heft, Outcome)>,
 ) {
-  samples = visits.map(((heft, outcome)) => Sample { weight: heft.weight, reward: outcome.reward })
+  samples = visits.map(((heft, outcome)) => sample_of(heft.weight, outcome.reward))
   estimate = summarize(samples) else return
 
   // The variance is half the mean square of the difference between two receipts.

@@ -1,5 +1,6 @@
 // Replays a ledger under another policy.
 import math
+import ./alike { largest_of }
 import ./answer { are_gaps, are_samples, are_targets, is_answer, is_gap, is_too_large, is_weight }
 import ./chance { ratio_is_exact }
 import ./estimate { Estimate, Sample, Weight, summarize }
@@ -85,7 +86,7 @@ pub fn evaluate<E>(ledger: Ledger, policy_for: fn(Request) -> Policy fails E) ->
       :weight(weight) => {
         values = earnings.get(id) else []
         reward = if values.is_empty() { 0.0 } else { math.exact_sum(values) }
-        samples.push(Sample { weight, reward })
+        samples.push(Sample { weight, reward, largest_reward: largest_of(values) })
       }
     }
 

@@ -3,6 +3,7 @@
 // `targets` has the policy that's being tried on each of the ledger's receipts, in their order.
 // This doesn't say what the weights are, which tests compare with a model.
 import math
+import ./alike { is_largest }
 import ./answer { are_gaps }
 import ./ledger { Ledger, Reward }
 import ./placement { is_over_limit }
@@ -57,14 +58,17 @@ spec fn are_rows(rows: [Row], ledger: Ledger) -> Bool {
   rows.size == receipts.size and every at, row in rows { is_row(row, receipts[at], ledger) }
 }
 
-// It has the sum of all the receipt's rewards, and at each position, the sum of those earned there.
+// It has the sum and the largest of all the receipt's rewards, and at each position, of those
+// earned there.
 pub spec fn is_row(row: Row, receipt: Receipt, ledger: Ledger) -> Bool {
   opaque
 
   is_sum(row.earned, ledger.earned_by(receipt.request.id))
+    and is_largest(row.largest_reward, ledger.earned_by(receipt.request.id))
     and row.samples.size == receipt.shown.size
     and every position, sample in row.samples {
       is_sum(sample.reward, earned_at(ledger, receipt.request.id, position))
+        and is_largest(sample.largest_reward, earned_at(ledger, receipt.request.id, position))
     }
 }
 

@@ -1,5 +1,6 @@
 // Replays a ledger under another policy, one position at a time.
 import math
+import ./alike { largest_of }
 import ./answer { are_gaps, are_targets, is_gap }
 import ./estimate { Sample, Weight }
 import ./evaluation { EvaluationError, Gap }
@@ -87,10 +88,12 @@ pub fn evaluate<E>(ledger: Ledger, policy_for: fn(Request) -> Policy fails E) ->
       :gap(list) => gaps.push(Gap { receipt_id: id, list })
       :weights(weights) => {
         samples = List.filled_by(weights.size, at => {
-          Sample { weight: weights[at], reward: sum_of(by_position.get((id, at)) else []) }
+          here = by_position.get((id, at)) else []
+          Sample { weight: weights[at], reward: sum_of(here), largest_reward: largest_of(here) }
         })
 
-        rows.push(Row { samples, earned: sum_of(by_receipt.get(id) else []) })
+        values = by_receipt.get(id) else []
+        rows.push(Row { samples, earned: sum_of(values), largest_reward: largest_of(values) })
       }
     }
 

@@ -1,9 +1,11 @@
 // Estimates each position of a list by itself, and adds the positions up.
 import math { exact_sum }
+import ./alike { are_alike, are_all_near, largest_of }
 import ./estimate { Estimate, Mean, Sample, is_enough_for_error, mean, standard_error, summarize }
 
-// What one receipt says about a policy: a sample for each of its positions, and all that it earned.
-pub data Row { samples: List<Sample>, earned: F64 }
+// What one receipt says about a policy: a sample for each of its positions, all that it earned,
+// and the largest of its rewards, ignoring signs.
+pub data Row { samples: List<Sample>, earned: F64, largest_reward: F64 }
 
 pub type Position =
   // It's over just the receipts whose lists have this position.
@@ -57,8 +59,9 @@ pub fn summarize_rows(rows: [Row]) -> PositionEstimate? {
   }
 
   claim if result is some(estimate) {
-    (estimate.logged.standard_error is none) == every one in rows {
-      every other in rows { one.earned == other.earned }
+    largest = largest_of(rows.map(row => row.largest_reward))
+    if largest.is_finite() {
+      (estimate.logged.standard_error is none) == are_all_near(rows.map(row => row.earned), largest)
     }
   }
 
@@ -72,8 +75,9 @@ pub fn summarize_rows(rows: [Row]) -> PositionEstimate? {
   })
 
   if positions.all(position => position is :no_evidence) { return none }
-  earnings_vary = rows.any(row => row.earned != rows[0].earned)
-  logged = mean(rows.map(row => row.earned), earnings_vary)
+  earnings = rows.map(row => row.earned)
+  earnings_vary = not are_alike(earnings, largest_of(rows.map(row => row.largest_reward)))
+  logged = mean(earnings, earnings_vary)
   least_error = if is_enough_everywhere(rows, longest) { logged.standard_error } else { none }
   normalized = total(rows, positions, :normalized, least_error)
   PositionEstimate {
@@ -147,7 +151,7 @@ fn total(rows: [Row], positions: [Position], estimator: Estimator, least_error: 
 // position or not, and the value by its sample there.
 fn Estimator.pull(self, sample: Sample?, estimate: Estimate, share: F64, draws: F64) -> F64 {
   value = @mean_in(estimate).value
-  some(Sample { weight, reward }) = sample else return -share * value / draws
+  some(Sample { weight, reward, .. }) = sample else return -share * value / draws
   on_value = match self {
     :reweighted => (weight * reward - value) / draws
     :normalized if weight == 0.0 => 0.0

@@ -199,3 +199,44 @@ test "in any unit, there are errors just if the receipts' exact takings differ" 
     expect_errors([own.reweighted, own.normalized, own.logged], own_sums)
   }
 }
+
+// Whether visits with these totals get errors, beside one that has a sale and its refund.
+fn has_errors(totals: [F64], sale: F64) -> Bool {
+  var ledger = third_earning([sale, -sale])
+  for value in totals { add_visits(edit ledger, 1, ["b"], [("b", value)]) }
+  whole = whole_of(ledger, always_b())
+  by_position = totals_of(ledger, always_b())
+  expect at(by_position, 0) == whole and by_position.logged == whole.logged
+  whole.logged.standard_error is not none
+}
+
+test has_errors {
+  [1.0], 1e12       => false
+  [1.000001], 1e12  => true
+  [1e-10], 100.0    => false
+  [0.5, -0.5], 1e12 => false
+  [0.6, -0.6], 1e12 => true
+  [5e-324], 0.0     => true
+}
+
+test "the largest reward may be a refund, and is never a sum or one that was refused" {
+  var ledger = third_earning([-1e12, 0.5e12, 0.5e12, 1.0])
+  expect whole_of(ledger, logger()).logged.standard_error is none
+
+  ledger = Ledger()
+  ledger.add_reward_or_wait(Reward { id: "unseen", receipt_id: "r0", value: 1e20, action: "b" })
+  add_visits(edit ledger, 1, ["a"], [("a", 0.5e12), ("a", 0.5e12)])
+  add_visits(edit ledger, 1, ["a"], [("a", 0.5e12), ("a", 0.5e12), ("a", 1.0)])
+  expect whole_of(ledger, logger()).logged.standard_error is not none
+}
+
+test "a position goes by its own rewards, and the totals by all of them" {
+  var ledger = Ledger()
+  add_visits(edit ledger, 1, ["a", "b"], [("a", 1e13), ("a", -1e13), ("b", 1.0)])
+  add_visits(edit ledger, 1, ["a", "b"], [("a", 1.0)])
+  add_visits(edit ledger, 1, ["a", "b"], [])
+  totals = totals_of(ledger, logger())
+  expect described([at(totals, 0).logged, at(totals, 1).logged]) == "0.3333, 0.3333 ± 0.3333"
+  expect described([totals.reweighted, totals.normalized, totals.logged])
+    == "0.6667, 0.6667, 0.6667"
+}

@@ -89,15 +89,25 @@ fn Visit.weight(self) -> F64 {
   weight
 }
 
-fn Visit.earned(self) -> F64 { total(@rewards.map(((_, value)) => value)) }
+fn Visit.earned(self) -> F64 { total(@values()) }
 
 fn Visit.weight_at(self, position: Int) -> F64 {
   id = @receipt.shown[position]
   chance_in_place(@target, id, position) / chance_in_place(@receipt.request.policy, id, position)
 }
 
-fn Visit.earned_at(self, position: Int) -> F64 {
-  total(@rewards.map(((at, value)) => if at == position { value } else { 0.0 }))
+fn Visit.earned_at(self, position: Int) -> F64 { total(@values_at(position)) }
+
+fn Visit.values(self) -> List<F64> { @rewards.map(((_, value)) => value) }
+
+fn Visit.values_at(self, position: Int) -> List<F64> {
+  @rewards.filter(((at, _)) => at == position).map(((_, value)) => value)
+}
+
+// Whether these totals, of these rewards, count as the same.
+fn are_same(totals: [F64], values: [F64]) -> Bool {
+  limit = 1e-12 * (values.map(value => value.abs()).max() else 0.0)
+  totals.all(one => totals.all(other => one - other <= limit))
 }
 
 fn total(values: [F64]) -> F64 {
@@ -130,11 +140,13 @@ fn expect_mean(mean: Mean, terms: [F64], residual_of: fn(Int, F64) -> F64, least
 }
 
 fn expect_estimate(estimate: Estimate, visits: [Visit]) {
-  _ = expect_figures(estimate, visits.map(each => each.weight()), visits.map(each => each.earned()))
+  earned = visits.map(each => each.earned())
+  are_alike = are_same(earned, visits.flat_map(each => each.values()))
+  _ = expect_figures(estimate, visits.map(each => each.weight()), earned, are_alike)
 }
 
 // Returns whether these weights are evidence enough for an error, or none if rounding decides.
-fn expect_figures(estimate: Estimate, weights: [F64], rewards: [F64]) -> Bool? {
+fn expect_figures(estimate: Estimate, weights: [F64], rewards: [F64], are_alike: Bool) -> Bool? {
   matching = weights.count(weight => weight > 0.0)
   mean_weight = total(weights) / F64(weights.size)
   terms = List.filled_by(weights.size, at => weights[at] * rewards[at])
@@ -152,7 +164,6 @@ fn expect_figures(estimate: Estimate, weights: [F64], rewards: [F64]) -> Bool? {
     2.0 < by_spread < by_unseen
   }
 
-  are_alike = rewards.min() == rewards.max()
   logged_error = error_of(rewards.map(reward => reward - total(rewards) / size))
   least_error: F64? = if has_evidence and not are_alike {
     logged_error * (size / min(by_spread, by_unseen)).sqrt()
@@ -206,7 +217,7 @@ fn expect_total(mean: Mean, terms: [F64], scale: [F64], errors: [F64], least_err
 fn expect_by_position(estimate: PositionEstimate, visits: [Visit]) {
   size = F64(visits.size)
   earned = visits.map(each => each.earned())
-  are_alike = earned.min() == earned.max()
+  are_alike = are_same(earned, visits.flat_map(each => each.values()))
   expect_mean(
     estimate.logged,
     earned,
@@ -228,8 +239,9 @@ fn expect_by_position(estimate: PositionEstimate, visits: [Visit]) {
       continue
     }
 
-    is_enough =
-      expect_figures(own, weights, rewards) else (estimate.normalized.standard_error is not none)
+    are_alike_here = are_same(rewards, having.flat_map(n => visits[n].values_at(at)))
+    is_enough = expect_figures(own, weights, rewards, are_alike_here)
+      else (estimate.normalized.standard_error is not none)
     has_error = has_error and is_enough
     share = F64(having.size) / size
     reweighted_errors.push(share * (own.reweighted.standard_error else 0.0))
