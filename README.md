@@ -352,15 +352,17 @@ Saving and the ledger:
 - Each of `rewards` names no action, or one that its own receipt shows. A reward whose id is there or
   is waiting is accepted only if it's the same, action and all.
 - `add_reward_or_wait` accepts an early reward if its value is finite and its id is free. A
-  correction to a waiting reward has the same id, so it's refused, and you have to keep it yourself.
-- No early reward is lost once it's accepted. It waits until its receipt is added, and no longer.
-  That receipt's waiting rewards then join `rewards` in the order in which they came, except that
-  any which name an action that it doesn't show join `refused`, and don't count.
+  correction to a waiting reward has the same id, so it's refused until you withdraw that one.
+- No early reward is lost once it's accepted, unless you withdraw it. It waits until its receipt is
+  added, and no longer. That receipt's waiting rewards then join `rewards` in the order in which they
+  came, except that any which name an action that it doesn't show join `refused`, and don't count.
+- `withdraw` returns the reward that's waiting under an id, which is then in none of the ledger's
+  lists, and that id is free. The others go on waiting in the same order, and nothing else changes.
+  If none is waiting under that id, it returns none, and nothing changes at all.
 - A receipt is never refused because of the rewards that wait for it.
 - A reward that starts to wait leaves `receipts` and `rewards` as they were. That both evaluations'
   answers are then the same to the last digit is only tested.
-- `waiting()` lists every reward that's waiting, and no other. That it lists each once, in the order
-  in which they came, is only tested.
+- `waiting()` lists every reward that's waiting, once, in the order in which they came, and no other.
 
 Evaluating, with a function that gives the same policy whenever it's given the same request:
 - A policy is flagged as unsupported exactly when, for some receipt, it might show a list that the

@@ -69,7 +69,8 @@ pub type Ledger {
     }
   }
 
-  // No reward is lost by coming early. It's only refused if it would have been had it come late.
+  // No reward is lost by coming early, unless it's withdrawn. It's only refused if it would have
+  // been had it come late.
   claim every reward in @refused {
     @receipts.get(reward.receipt_id) is some(receipt) and not can_earn(receipt, reward)
   }
@@ -121,9 +122,10 @@ pub fn Ledger.add_receipt(edit self, take receipt: Receipt) fails LedgerError {
     ) and identical(@refused, old @refused + waited.filter(reward => not can_earn(new, reward)))
   }
 
-  claim every id: Text {
-    id == new.request.id or identical(@wait_list.waiting_for(id), (old @wait_list).waiting_for(id))
-  }
+  claim identical(
+    @wait_list.queue,
+    (old @wait_list).queue.filter(reward => reward.receipt_id != new.request.id),
+  )
 
   id = copy receipt.request.id
   if @receipts.get(id) is some(kept) {
@@ -233,12 +235,8 @@ pub fn Ledger.add_reward_or_wait(edit self, reward: Reward) fails LedgerError {
   }
 
   claim if succeeds and known is none and is_early {
-    @wait_list.get(reward.id) == reward and every id: Text {
-      identical(
-        @wait_list.waiting_for(id),
-        (old @wait_list).waiting_for(id) + if id == reward.receipt_id { [reward] } else { [] },
-      )
-    }
+    @wait_list.get(reward.id) == reward
+      and identical(@wait_list.queue, (old @wait_list).queue + [reward])
   }
 
   @add_reward(reward) catch :unknown_receipt(_) { @wait_list.add(reward) }
@@ -246,10 +244,30 @@ pub fn Ledger.add_reward_or_wait(edit self, reward: Reward) fails LedgerError {
 
 // Takes back the waiting reward that has this id, which is then free. Returns none, and changes
 // nothing, if none is waiting, so a reward that counts can't be withdrawn.
-pub fn Ledger.withdraw(edit self, reward_id: Str) -> Reward? { @wait_list.withdraw(reward_id) }
+pub fn Ledger.withdraw(edit self, reward_id: Str) -> Reward? {
+  claim identical(result, (old @wait_list).get(reward_id))
+  claim if result is none { identical(self, old self) }
+
+  // It's then in none of the lists, and its id is free.
+  claim if result is some(reward) {
+    @wait_list.get(reward_id) is none and not @rewards.has(reward_id) and not @refused.has(reward)
+  }
+
+  // The others go on waiting, in the same order, and nothing else changes.
+  claim identical(@wait_list.queue, (old @wait_list).queue.filter(each => each.id != reward_id))
+  claim every id: Text {
+    id == reward_id or identical(@wait_list.get(id), (old @wait_list).get(id))
+  }
+
+  claim identical(@receipts, old @receipts) and identical(@rewards, old @rewards)
+  claim identical(@refused, old @refused)
+
+  @wait_list.withdraw(reward_id)
+}
 
 // Returns the rewards that are waiting for their receipts, in the order in which they first came.
 pub fn Ledger.waiting(self) -> List<Reward> {
+  claim identical(result, @wait_list.queue)
   claim every reward in result { @wait_list.get(reward.id) == reward }
   claim every id: Text {
     (@wait_list.get(id) is not none) == any reward in result { reward.id == id }
