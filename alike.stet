@@ -50,9 +50,5 @@ proof fn none_is_further_apart(lowest: F64, one: F64, other: F64, highest: F64) 
   spec are_between = lowest <= one <= highest and lowest <= other <= highest
   claim if are_between and (highest - lowest).is_finite() { one - other <= highest - lowest }
 
-  if are_between and (highest - lowest).is_finite() {
-    prove lowest.is_finite() and highest.is_finite()
-    prove one - other <= highest - other
-    prove highest - other <= highest - lowest
-  }
+  if are_between and (highest - lowest).is_finite() { prove one - other <= highest - other }
 }
