@@ -31,8 +31,8 @@
 14. A source that gives the same word every time gets no receipt. Random bits are refused at most
     once in 2⁶⁰ draws, and the check for a repeat favors no list.
 15. The same request and the same stream of bits give the same list in every release.
-16. Where `reweighted` has an error, `normalized` is within one such error of it. That goes for whole
-    lists, each position and the totals.
+16. Where `reweighted` has an error, `normalized` is within one such error of it. That goes for
+    whole lists, each position and the totals.
 
 ## Other rules
 - The floor comes first: every eligible action gets it, and the scores share out the rest.

@@ -76,11 +76,11 @@ receipt with both draws' rewards, so if you draw twice for each id, a click rate
 out near 0.19, with a small error. If they differ, the second is refused as a conflict, and its
 rewards go to the first, unless they name an action that the first doesn't show.
 
-**`next_bits` has to give 64 fresh random bits each time.** A draw usually asks for two words a slot,
-and then two more. If those last two are the same, as they are from `() => hash`, it fails with
-`BitsNotRandom`. Random bits are refused less than once in 2⁶³ draws. **Other bad bits can pass,**
-such as a counter's, or those of a generator that has the same seed for everyone. Their receipts
-look sound, but the chances on them are untrue.
+**`next_bits` has to give 64 fresh random bits each time.** A draw usually asks for two words a
+slot, and then two more. If those last two are the same, as they are from `() => hash`, it fails
+with `BitsNotRandom`. Random bits are refused less than once in 2⁶³ draws. **Other bad bits can
+pass,** such as a counter's, or those of a generator that starts from the same seed for everyone.
+Their receipts look sound, but the chances on them are untrue.
 
 To keep a visitor's choice stable, seed a generator with that visitor's hash:
 
@@ -321,7 +321,7 @@ with a `PositionError`:
 | Most eligible actions, if proportional | Any | 99,999 | 446 | 84 | 39 | 26 | 21 | 19 | 17 | 16 |
 
 10,000 best-wins receipts of 100 actions and 10 slots took about 1 second, and 10,000 proportional
-ones of 20 actions and 4 slots about 3. A million of 10 actions and 3 slots took 12 seconds and 1.2
+ones of 20 actions and 4 slots about 3. A million of 10 actions and 3 slots took 12 seconds and 1.3
 GB. A proportional policy's time grows with its sets × slots, and near the limit, one receipt takes
 up to about 70 ms. Nothing is cached, so that's over 10 minutes for 10,000.
 
@@ -337,8 +337,8 @@ Drawing:
 - A source that gives the same word every time never gets a receipt. That the failure is then
   `BitsNotRandom`, unless the policy is refused, is only tested.
 - A list is drawn once, and never thrown away for what it shows. `draw` fails with `BitsNotRandom`
-  only after 128 unusable tries in a row, or at one check that follows the last ticket, and refuses
-  just two equal words. That it takes two fresh words of yours is only tested.
+  only after 128 unusable tries in a row, or at the one check that follows the last ticket. That
+  check refuses two words just if they're equal. That they're fresh words of yours is only tested.
 - `draw` refuses a policy only for the reasons above, and always for those. Which reason it gives is
   only tested.
 
@@ -439,7 +439,7 @@ libraries as given, and don't show that those round correctly: `big` rounds the 
   and 94. And that each of the logs of 10,000 that are timed above takes under a minute.
 - That 200,000 waiting rewards and then their receipts are added in under 10 seconds, with the
   receipts in order or in reverse, or with one receipt for them all. Withdrawing them, in order or
-  in reverse, is as quick, and leaves a ledger that equals a new one.
+  in reverse, takes under 10 seconds too, and leaves a ledger that equals a new one.
 - That a list of 1,500 is drawn, read back and evaluated without a long wait.
 - That your function is asked about each request once, in order.
 - That bits become lists at the right rates. For small policies, every ticket is tried, and each
