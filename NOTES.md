@@ -1,12 +1,5 @@
 # Notes
 
-## Open questions
-- Should a draw still give up after 128 unusable tries in a row? The ticket says that refusing
-  random bits mustn't favor any list, however slightly. The check for a repeated word favors none.
-  But this older limit can, in a list of several slots, since how often a try is unusable may depend
-  on what came earlier in the list. It moves a chance by under one part in 2¹²⁸ for each slot. We
-  keep it, because without it, a source that's stuck at all ones would hang the draw, and not fail.
-
 ## Rules that must always hold
 1. The chance on a receipt is exactly the chance that the draw had, after floors and exclusions.
 2. An excluded action is never shown, and no action is shown twice in one list.
@@ -43,7 +36,8 @@
 - A list is never cut short, and a floor is never lowered to fit. The policy is refused instead.
 - If `evaluate` is given a policy that `draw` would refuse, it fails and names the first such
   receipt, even if other receipts are unsupported.
-- A draw also fails with `BitsNotRandom` if 128 tries in a row are unusable, which prevents a hang.
+- A draw gives up with `BitsNotRandom` after 128 unusable tries in a row, so that a stuck source
+  can't hang it. That moves a list's chance by under one part in 2¹²⁸ for each slot.
 - A draw asks for bits and checks them even if its policy leaves nothing to chance.
 - A request's JSON keeps its defaults, so `is_excluded` may be left out. A misspelled field is only
   refused by `json.decode_strict`, which has to work on requests, policies and receipts.
