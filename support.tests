@@ -1,8 +1,7 @@
 import ./floor { Floor }
 import ./lottery { Rule }
-import ./tests/model { Sketch, all_lists, scored }
-
-const no_floor = Floor(0, 1)
+import ./tests/helpers { no_floor }
+import ./tests/model { Sketch, all_lists, can_draw, can_draw_all, scored }
 
 test "a logger with a floor supports any policy over its eligible actions" {
   logger = scored([9, 5, 1], Floor(1, 1_000_000))
@@ -18,8 +17,6 @@ test "an order can be unsupported, though the logger shows all of its actions" {
   expect find_gap(logger, scored([9, 9, 1], no_floor), 2) == ["b"]
 }
 
-fn can_draw(policy: Policy, list: [Text]) -> Bool { model.chance(policy, list).top > 0 }
-
 test "a gap is real, and none is missed" (logged: Sketch, tried: Sketch) {
   logger = logged.policy()
   target = tried.policy()
@@ -27,7 +24,7 @@ test "a gap is real, and none is missed" (logged: Sketch, tried: Sketch) {
     if find_gap(logger, target, slots) is some(list) {
       expect list.size <= slots and can_draw(target, list) and not can_draw(logger, list)
     } else {
-      expect all_lists(slots).all(list => can_draw(logger, list) or not can_draw(target, list))
+      expect can_draw_all(logger, target, slots)
     }
   }
 }

@@ -1,6 +1,7 @@
 import odds { Action, BitsNotRandom, Chance, Floor, Policy, PolicyError, Receipt, Request, Rule }
 import random
 import sha256
+import ./helpers { always_b, b_one_in }
 import ./model { Sketch, all_lists, is_chance_of, large_policy, scored }
 
 // Draws with bits that spell these numbers, one for each slot, and then end with these words.
@@ -118,8 +119,7 @@ test "stuck bits give no receipt" {
 test "a source that gives one word every time gives no receipt" {
   word: u64 = each(12345, 0, u64.max_value())
   tied = scored([1, 1, 1], Floor(0, 1))
-  always_b = Policy { actions: [Action { id: "b", score: 1 }], floor: Floor(0, 1) }
-  (policy, slots) = each((scored([1, 0], Floor(1, 100)), 1), (tied, 1), (tied, 2), (always_b, 1))
+  (policy, slots) = each((b_one_in(100), 1), (tied, 1), (tied, 2), (always_b(), 1))
   expect odds.draw(Request { id: "r", policy, slots }, () => word) fails BitsNotRandom {}
 }
 
@@ -153,7 +153,7 @@ test "a refused policy is reported ahead of a stuck source, which is asked for n
 // This is how README.md keeps a visitor's choice stable.
 fn stable_list(visitor: Str) -> List<Text> {
   var rng = random.new(sha256.sha256("banner/{visitor}").load_le64(0))
-  odds.draw(Request { id: "r", policy: scored([1, 0], Floor(1, 30)) }, () => rng.next()).shown
+  odds.draw(Request { id: "r", policy: b_one_in(30) }, () => rng.next()).shown
 }
 
 test "a generator that's seeded with a visitor's hash is stable, and still explores" {

@@ -1,18 +1,13 @@
 // Standard errors that would claim more than a log shows.
-import odds { Action, Estimate, Floor, Ledger, Mean, Policy, PositionEstimate, Request, Reward }
+import odds { Estimate, Ledger, Mean, Policy, PositionEstimate, Request, Reward }
 import random
-import ./helpers { is_far_off, receipt_of }
-import ./model { scored }
-
-fn logger() -> Policy { scored([1, 0], Floor(1, 100)) }
-
-fn wider() -> Policy { scored([1, 0], Floor(1, 10)) }
+import ./helpers { always_b, b_one_in, is_far_off, receipt_of }
 
 // Adds this many of the logger's receipts, each with these rewards for the actions that it shows.
 fn add_visits(edit ledger: Ledger, count: Int, list: [Text], rewards: [(Str, F64)]) {
   for _ in 0..count {
     receipt_id = "r{ledger.receipts.size}"
-    ledger.add_receipt(receipt_of(receipt_id, logger(), list))
+    ledger.add_receipt(receipt_of(receipt_id, b_one_in(100), list))
     for n, (action, value) in rewards {
       ledger.add_reward(Reward { id: "{receipt_id}/{n}", receipt_id, value, action })
     }
@@ -63,13 +58,17 @@ fn ratings(bs: Int, sign: F64 = 1.0) -> Ledger {
 }
 
 test "a log that missed a rare action leaves reweighted unsure by all that it's short" {
-  expect_means(ratings(0), wider(), "4.0909 ± 0.4091, 4.5000 ± 0.0503, 4.5000 ± 0.0503")
-  expect_means(ratings(0, -1.0), wider(), "-4.0909 ± 0.4091, -4.5000 ± 0.0503, -4.5000 ± 0.0503")
+  expect_means(ratings(0), b_one_in(10), "4.0909 ± 0.4091, 4.5000 ± 0.0503, 4.5000 ± 0.0503")
+  expect_means(
+    ratings(0, -1.0),
+    b_one_in(10),
+    "-4.0909 ± 0.4091, -4.5000 ± 0.0503, -4.5000 ± 0.0503",
+  )
 }
 
 test "where the two estimates agree, reweighted keeps its own error" {
-  expect_means(ratings(0), logger(), "4.5000 ± 0.0503, 4.5000 ± 0.0503, 4.5000 ± 0.0503")
-  expect_means(ratings(1), wider(), "4.5455 ± 0.4614, 4.5455 ± 0.0678, 4.5000 ± 0.0503")
+  expect_means(ratings(0), b_one_in(100), "4.5000 ± 0.0503, 4.5000 ± 0.0503, 4.5000 ± 0.0503")
+  expect_means(ratings(1), b_one_in(10), "4.5455 ± 0.4614, 4.5455 ± 0.0678, 4.5000 ± 0.0503")
 }
 
 test "positions that are all short make a total unsure by their sum" {
@@ -78,10 +77,10 @@ test "positions that are all short make a total unsure by their sum" {
     add_visits(edit ledger, 25, ["a", "b"], [("a", first), ("b", second)])
   }
 
-  totals = totals_of(ledger, wider())
+  totals = totals_of(ledger, b_one_in(10))
   expect described([at(totals, each(0, 1)).reweighted]) == "4.0909 ± 0.4091"
   expect described([totals.reweighted, totals.normalized]) == "8.1818 ± 0.8182, 9.0000 ± 0.0711"
-  whole = whole_of(ledger, wider())
+  whole = whole_of(ledger, b_one_in(10))
   expect described([whole.reweighted, whole.normalized]) == "8.1818 ± 0.8182, 9.0000 ± 0.0711"
 }
 
@@ -92,12 +91,12 @@ test "a total is no surer than its positions, even if their distances cancel" {
     add_visits(edit ledger, 25, ["a", "b"], [("a", first), ("b", second)])
   }
 
-  totals = totals_of(ledger, wider())
+  totals = totals_of(ledger, b_one_in(10))
   expect described([totals.reweighted, totals.normalized]) == "0.0000 ± 0.5785, 0.0000 ± 0.0711"
 }
 
 test "an error that's missing stays missing, however far apart the estimates are" {
-  expect_means(ratings(0), scored([1, 0], Floor(1, 2)), "2.2727, 4.5000, 4.5000 ± 0.0503")
+  expect_means(ratings(0), b_one_in(2), "2.2727, 4.5000, 4.5000 ± 0.0503")
 }
 
 // Both actions earn the same, so every policy's true reward is `level` a slot.
@@ -109,7 +108,7 @@ test "however far from 0 the rewards are, reweighted is seldom off by over five 
   for _ in 0..200 {
     var ledger = Ledger()
     for n in 0..100 {
-      receipt = odds.draw(Request { id: "{n}", policy: logger(), slots }, () => rng.next())
+      receipt = odds.draw(Request { id: "{n}", policy: b_one_in(100), slots }, () => rng.next())
       ledger.add_receipt(receipt)
       for action in receipt.shown {
         value = level + if rng.chance(0.5) { 0.5 } else { -0.5 }
@@ -117,9 +116,9 @@ test "however far from 0 the rewards are, reweighted is seldom off by over five 
       }
     }
 
-    totals = totals_of(ledger, wider())
+    totals = totals_of(ledger, b_one_in(10))
     means = [
-      (whole_of(ledger, wider()).reweighted, level * F64(slots)),
+      (whole_of(ledger, b_one_in(10)).reweighted, level * F64(slots)),
       (totals.reweighted, level * F64(slots)),
       (at(totals, slots - 1).reweighted, level),
     ]
@@ -129,10 +128,6 @@ test "however far from 0 the rewards are, reweighted is seldom off by over five 
   }
 
   expect misses <= 2 and given == 200
-}
-
-fn always_b() -> Policy {
-  Policy { actions: [Action { id: "b", score: 1 }], floor: Floor(0, 1) }
 }
 
 // Three visits show b, b and a, and only the third earns anything.
@@ -146,7 +141,7 @@ fn third_earning(values: [F64]) -> Ledger {
 test "sales that were refunded in full give no errors, like visits that earned nothing" {
   ledger = third_earning([19.99, 4.99, -24.98])
   expect_means(ledger, always_b(), "0.0000, 0.0000, -0.0000")
-  expect_means(ledger, logger(), "-0.0000, -0.0000, -0.0000")
+  expect_means(ledger, b_one_in(100), "-0.0000, -0.0000, -0.0000")
 }
 
 test "a refund that's a cent short still gives errors" {
@@ -157,7 +152,7 @@ test "a refund that's a cent short still gives errors" {
 test "a tiny reward still gives an error, even while a large one is waiting" {
   var ledger = third_earning([1e-20])
   ledger.add_reward_or_wait(Reward { id: "waiting", receipt_id: "lost", value: 100.0 })
-  target = each(always_b(), logger())
+  target = each(always_b(), b_one_in(100))
   for logged in [whole_of(ledger, target).logged, totals_of(ledger, target).logged] {
     expect described([logged], 23) == "0.00000000000000000000333 ± 0.00000000000000000000333"
   }
@@ -188,8 +183,8 @@ test "in any unit, there are errors just if the receipts' exact takings differ" 
     add_visits(edit ledger, 1, ["a", "b"], a.rewards("a", cent) + b.rewards("b", cent))
   }
 
-  whole = whole_of(ledger, logger())
-  totals = totals_of(ledger, logger())
+  whole = whole_of(ledger, b_one_in(100))
+  totals = totals_of(ledger, b_one_in(100))
   sums = visits.map(((a, b)) => a.sum() + b.sum())
   expect_errors([whole.reweighted, whole.normalized, whole.logged], sums)
   expect_errors([totals.reweighted, totals.normalized, totals.logged], sums)
@@ -221,13 +216,13 @@ test has_errors {
 
 test "the largest reward may be a refund, and is never a sum or one that was refused" {
   var ledger = third_earning([-1e12, 0.5e12, 0.5e12, 1.0])
-  expect whole_of(ledger, logger()).logged.standard_error is none
+  expect whole_of(ledger, b_one_in(100)).logged.standard_error is none
 
   ledger = Ledger()
   ledger.add_reward_or_wait(Reward { id: "unseen", receipt_id: "r0", value: 1e20, action: "b" })
   add_visits(edit ledger, 1, ["a"], [("a", 0.5e12), ("a", 0.5e12)])
   add_visits(edit ledger, 1, ["a"], [("a", 0.5e12), ("a", 0.5e12), ("a", 1.0)])
-  expect whole_of(ledger, logger()).logged.standard_error is not none
+  expect whole_of(ledger, b_one_in(100)).logged.standard_error is not none
 }
 
 test "a position goes by its own rewards, and the totals by all of them" {
@@ -235,7 +230,7 @@ test "a position goes by its own rewards, and the totals by all of them" {
   add_visits(edit ledger, 1, ["a", "b"], [("a", 1e13), ("a", -1e13), ("b", 1.0)])
   add_visits(edit ledger, 1, ["a", "b"], [("a", 1.0)])
   add_visits(edit ledger, 1, ["a", "b"], [])
-  totals = totals_of(ledger, logger())
+  totals = totals_of(ledger, b_one_in(100))
   expect described([at(totals, 0).logged, at(totals, 1).logged]) == "0.3333, 0.3333 ± 0.3333"
   expect described([totals.reweighted, totals.normalized, totals.logged])
     == "0.6667, 0.6667, 0.6667"

@@ -1,9 +1,9 @@
 import odds { Action, Estimate, EvaluationError, Floor, Gap, Ledger, Mean, Policy, Request, Reward }
 import random
-import ./helpers { receipt_of, rounded }
-import ./model { Sketch, all_lists, names, scored }
-
-const no_floor = Floor(0, 1)
+import ./helpers {
+  UnknownContext, always_b, b_one_in, no_floor, numbered, only, receipt_of, rounded, seldom,
+}
+import ./model { Sketch, all_lists, can_draw_all, names, scored }
 
 fn ledger_of(logger: Policy, draws: [(Str, F64)]) -> Ledger {
   var ledger = Ledger()
@@ -22,11 +22,8 @@ fn estimate_of(ledger: Ledger, target: Policy) -> Estimate {
   estimate
 }
 
-// It shows a three times in four.
-fn usual() -> Policy { scored([1, 0], Floor(1, 4)) }
-
 test "a rare draw counts for more, and one with no reward counts as 0" {
-  ledger = ledger_of(usual(), [("a", 1.0), ("a", 0.0), ("a", 0.0), ("b", 2.0)])
+  ledger = ledger_of(b_one_in(4), [("a", 1.0), ("a", 0.0), ("a", 0.0), ("b", 2.0)])
   estimate = estimate_of(ledger, scored([0, 1], no_floor))
   expect estimate.reweighted.value == 2.0 and estimate.normalized.value == 2.0
   expect estimate.logged.value == 0.75
@@ -36,56 +33,50 @@ test "a rare draw counts for more, and one with no reward counts as 0" {
 
 test "a weight is never capped, and never rounded down to 0" {
   (denominator, slots, weight) = each((100, 2, 1e4), (100, 5, 1e10), (1_000_000_000_000, 25, 1e300))
-  rising = List.filled_by(26, n => Action { id: "{n}", score: n })
-  seldom = Policy { actions: rising, floor: Floor(1, denominator) }
-  always = Policy {
-    actions: rising.map(each => Action { ..each, score: -each.score }),
-    floor: no_floor,
-  }
-
-  list = rising[..slots].map(action => action.id)
+  ids = numbered(26)
+  rare = seldom(ids, Floor(1, denominator))
   var heavy = Ledger()
-  heavy.add_receipt(receipt_of("r", seldom, list))
+  heavy.add_receipt(receipt_of("r", rare, ids[..slots]))
   heavy.add_reward(Reward { id: "r", receipt_id: "r", value: 1.0 })
-  expect estimate_of(heavy, always).reweighted.value == weight
+  expect estimate_of(heavy, only(ids)).reweighted.value == weight
 
   // This logger draws every list equally often.
-  even = Policy { actions: rising.map(each => Action { ..each, score: 0 }), floor: no_floor }
+  even = Policy { actions: ids.map(id => Action { id, score: 0 }), floor: no_floor }
   var light = Ledger()
-  light.add_receipt(receipt_of("r", even, list))
+  light.add_receipt(receipt_of("r", even, ids[..slots]))
   var lists = 1.0
   for position in 0..slots { lists *= F64(26 - position) }
-  expect (estimate_of(light, seldom).evidence.mean_weight * weight / lists - 1.0).abs() < 1e-12
+  expect (estimate_of(light, rare).evidence.mean_weight * weight / lists - 1.0).abs() < 1e-12
 }
 
 test "the logger's own estimate is what it earned, with all the evidence" {
-  estimate = estimate_of(ledger_of(usual(), [("a", 1.0), ("b", 0.0), ("b", 5.0)]), usual())
+  estimate = estimate_of(ledger_of(b_one_in(4), [("a", 1.0), ("b", 0.0), ("b", 5.0)]), b_one_in(4))
   expect estimate.reweighted == estimate.logged and estimate.normalized.value == 2.0
   expect estimate.evidence.effective_size == 3.0
 }
 
 test "a receipt's rewards add up, and a log that's delivered twice counts once" {
-  var ledger = ledger_of(usual(), [("a", 1.0), ("b", 0.0)])
+  var ledger = ledger_of(b_one_in(4), [("a", 1.0), ("b", 0.0)])
   ledger.add_reward(Reward { id: "second", receipt_id: "r0", value: 5.0 })
   once = copy ledger
   for _, receipt in once.receipts { ledger.add_receipt(receipt) }
   for _, reward in once.rewards { ledger.add_reward(reward) }
-  expect estimate_of(ledger, usual()).reweighted.value == 3.0
-  expect estimate_of(ledger, usual()) == estimate_of(once, usual())
+  expect estimate_of(ledger, b_one_in(4)).reweighted.value == 3.0
+  expect estimate_of(ledger, b_one_in(4)) == estimate_of(once, b_one_in(4))
 }
 
 // README.md warns of this.
 test "two draws that share an id are one receipt, which gets the rewards of both" {
-  var ledger = ledger_of(usual(), [("a", 1.0)])
-  ledger.add_receipt(receipt_of("r0", usual(), ["a"]))
+  var ledger = ledger_of(b_one_in(4), [("a", 1.0)])
+  ledger.add_receipt(receipt_of("r0", b_one_in(4), ["a"]))
   ledger.add_reward(Reward { id: "after a reload", receipt_id: "r0", value: 1.0 })
-  estimate = estimate_of(ledger, usual())
+  estimate = estimate_of(ledger, b_one_in(4))
   expect estimate.evidence.receipts == 1 and estimate.logged.value == 2.0
 }
 
 test "all of a receipt's rewards count, however many there are" {
   count = each(0, 1, 2, 3, 1000)
-  var ledger = ledger_of(usual(), [("a", 0.0), ("b", 0.0)])
+  var ledger = ledger_of(b_one_in(4), [("a", 0.0), ("b", 0.0)])
   for n in 1..=count {
     ledger.add_reward(Reward { id: "{n}", receipt_id: "r1", value: F64(n) })
   }
@@ -96,16 +87,16 @@ test "all of a receipt's rewards count, however many there are" {
 }
 
 test "a small reward isn't lost between a large one and its refund" {
-  var ledger = ledger_of(usual(), [("a", 1e20)])
+  var ledger = ledger_of(b_one_in(4), [("a", 1e20)])
   ledger.add_reward(Reward { id: "tip", receipt_id: "r0", value: 3.0 })
   ledger.add_reward(Reward { id: "refund", receipt_id: "r0", value: -1e20 })
-  expect estimate_of(ledger, usual()).reweighted.value == 3.0
+  expect estimate_of(ledger, b_one_in(4)).reweighted.value == 3.0
 }
 
 test "only the receipts whose logger couldn't show the action are flagged" {
-  var sold_out = usual()
+  var sold_out = b_one_in(4)
   sold_out.actions[1].is_excluded = true
-  var ledger = ledger_of(usual(), [("b", 1.0)])
+  var ledger = ledger_of(b_one_in(4), [("b", 1.0)])
   ledger.add_receipt(receipt_of("excluded", sold_out, ["a"]))
   ledger.add_receipt(receipt_of("unlisted", scored([1], Floor(1, 4)), ["a"]))
   ledger.add_receipt(receipt_of("greedy", scored([1, 0], no_floor), ["a"]))
@@ -115,7 +106,7 @@ test "only the receipts whose logger couldn't show the action are flagged" {
 
 test "a policy that no receipt matches has no evidence, rather than a reward of 0" {
   target = scored([0, 1], no_floor)
-  expect odds.evaluate(ledger_of(usual(), [("a", 1.0)]), _ => target) == :no_evidence
+  expect odds.evaluate(ledger_of(b_one_in(4), [("a", 1.0)]), _ => target) == :no_evidence
   expect odds.evaluate(Ledger(), _ => target) == :no_evidence
 }
 
@@ -129,7 +120,7 @@ fn ledger_with_few_bs(bs: Size) -> Ledger {
     }
   })
 
-  ledger_of(scored([1, 0], Floor(1, 200)), draws)
+  ledger_of(b_one_in(200), draws)
 }
 
 test "one receipt that has nearly all the weight gives no standard error" {
@@ -147,17 +138,10 @@ test "receipts that all miss a policy's favorite are worth about one draw" {
   expect estimate.logged.standard_error is not none
 }
 
-// It shows b 1 time in 100.
-fn seldom_b() -> Policy { scored([1, 0], Floor(1, 100)) }
-
-fn always_b() -> Policy {
-  Policy { actions: [Action { id: "b", score: 1 }], floor: no_floor }
-}
-
 // 300 receipts. The bs earned these rewards, and 30 of the as earned 1.
 fn banner_ledger(b_rewards: [F64]) -> Ledger {
   a_draws = List.filled_by(300 - b_rewards.size, n => ("a", if n < 30 { 1.0 } else { 0.0 }))
-  ledger_of(seldom_b(), a_draws + b_rewards.map(reward => ("b", reward)))
+  ledger_of(b_one_in(100), a_draws + b_rewards.map(reward => ("b", reward)))
 }
 
 test "three visits without a click don't pass for certainty" {
@@ -176,7 +160,7 @@ test "a tiny floor doesn't make three visits without a click look precise" {
 }
 
 test "the logger's own errors aren't raised" {
-  estimate = estimate_of(banner_ledger([0.0, 0.0, 0.0]), seldom_b())
+  estimate = estimate_of(banner_ledger([0.0, 0.0, 0.0]), b_one_in(100))
   for mean in [estimate.reweighted, estimate.normalized, estimate.logged] {
     expect rounded(mean) == "0.100000 ± 0.017349"
   }
@@ -197,17 +181,17 @@ test "an error that's larger than the logger's on as few draws stays as it is" {
 test "if every receipt earned the same, no mean has a standard error" {
   (reward, value) = each((0.0, "0.000000"), (0.1, "0.100000"))
   draws = List.filled(297, ("a", reward)) + List.filled(3, ("b", reward))
-  estimate = estimate_of(ledger_of(seldom_b(), draws), always_b())
+  estimate = estimate_of(ledger_of(b_one_in(100), draws), always_b())
   for mean in [estimate.reweighted, estimate.normalized, estimate.logged] {
     expect rounded(mean) == value
   }
 }
 
 test "it's a receipt's total that has to differ, and not its rewards" {
-  var ledger = ledger_of(usual(), [("a", 2.0), ("a", 0.0), ("b", 0.0)])
+  var ledger = ledger_of(b_one_in(4), [("a", 2.0), ("a", 0.0), ("b", 0.0)])
   ledger.add_reward(Reward { id: "refund", receipt_id: "r0", value: -2.0 })
   ledger.add_reward(Reward { id: "nothing", receipt_id: "r1", value: -0.0 })
-  estimate = estimate_of(ledger, usual())
+  estimate = estimate_of(ledger, b_one_in(4))
   for mean in [estimate.reweighted, estimate.normalized, estimate.logged] {
     expect mean == Mean { value: 0.0, standard_error: none }
   }
@@ -229,10 +213,8 @@ test "a weight that's too small for a float is no evidence" {
   expect odds.evaluate(ledger, _ => target) == :no_evidence
 }
 
-data UnknownContext {}
-
 test "a policy that's refused, or fails, stops the evaluation" {
-  ledger = ledger_of(usual(), [("a", 1.0)])
+  ledger = ledger_of(b_one_in(4), [("a", 1.0)])
   expect odds.evaluate(ledger, _ => scored([], no_floor)) fails EvaluationError.bad_policy(
     "r0",
     :too_few_actions(0, 1),
@@ -248,25 +230,19 @@ test "a policy that's refused, or fails, stops the evaluation" {
 }
 
 test "a reward or a weight that overflows is reported" {
-  ledger = ledger_of(usual(), [("b", F64.max_value())])
+  ledger = ledger_of(b_one_in(4), [("b", F64.max_value())])
   expect odds.evaluate(ledger, _ => scored([0, 1], no_floor)) fails EvaluationError.too_large
 
   // The logger's least likely order is the target's only one.
-  rising = List.filled_by(20, n => Action { id: "{n}", score: n })
-  logger = Policy { actions: rising, floor: Floor(1, Int.max_value()) }
-  target = Policy {
-    actions: rising.map(each => Action { ..each, score: -each.score }),
-    floor: no_floor,
-  }
-
+  ids = numbered(20)
   var unlikely = Ledger()
-  unlikely.add_receipt(receipt_of("r", logger, rising.map(action => action.id)))
-  expect odds.evaluate(unlikely, _ => target) fails EvaluationError.too_large
+  unlikely.add_receipt(receipt_of("r", seldom(ids, Floor(1, Int.max_value())), ids))
+  expect odds.evaluate(unlikely, _ => only(ids)) fails EvaluationError.too_large
 
   // Each reward is finite, but their sum isn't.
-  var rich = ledger_of(usual(), [("a", F64.max_value()), ("b", 1.0)])
+  var rich = ledger_of(b_one_in(4), [("a", F64.max_value()), ("b", 1.0)])
   rich.add_reward(Reward { id: "more", receipt_id: "r0", value: F64.max_value() })
-  expect odds.evaluate(rich, _ => usual()) fails EvaluationError.too_large
+  expect odds.evaluate(rich, _ => b_one_in(4)) fails EvaluationError.too_large
   expect odds.evaluate(rich, _ => scored([0, 1], no_floor)) fails EvaluationError.too_large
   expect "{EvaluationError.too_large}" == "a weight or a sum of rewards is too large for an F64"
 }
@@ -288,11 +264,9 @@ test "over all the draws that the logger could make, the estimate is the true re
   logger = logged.policy()
   target = tried.policy()
   for slots in 1..=min(logged.eligible(), tried.eligible()) {
-    lists = all_lists(slots)
-    is_supported =
-      lists.all(list => model.chance(logger, list).top > 0 or model.chance(target, list).top == 0)
+    is_supported = can_draw_all(logger, target, slots)
     var truth = 0.0, expected = 0.0
-    for list in lists {
+    for list in all_lists(slots) {
       truth += model.chance(target, list).float() * reward_for(list)
       chance = model.chance(logger, list).float()
       if chance == 0.0 { continue }

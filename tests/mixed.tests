@@ -5,7 +5,7 @@ import odds {
   Reward,
 }
 import random { Rng }
-import ./model { Sketch, all_lists, chance_in_place, large_policy, next_chance }
+import ./model { Sketch, can_draw, can_draw_all, chance_in_place, large_policy, next_chance }
 
 // Each reward has the position that earned it.
 data Visit { receipt: Receipt, target: Policy, rewards: List<(Int, F64)> }
@@ -68,15 +68,12 @@ fn evaluated_by_position(visits: [Visit], edit rng: Rng) -> odds.PositionEvaluat
   evaluation
 }
 
-fn can_draw(policy: Policy, list: [Text]) -> Bool { model.chance(policy, list).top > 0 }
-
 fn Visit.is_accepted(self) -> Bool {
   @target.actions.count(action => not action.is_excluded) >= @receipt.request.slots
 }
 
 fn Visit.is_supported(self) -> Bool {
-  all_lists(@receipt.request.slots)
-    .all(list => can_draw(@receipt.request.policy, list) or not can_draw(@target, list))
+  can_draw_all(@receipt.request.policy, @target, @receipt.request.slots)
 }
 
 fn Visit.weight(self) -> F64 {

@@ -49,6 +49,13 @@ pub fn chance(policy: Policy, list: [Text]) -> Fraction {
   product
 }
 
+pub fn can_draw(policy: Policy, list: [Text]) -> Bool { chance(policy, list).top > 0 }
+
+// Whether the logger could draw every list of this size that the target could.
+pub fn can_draw_all(logger: Policy, target: Policy, slots: Int) -> Bool {
+  all_lists(slots).all(list => can_draw(logger, list) or not can_draw(target, list))
+}
+
 // The chance of this action at this position, by trying every way to fill those before it.
 pub fn chance_in_place(policy: Policy, id: Str, position: Int, earlier: [Text] = []) -> F64 {
   if earlier.size == position { return next_chance(policy, earlier, id).float() }

@@ -4,19 +4,10 @@ import odds {
   Request, Reward, Rule,
 }
 import random
-import ./helpers { receipt_of, rounded }
-import ./model { Sketch, all_lists, names, scored }
-
-const no_floor = Floor(0, 1)
-
-fn usual() -> Policy { scored([3, 2, 1], Floor(1, 10)) }
-
-fn pair(first: Str, second: Str) -> Policy {
-  Policy {
-    actions: [Action { id: first, score: 2 }, Action { id: second, score: 1 }],
-    floor: no_floor,
-  }
+import ./helpers {
+  UnknownContext, no_floor, numbered, only, prefers_abc, receipt_of, rounded, seldom,
 }
+import ./model { Sketch, all_lists, can_draw_all, names, scored }
 
 // Adds this many receipts, each with a click on each of these actions.
 fn add_visits(
@@ -24,7 +15,7 @@ fn add_visits(
   count: Int,
   list: [Text],
   clicked: [Text] = [],
-  logger: Policy = usual(),
+  logger: Policy = prefers_abc(),
 ) {
   for _ in 0..count {
     receipt_id = "r{ledger.receipts.size}"
@@ -35,7 +26,7 @@ fn add_visits(
   }
 }
 
-fn one_visit(list: [Text], clicked: [Text] = [], logger: Policy = usual()) -> Ledger {
+fn one_visit(list: [Text], clicked: [Text] = [], logger: Policy = prefers_abc()) -> Ledger {
   var ledger = Ledger()
   add_visits(edit ledger, 1, list, clicked, logger)
   ledger
@@ -82,11 +73,11 @@ fn counts(estimate: Estimate) -> Text {
 }
 
 test "a list that matches once as a whole has evidence at each position" {
-  expect odds.evaluate(the_log(), _ => pair("c", "b")) is :estimated(whole)
+  expect odds.evaluate(the_log(), _ => only(["c", "b"])) is :estimated(whole)
     and whole.evidence.matching == 1
     and means(whole) == "0.000000, 0.000000, 0.350000 ± 0.065713"
 
-  estimate = estimate_of(the_log(), pair("c", "b"))
+  estimate = estimate_of(the_log(), only(["c", "b"]))
   expect estimate.positions.size == 2
   expect means(at(estimate, 0)) == "0.300000 ± 0.171447, 0.300000 ± 0.145644, 0.230000 ± 0.042295"
   expect counts(at(estimate, 0)) == "10 of 100 match, 3 rewarded, worth 10.000000"
@@ -96,9 +87,9 @@ test "a list that matches once as a whole has evidence at each position" {
 }
 
 test "clicks that go together make a total's error larger than its positions' would" {
-  expect totals(estimate_of(the_log(), pair("a", "b")))
+  expect totals(estimate_of(the_log(), only(["a", "b"])))
     == "0.414384 ± 0.084593, 0.414384 ± 0.081092, 0.350000 ± 0.065713"
-  expect totals(estimate_of(the_log(), usual()))
+  expect totals(estimate_of(the_log(), prefers_abc()))
     == "0.350000 ± 0.065713, 0.350000 ± 0.065713, 0.350000 ± 0.065713"
 }
 
@@ -107,7 +98,7 @@ test "a log that's delivered twice counts once" {
   var twice = the_log()
   for _, receipt in once.receipts { twice.add_receipt(receipt) }
   for _, reward in once.rewards { twice.add_reward(reward) }
-  expect estimate_of(twice, pair("c", "b")) == estimate_of(once, pair("c", "b"))
+  expect estimate_of(twice, only(["c", "b"])) == estimate_of(once, only(["c", "b"]))
 }
 
 // The log, and 100 receipts of one slot, whose rewards name no action.
@@ -124,11 +115,11 @@ fn mixed_log() -> Ledger {
 }
 
 test "a position is estimated from just the receipts that have it" {
-  estimate = estimate_of(mixed_log(), pair("c", "b"))
+  estimate = estimate_of(mixed_log(), only(["c", "b"]))
   first = at(estimate, 0)
   expect counts(first) == "20 of 200 match, 8 rewarded, worth 20.000000"
   expect first.reweighted.value == 0.4 and first.normalized.value == 0.4
-  expect at(estimate, 1) == at(estimate_of(the_log(), pair("c", "b")), 1)
+  expect at(estimate, 1) == at(estimate_of(the_log(), only(["c", "b"])), 1)
   expect [estimate.reweighted, estimate.normalized, estimate.logged].map(
     mean => mean.value.to_fixed(6)
   ) == ["0.482192", "0.482192", "0.200000"]
@@ -144,14 +135,14 @@ test "a total's error allows for a draw's list having had another length" {
   add_visits(edit ledger, 4, ["b", "a"], [], even)
   add_visits(edit ledger, 4, ["a"], [], even)
   add_visits(edit ledger, 4, ["b"], [], even)
-  expect rounded(estimate_of(ledger, pair("a", "b")).reweighted) == "1.000000 ± 0.447214"
+  expect rounded(estimate_of(ledger, only(["a", "b"])).reweighted) == "1.000000 ± 0.447214"
 }
 
 test "a position whose rewards never vary has no error, but leaves the totals theirs" {
   var ledger = Ledger()
   add_visits(edit ledger, 2, ["a", "b"], ["a"])
   add_visits(edit ledger, 2, ["a", "b"])
-  estimate = estimate_of(ledger, usual())
+  estimate = estimate_of(ledger, prefers_abc())
   expect means(at(estimate, 1)) == "0.000000, 0.000000, 0.000000"
   expect totals(estimate) == "0.500000 ± 0.288675, 0.500000 ± 0.288675, 0.500000 ± 0.288675"
 }
@@ -163,7 +154,7 @@ test "one position with too little evidence withholds the totals' errors" {
 
   // The second position has no match, or just one, whose reward may be like the rest or not.
   add_visits(edit ledger, each(0, 1), ["a", "b"], if each(true, false) { ["b"] } else { [] })
-  estimate = estimate_of(ledger, pair("a", "b"))
+  estimate = estimate_of(ledger, only(["a", "b"]))
   expect at(estimate, 0).normalized.standard_error is not none
   expect estimate.reweighted.standard_error is none and estimate.normalized.standard_error is none
   expect estimate.logged.standard_error is not none
@@ -173,7 +164,7 @@ test "if every receipt earned the same, no total has an error, though each posit
   var ledger = Ledger()
   add_visits(edit ledger, 2, ["a", "b"], ["a"])
   add_visits(edit ledger, 2, ["a", "b"], ["b"])
-  estimate = estimate_of(ledger, usual())
+  estimate = estimate_of(ledger, prefers_abc())
   expect means(at(estimate, each(0, 1)))
     == "0.500000 ± 0.288675, 0.500000 ± 0.288675, 0.500000 ± 0.288675"
   expect totals(estimate) == "1.000000, 1.000000, 1.000000"
@@ -181,25 +172,25 @@ test "if every receipt earned the same, no total has an error, though each posit
 
 test "a position may have no evidence, and the answer has none only if they all have none" {
   ledger = one_visit(["c", "a"], ["c", "a"])
-  estimate = estimate_of(ledger, pair("c", "b"))
+  estimate = estimate_of(ledger, only(["c", "b"]))
   expect means(at(estimate, 0)) == "10.000000, 1.000000, 1.000000"
   expect estimate.positions[1] == :no_evidence
   expect totals(estimate) == "10.000000, 1.000000, 2.000000"
-  expect estimate_of(ledger, pair("b", "a")).positions is [:no_evidence, :estimated(_)]
-  expect odds.evaluate_by_position(ledger, _ => pair("a", "b")) == :no_evidence
-  expect odds.evaluate_by_position(Ledger(), _ => usual()) == :no_evidence
+  expect estimate_of(ledger, only(["b", "a"])).positions is [:no_evidence, :estimated(_)]
+  expect odds.evaluate_by_position(ledger, _ => only(["a", "b"])) == :no_evidence
+  expect odds.evaluate_by_position(Ledger(), _ => prefers_abc()) == :no_evidence
 }
 
 test "an unsupported policy has the gap that whole lists give" {
   ledger = one_visit(["a", "b"], logger: scored([3, 2, 1], no_floor))
   gaps: List<Gap> = [Gap { receipt_id: "r0", list: ["b"] }]
-  expect odds.evaluate(ledger, _ => pair("b", "a")) == :unsupported(gaps)
-  expect odds.evaluate_by_position(ledger, _ => pair("b", "a")) == :unsupported(gaps)
+  expect odds.evaluate(ledger, _ => only(["b", "a"])) == :unsupported(gaps)
+  expect odds.evaluate_by_position(ledger, _ => only(["b", "a"])) == :unsupported(gaps)
 }
 
 test "a proportional policy may be the logger or the one that's tried" {
   proportional = scored([3, 1, 0], Floor(1, 10), :proportional)
-  as_logger = estimate_of(one_visit(["c", "b"], ["b"], proportional), pair("a", "b"))
+  as_logger = estimate_of(one_visit(["c", "b"], ["b"], proportional), only(["a", "b"]))
   expect rounded(as_logger.reweighted) == "1.687764"
   as_tried = estimate_of(one_visit(["a", "b"], ["b"]), proportional)
   expect rounded(as_tried.reweighted) == "0.811644"
@@ -207,13 +198,14 @@ test "a proportional policy may be the logger or the one that's tried" {
 
 test "an unnamed reward on several slots counts for whole lists, and fails by position" {
   var ledger = Ledger()
-  ledger.add_receipt(receipt_of("r", usual(), ["a", "b"]))
+  ledger.add_receipt(receipt_of("r", prefers_abc(), ["a", "b"]))
   ledger.add_reward(Reward { id: "w", receipt_id: "r", value: 1.0, action: "a" })
   ledger.add_reward(json.decode_strict<Reward>(`{"id":"old","receipt_id":"r","value":1.0}`))
-  expect odds.evaluate(ledger, _ => usual()) is :estimated(whole) and whole.logged.value == 2.0
+  expect odds.evaluate(ledger, _ => prefers_abc()) is :estimated(whole)
+    and whole.logged.value == 2.0
 
   // These would be estimated, without evidence, unsupported and refused.
-  target = each(usual(), pair("c", "a"), pair("d", "a"), scored([], no_floor))
+  target = each(prefers_abc(), only(["c", "a"]), only(["d", "a"]), scored([], no_floor))
   expect odds.evaluate_by_position(ledger, _ => target) fails PositionError.unnamed_reward("old")
   expect "{PositionError.unnamed_reward("old")}"
     == "the reward old names no action, and its receipt shows several"
@@ -224,7 +216,9 @@ test "the unnamed reward that was added first is named, even if it's 0" {
   add_visits(edit ledger, 2, ["a", "b"])
   ledger.add_reward(Reward { id: "z", receipt_id: "r1", value: 0.0 })
   ledger.add_reward(Reward { id: "y", receipt_id: "r0", value: 1.0 })
-  expect odds.evaluate_by_position(ledger, _ => usual()) fails PositionError.unnamed_reward("z")
+  expect odds.evaluate_by_position(ledger, _ => prefers_abc()) fails PositionError.unnamed_reward(
+    "z"
+  )
 }
 
 // It has two excluded actions too.
@@ -282,8 +276,6 @@ test "the first receipt that's too costly is named, even if it and others are un
   )
 }
 
-data UnknownContext {}
-
 test "a policy that fails stops the evaluation" {
   expect odds.evaluate_by_position(the_log(), request => {
     if request.context == "" { fail UnknownContext {} }
@@ -300,12 +292,12 @@ test "an overflow at one position is reported" {
     action: each("c", "b"),
   })
 
-  expect odds.evaluate_by_position(ledger, _ => pair("c", "b")) fails EvaluationError.too_large
+  expect odds.evaluate_by_position(ledger, _ => only(["c", "b"])) fails EvaluationError.too_large
 }
 
 test "a total that overflows is reported, though each position fits" {
-  // With the usual policy it's `logged` that overflows, and with the other it's `reweighted`.
-  (part, target) = each((0.6, usual()), (0.45, pair("a", "b")))
+  // With the logger's policy it's `logged` that overflows, and with the other it's `reweighted`.
+  (part, target) = each((0.6, prefers_abc()), (0.45, only(["a", "b"])))
   var ledger = one_visit(["a", "b"])
   value = part * F64.max_value()
   for action in ["a", "b"] {
@@ -326,11 +318,9 @@ test "over all the draws that the logger could make, the total is the true rewar
   logger = logged.policy()
   target = tried.policy()
   for slots in 1..=min(logged.eligible(), tried.eligible()) {
-    lists = all_lists(slots)
-    is_supported =
-      lists.all(list => model.chance(logger, list).top > 0 or model.chance(target, list).top == 0)
+    is_supported = can_draw_all(logger, target, slots)
     var truth = 0.0, expected = 0.0
-    for list in lists {
+    for list in all_lists(slots) {
       for position, id in list {
         truth += model.chance(target, list).float() * worth_at(id, position)
       }
@@ -370,22 +360,16 @@ test "the total is biased if an action's reward depends on its neighbors" {
   }
 
   add_visits(edit ledger, 9, ["b", "a"], ["a"])
-  expect odds.evaluate(ledger, _ => pair("c", "a")) is :estimated(whole)
+  expect odds.evaluate(ledger, _ => only(["c", "a"])) is :estimated(whole)
     and whole.reweighted.value == 0.0
-  expect estimate_of(ledger, pair("c", "a")).reweighted.value.to_fixed(6) == "0.500000"
+  expect estimate_of(ledger, only(["c", "a"])).reweighted.value.to_fixed(6) == "0.500000"
 }
 
 // The logger's chance at the last position is about 1e-201.
 test "a weight is right at the limits of a floor and of the slots" {
-  rising = List.filled_by(12, n => Action { id: "{n}", score: n })
-  seldom = Policy { actions: rising, floor: Floor(1, Int.max_value()) }
-  always = Policy {
-    actions: rising.map(each => Action { ..each, score: -each.score }),
-    floor: no_floor,
-  }
-
+  ids = numbered(12)
   var weight = 1.0
   for others in 1..=11 { weight *= F64(Int.max_value()) / F64(others) }
-  estimate = estimate_of(one_visit(rising.map(action => action.id), ["11"], seldom), always)
+  estimate = estimate_of(one_visit(ids, ["11"], seldom(ids, Floor(1, Int.max_value()))), only(ids))
   expect (estimate.reweighted.value / weight - 1.0).abs() < 1e-12
 }

@@ -1,15 +1,8 @@
 // Rewards that come before their receipts.
-import odds { Action, Floor, Ledger, LedgerError, Mean, Policy, PositionError, Receipt, Reward }
-import ./helpers { receipt_of, rounded }
-import ./model { scored }
+import odds { Ledger, LedgerError, Mean, PositionError, Receipt, Reward }
+import ./helpers { always_b, b_one_in, receipt_of, rounded }
 
-fn logger() -> Policy { scored([2, 1], Floor(1, 10)) }
-
-fn always_b() -> Policy {
-  Policy { actions: [Action { id: "b", score: 1 }], floor: Floor(0, 1) }
-}
-
-fn showing(id: Str, list: List<Text>) -> Receipt { receipt_of(id, logger(), list) }
+fn showing(id: Str, list: List<Text>) -> Receipt { receipt_of(id, b_one_in(10), list) }
 
 fn r1() -> Receipt { showing("r1", ["b"]) }
 
@@ -96,8 +89,8 @@ test "rewards that waited count at their actions' positions" {
   ledger.add_reward_or_wait(Reward { id: "x", receipt_id: "r", value: 1.0, action: "a" })
   ledger.add_reward_or_wait(Reward { id: "y", receipt_id: "r", value: 2.0, action: "b" })
   ledger.add_receipt(showing("r", ["a", "b"]))
-  expect odds.evaluate(ledger, _ => logger()) is :estimated(whole) and whole.logged.value == 3.0
-  expect odds.evaluate_by_position(ledger, _ => logger()) is :estimated(total)
+  expect odds.evaluate(ledger, _ => b_one_in(10)) is :estimated(whole) and whole.logged.value == 3.0
+  expect odds.evaluate_by_position(ledger, _ => b_one_in(10)) is :estimated(total)
     and total.positions is [:estimated(first), :estimated(second)]
     and [first.logged.value, second.logged.value, total.logged.value] == [1.0, 2.0, 3.0]
 }
@@ -109,16 +102,18 @@ test "rewards are listed as they came, and added when their receipts are" {
   }
 
   expect ledger.waiting().map(reward => reward.id) == ["x", "y", "z"]
-  expect odds.evaluate_by_position(ledger, _ => logger()) is :no_evidence
+  expect odds.evaluate_by_position(ledger, _ => b_one_in(10)) is :no_evidence
 
   ledger.add_receipt(showing("r1", ["a", "b"]))
   expect ledger.waiting().map(reward => reward.id) == ["x", "z"]
 
   ledger.add_receipt(showing("r2", ["a", "b"]))
   expect ledger.waiting().is_empty() and ledger.rewards.keys() == ["y", "x", "z"]
-  expect odds.evaluate(ledger, _ => logger()) is :estimated(whole)
+  expect odds.evaluate(ledger, _ => b_one_in(10)) is :estimated(whole)
     and rounded(whole.logged) == "1.500000 ± 0.500000"
-  expect odds.evaluate_by_position(ledger, _ => logger()) fails PositionError.unnamed_reward("y")
+  expect odds.evaluate_by_position(ledger, _ => b_one_in(10)) fails PositionError.unnamed_reward(
+    "y"
+  )
 }
 
 test "a waiting reward whose action wasn't shown is set aside, and the others count" {
@@ -166,8 +161,9 @@ test "a reward with a mistyped receipt is withdrawn, and its correction counts" 
 }
 
 fn expect_logged(ledger: Ledger, value: F64) {
-  expect odds.evaluate(ledger, _ => logger()) is :estimated(whole) and whole.logged.value == value
-  expect odds.evaluate_by_position(ledger, _ => logger()) is :estimated(total)
+  expect odds.evaluate(ledger, _ => b_one_in(10)) is :estimated(whole)
+    and whole.logged.value == value
+  expect odds.evaluate_by_position(ledger, _ => b_one_in(10)) is :estimated(total)
     and total.logged.value == value
 }
 
