@@ -1,16 +1,8 @@
-import random
-import ./floor { Floor }
-import ./policy { Action, Policy }
-import ./receipt { Request, draw }
-
-fn drawn(request: Request) -> Receipt {
-  var rng = random.new(1)
-  draw(request, () => rng.next())
-}
+import ./receipt { Request }
+import ./tests/helpers { drawn, only }
 
 fn receipt_for(id: Str, action: Str = "a") -> Receipt {
-  policy = Policy { actions: [Action { id: action, score: 1 }], floor: Floor(0, 1) }
-  drawn(Request { id, policy })
+  drawn(Request { id, policy: only([action]) })
 }
 
 fn ledger_with_click() -> Ledger {
@@ -50,12 +42,7 @@ test refusal {
 }
 
 test "a reward may name an action that its own receipt shows, and no other" {
-  actions = [
-    Action { id: "a", score: 3 },
-    Action { id: "b", score: 2 },
-    Action { id: "c", score: 1 },
-  ]
-  policy = Policy { actions, floor: Floor(0, 1) }
+  policy = only(["a", "b", "c"])
   var ledger = Ledger()
   ledger.add_receipt(drawn(Request { id: "r", policy, slots: 2 }))
   ledger.add_receipt(receipt_for("another", "c"))

@@ -1,18 +1,7 @@
 // Standard errors that would claim more than a log shows.
 import odds { Estimate, Ledger, Mean, Policy, PositionEstimate, Request, Reward }
 import random
-import ./helpers { always_b, b_one_in, is_far_off, receipt_of }
-
-// Adds this many of the logger's receipts, each with these rewards for the actions that it shows.
-fn add_visits(edit ledger: Ledger, count: Int, list: [Text], rewards: [(Str, F64)]) {
-  for _ in 0..count {
-    receipt_id = "r{ledger.receipts.size}"
-    ledger.add_receipt(receipt_of(receipt_id, b_one_in(100), list))
-    for n, (action, value) in rewards {
-      ledger.add_reward(Reward { id: "{receipt_id}/{n}", receipt_id, value, action })
-    }
-  }
-}
+import ./helpers { add_visits, always_b, b_one_in, is_far_off }
 
 fn whole_of(ledger: Ledger, target: Policy) -> Estimate {
   :estimated(estimate) = odds.evaluate(ledger, _ => target) else panic("there's no estimate")
@@ -51,9 +40,9 @@ fn expect_means(ledger: Ledger, target: Policy, means: Str, places: Int = 4) {
 // 100 visits. Half rate a at 4 and the rest at 5, but this many of the rest were shown b.
 fn ratings(bs: Int, sign: F64 = 1.0) -> Ledger {
   var ledger = Ledger()
-  add_visits(edit ledger, 50, ["a"], [("a", 4.0 * sign)])
-  add_visits(edit ledger, 50 - bs, ["a"], [("a", 5.0 * sign)])
-  add_visits(edit ledger, bs, ["b"], [("b", 5.0 * sign)])
+  add_visits(edit ledger, b_one_in(100), 50, ["a"], [("a", 4.0 * sign)])
+  add_visits(edit ledger, b_one_in(100), 50 - bs, ["a"], [("a", 5.0 * sign)])
+  add_visits(edit ledger, b_one_in(100), bs, ["b"], [("b", 5.0 * sign)])
   ledger
 }
 
@@ -74,7 +63,7 @@ test "where the two estimates agree, reweighted keeps its own error" {
 test "positions that are all short make a total unsure by their sum" {
   var ledger = Ledger()
   for (first, second) in [(4.0, 4.0), (4.0, 5.0), (5.0, 4.0), (5.0, 5.0)] {
-    add_visits(edit ledger, 25, ["a", "b"], [("a", first), ("b", second)])
+    add_visits(edit ledger, b_one_in(100), 25, ["a", "b"], [("a", first), ("b", second)])
   }
 
   totals = totals_of(ledger, b_one_in(10))
@@ -88,7 +77,7 @@ test "positions that are all short make a total unsure by their sum" {
 test "a total is no surer than its positions, even if their distances cancel" {
   var ledger = Ledger()
   for (first, second) in [(4.0, -4.0), (4.0, -5.0), (5.0, -4.0), (5.0, -5.0)] {
-    add_visits(edit ledger, 25, ["a", "b"], [("a", first), ("b", second)])
+    add_visits(edit ledger, b_one_in(100), 25, ["a", "b"], [("a", first), ("b", second)])
   }
 
   totals = totals_of(ledger, b_one_in(10))
@@ -133,8 +122,8 @@ test "however far from 0 the rewards are, reweighted is seldom off by over five 
 // Three visits show b, b and a, and only the third earns anything.
 fn third_earning(values: [F64]) -> Ledger {
   var ledger = Ledger()
-  add_visits(edit ledger, 2, ["b"], [])
-  add_visits(edit ledger, 1, ["a"], values.map(value => ("a", value)))
+  add_visits(edit ledger, b_one_in(100), 2, ["b"])
+  add_visits(edit ledger, b_one_in(100), 1, ["a"], values.map(value => ("a", value)))
   ledger
 }
 
@@ -165,9 +154,9 @@ fn Takings.sum(self) -> Int {
   if @has_extra_cent { 31 } else { 30 }
 }
 
-fn Takings.rewards(self, action: Str, cent: F64) -> List<(Str, F64)> {
+fn Takings.rewards(self, action: Str, cent: F64) -> List<(Text, F64)> {
   sales = @sales.map(sale => Int(sale))
-  (sales + [@sum() - sales.sum()]).map(cents => (action, F64(cents) * cent))
+  (sales + [@sum() - sales.sum()]).map(cents => (Text(action), F64(cents) * cent))
 }
 
 fn expect_errors(means: [Mean], sums: [Int]) {
@@ -180,7 +169,13 @@ test "in any unit, there are errors just if the receipts' exact takings differ" 
   cent = each(0.01, -1e-30, 1e30)
   var ledger = Ledger()
   for (a, b) in visits {
-    add_visits(edit ledger, 1, ["a", "b"], a.rewards("a", cent) + b.rewards("b", cent))
+    add_visits(
+      edit ledger,
+      b_one_in(100),
+      1,
+      ["a", "b"],
+      a.rewards("a", cent) + b.rewards("b", cent),
+    )
   }
 
   whole = whole_of(ledger, b_one_in(100))
@@ -198,7 +193,10 @@ test "in any unit, there are errors just if the receipts' exact takings differ" 
 // Whether visits with these totals get errors, beside one that has a sale and its refund.
 fn has_errors(totals: [F64], sale: F64) -> Bool {
   var ledger = third_earning([sale, -sale])
-  for value in totals { add_visits(edit ledger, 1, ["b"], [("b", value)]) }
+  for value in totals {
+    add_visits(edit ledger, b_one_in(100), 1, ["b"], [("b", value)])
+  }
+
   whole = whole_of(ledger, always_b())
   by_position = totals_of(ledger, always_b())
   expect at(by_position, 0) == whole and by_position.logged == whole.logged
@@ -220,16 +218,16 @@ test "the largest reward may be a refund, and is never a sum or one that was ref
 
   ledger = Ledger()
   ledger.add_reward_or_wait(Reward { id: "unseen", receipt_id: "r0", value: 1e20, action: "b" })
-  add_visits(edit ledger, 1, ["a"], [("a", 0.5e12), ("a", 0.5e12)])
-  add_visits(edit ledger, 1, ["a"], [("a", 0.5e12), ("a", 0.5e12), ("a", 1.0)])
+  add_visits(edit ledger, b_one_in(100), 1, ["a"], [("a", 0.5e12), ("a", 0.5e12)])
+  add_visits(edit ledger, b_one_in(100), 1, ["a"], [("a", 0.5e12), ("a", 0.5e12), ("a", 1.0)])
   expect whole_of(ledger, b_one_in(100)).logged.standard_error is not none
 }
 
 test "a position goes by its own rewards, and the totals by all of them" {
   var ledger = Ledger()
-  add_visits(edit ledger, 1, ["a", "b"], [("a", 1e13), ("a", -1e13), ("b", 1.0)])
-  add_visits(edit ledger, 1, ["a", "b"], [("a", 1.0)])
-  add_visits(edit ledger, 1, ["a", "b"], [])
+  add_visits(edit ledger, b_one_in(100), 1, ["a", "b"], [("a", 1e13), ("a", -1e13), ("b", 1.0)])
+  add_visits(edit ledger, b_one_in(100), 1, ["a", "b"], [("a", 1.0)])
+  add_visits(edit ledger, b_one_in(100), 1, ["a", "b"])
   totals = totals_of(ledger, b_one_in(100))
   expect described([at(totals, 0).logged, at(totals, 1).logged]) == "0.3333, 0.3333 ± 0.3333"
   expect described([totals.reweighted, totals.normalized, totals.logged])

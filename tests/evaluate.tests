@@ -1,21 +1,10 @@
-import odds { Action, Estimate, EvaluationError, Floor, Gap, Ledger, Mean, Policy, Request, Reward }
+import odds { Action, Estimate, EvaluationError, Floor, Gap, Ledger, Mean, Policy, Reward }
 import random
 import ./helpers {
-  UnknownContext, always_b, b_one_in, no_floor, numbered, only, receipt_of, rounded, seldom,
+  UnknownContext, always_b, b_one_in, click_log, ledger_of, no_floor, numbered, only, receipt_of,
+  rounded, seldom,
 }
 import ./model { Sketch, all_lists, can_draw_all, names, scored }
-
-fn ledger_of(logger: Policy, draws: [(Str, F64)]) -> Ledger {
-  var ledger = Ledger()
-  for at, (action, value) in draws {
-    ledger.add_receipt(receipt_of("r{at}", logger, [action]))
-    if value != 0.0 {
-      ledger.add_reward(Reward { id: "first {at}", receipt_id: "r{at}", value })
-    }
-  }
-
-  ledger
-}
 
 fn estimate_of(ledger: Ledger, target: Policy) -> Estimate {
   :estimated(estimate) = odds.evaluate(ledger, _ => target) else panic("there's no estimate")
@@ -289,16 +278,7 @@ test "the truth is within two standard errors about 95 times in 100" {
   truth = 0.1 * 0.2 + 0.1 * 0.4 + 0.8 * 0.6
   var rng = random.new(11), covered = [0, 0]
   for _ in 0..200 {
-    var ledger = Ledger()
-    for n in 0..300 {
-      receipt = odds.draw(Request { id: "{n}", policy: logger }, () => rng.next())
-      is_clicked = rng.chance(click_rates[receipt.shown[0]])
-      ledger.add_receipt(receipt)
-      if is_clicked {
-        ledger.add_reward(Reward { id: "{n}", receipt_id: "{n}", value: 1.0 })
-      }
-    }
-
+    ledger = click_log(logger, 300, edit rng, id => click_rates[id])
     estimate = estimate_of(ledger, target)
     for at, mean in [estimate.reweighted, estimate.normalized] {
       error = mean.standard_error else panic("too few receipts matched")

@@ -1,7 +1,7 @@
 // A log that says little about a policy must never look as if it said a lot.
 import odds { Action, Estimate, Floor, Ledger, Policy, Request, Reward }
 import random { Rng }
-import ./helpers { is_far_off }
+import ./helpers { click_log, is_far_off }
 import ./model { large_policy }
 
 // Draws this many lists, and gives each a reward that's near its true worth.
@@ -75,16 +75,8 @@ fn tally_click_logs(usual_rate: F64, rare_rate: F64) -> (Int, Int) {
   target = preferring(0, Floor(0, 1))
   var rng = random.new(1), given = 0, misses = 0
   for _ in 0..300 {
-    var ledger = Ledger()
-    for n in 0..1000 {
-      receipt = odds.draw(Request { id: "{n}", policy: logger }, () => rng.next())
-      is_clicked = rng.chance(if receipt.shown[0] == "item 0" { rare_rate } else { usual_rate })
-      ledger.add_receipt(receipt)
-      if is_clicked {
-        ledger.add_reward(Reward { id: "{n}", receipt_id: "{n}", value: 1.0 })
-      }
-    }
-
+    ledger =
+      click_log(logger, 1000, edit rng, id => if id == "item 0" { rare_rate } else { usual_rate })
     :estimated(estimate) = odds.evaluate(ledger, _ => target) else continue
     if has_error(estimate) { given += 1 }
     if is_far_off(estimate.normalized, rare_rate) or is_far_off(estimate.reweighted, rare_rate) {

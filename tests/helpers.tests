@@ -1,6 +1,7 @@
 // Policies, ledgers and ways to read an answer that several test files share.
 import json
-import odds { Action, Floor, Mean, Policy, Receipt, Request }
+import odds { Action, Floor, Ledger, Mean, Policy, Receipt, Request, Reward }
+import random { Rng }
 import ./model { scored }
 
 pub const no_floor = Floor(0, 1)
@@ -35,6 +36,60 @@ pub fn receipt_of(id: Str, policy: Policy, list: List<Text>) -> Receipt {
   json.decode<Receipt>(
     "\{\"request\":{request},\"shown\":{json.encode(list)},\"chance\":\"{chance}\"}"
   )
+}
+
+// Draws with bits that are the same in every run.
+pub fn drawn(request: Request, seed: Int = 1) -> Receipt {
+  var rng = random.new(seed)
+  odds.draw(request, () => rng.next())
+}
+
+// One receipt for each draw of an action. Its reward names no action, and a 0 is left out.
+pub fn ledger_of(logger: Policy, draws: [(Str, F64)]) -> Ledger {
+  var ledger = Ledger()
+  for at, (action, value) in draws {
+    ledger.add_receipt(receipt_of("r{at}", logger, [action]))
+    if value != 0.0 {
+      ledger.add_reward(Reward { id: "first {at}", receipt_id: "r{at}", value })
+    }
+  }
+
+  ledger
+}
+
+// Adds this many receipts that show the list, each with these rewards for its actions.
+pub fn add_visits(
+  edit ledger: Ledger,
+  logger: Policy,
+  count: Int,
+  list: [Text],
+  rewards: [(Text, F64)] = [],
+) {
+  for _ in 0..count {
+    receipt_id = "r{ledger.receipts.size}"
+    ledger.add_receipt(receipt_of(receipt_id, logger, list))
+    for n, (action, value) in rewards {
+      ledger.add_reward(Reward { id: "{receipt_id}/{n}", receipt_id, value, action })
+    }
+  }
+}
+
+// A reward of 1 for each of these actions.
+pub fn clicks(actions: [Text]) -> List<(Text, F64)> { actions.map(action => (action, 1.0)) }
+
+// Draws one action for each visit, which is then clicked at its own rate.
+pub fn click_log(logger: Policy, visits: Int, edit rng: Rng, rate_of: fn(Str) -> F64) -> Ledger {
+  var ledger = Ledger()
+  for n in 0..visits {
+    receipt = odds.draw(Request { id: "{n}", policy: logger }, () => rng.next())
+    is_clicked = rng.chance(rate_of(receipt.shown[0]))
+    ledger.add_receipt(receipt)
+    if is_clicked {
+      ledger.add_reward(Reward { id: "{n}", receipt_id: "{n}", value: 1.0 })
+    }
+  }
+
+  ledger
 }
 
 pub fn rounded(mean: Mean) -> Text {

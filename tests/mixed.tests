@@ -21,7 +21,7 @@ fn visit(id: Str, logger: Policy, target: Policy, slots: Int, edit rng: Rng) -> 
 }
 
 // Everything is delivered twice, and the rewards come in any order.
-fn ledger_of(visits: [Visit], edit rng: Rng) -> Ledger {
+fn delivered(visits: [Visit], edit rng: Rng) -> Ledger {
   var ledger = Ledger(), rewards = List<Reward>()
   for _ in 0..2 {
     for each in visits {
@@ -46,7 +46,7 @@ fn ledger_of(visits: [Visit], edit rng: Rng) -> Ledger {
 // Also checks that the policy is asked about each request once, in order.
 fn evaluated(visits: [Visit], edit rng: Rng) -> odds.Evaluation {
   var asked = 0
-  evaluation = odds.evaluate(ledger_of(visits, edit rng), request => {
+  evaluation = odds.evaluate(delivered(visits, edit rng), request => {
     expect request == visits[asked].receipt.request
     asked += 1
     visits[asked - 1].target
@@ -58,7 +58,7 @@ fn evaluated(visits: [Visit], edit rng: Rng) -> odds.Evaluation {
 
 fn evaluated_by_position(visits: [Visit], edit rng: Rng) -> odds.PositionEvaluation {
   var asked = 0
-  evaluation = odds.evaluate_by_position(ledger_of(visits, edit rng), request => {
+  evaluation = odds.evaluate_by_position(delivered(visits, edit rng), request => {
     expect request == visits[asked].receipt.request
     asked += 1
     visits[asked - 1].target
@@ -390,7 +390,7 @@ test "with one slot in every request, both evaluations agree" (seed: Int) {
 test "no answer depends on which rewards came early, or on those that still wait" (seed: Int) {
   var rng = random.new(seed)
   visits = supported_visits(rng.below(12), 3, edit rng)
-  orderly = ledger_of(visits, edit rng)
+  orderly = delivered(visits, edit rng)
   strays =
     orderly.rewards.map((id, _) => Reward { id: "stray {id}", receipt_id: "lost", value: 9.0 })
 

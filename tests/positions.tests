@@ -5,46 +5,30 @@ import odds {
 }
 import random
 import ./helpers {
-  UnknownContext, no_floor, numbered, only, prefers_abc, receipt_of, rounded, seldom,
+  UnknownContext, add_visits, clicks, drawn, no_floor, numbered, only, prefers_abc, receipt_of,
+  rounded, seldom,
 }
 import ./model { Sketch, all_lists, can_draw_all, names, scored }
 
-// Adds this many receipts, each with a click on each of these actions.
-fn add_visits(
-  edit ledger: Ledger,
-  count: Int,
-  list: [Text],
-  clicked: [Text] = [],
-  logger: Policy = prefers_abc(),
-) {
-  for _ in 0..count {
-    receipt_id = "r{ledger.receipts.size}"
-    ledger.add_receipt(receipt_of(receipt_id, logger, list))
-    for action in clicked {
-      ledger.add_reward(Reward { id: "{receipt_id}/{action}", receipt_id, value: 1.0, action })
-    }
-  }
-}
-
 fn one_visit(list: [Text], clicked: [Text] = [], logger: Policy = prefers_abc()) -> Ledger {
   var ledger = Ledger()
-  add_visits(edit ledger, 1, list, clicked, logger)
+  add_visits(edit ledger, logger, 1, list, clicks(clicked))
   ledger
 }
 
 // Each list comes up exactly as often as the logger draws it.
 fn the_log() -> Ledger {
   var ledger = Ledger()
-  add_visits(edit ledger, 10, ["a", "b"], ["a", "b"])
-  add_visits(edit ledger, 10, ["a", "b"], ["a"])
-  add_visits(edit ledger, 2, ["a", "b"], ["b"])
-  add_visits(edit ledger, 50, ["a", "b"])
-  add_visits(edit ledger, 8, ["a", "c"])
-  add_visits(edit ledger, 9, ["b", "a"])
-  add_visits(edit ledger, 1, ["b", "c"])
-  add_visits(edit ledger, 3, ["c", "a"], ["c"])
-  add_visits(edit ledger, 6, ["c", "a"])
-  add_visits(edit ledger, 1, ["c", "b"])
+  add_visits(edit ledger, prefers_abc(), 10, ["a", "b"], clicks(["a", "b"]))
+  add_visits(edit ledger, prefers_abc(), 10, ["a", "b"], clicks(["a"]))
+  add_visits(edit ledger, prefers_abc(), 2, ["a", "b"], clicks(["b"]))
+  add_visits(edit ledger, prefers_abc(), 50, ["a", "b"])
+  add_visits(edit ledger, prefers_abc(), 8, ["a", "c"])
+  add_visits(edit ledger, prefers_abc(), 9, ["b", "a"])
+  add_visits(edit ledger, prefers_abc(), 1, ["b", "c"])
+  add_visits(edit ledger, prefers_abc(), 3, ["c", "a"], clicks(["c"]))
+  add_visits(edit ledger, prefers_abc(), 6, ["c", "a"])
+  add_visits(edit ledger, prefers_abc(), 1, ["c", "b"])
   ledger
 }
 
@@ -104,9 +88,9 @@ test "a log that's delivered twice counts once" {
 // The log, and 100 receipts of one slot, whose rewards name no action.
 fn mixed_log() -> Ledger {
   var ledger = the_log()
-  add_visits(edit ledger, 80, ["a"])
-  add_visits(edit ledger, 10, ["b"])
-  add_visits(edit ledger, 10, ["c"])
+  add_visits(edit ledger, prefers_abc(), 80, ["a"])
+  add_visits(edit ledger, prefers_abc(), 10, ["b"])
+  add_visits(edit ledger, prefers_abc(), 10, ["c"])
   for n in 195..200 {
     ledger.add_reward(Reward { id: "{n}", receipt_id: "r{n}", value: 1.0 })
   }
@@ -131,17 +115,17 @@ test "a position is estimated from just the receipts that have it" {
 test "a total's error allows for a draw's list having had another length" {
   even = scored([0, 0], no_floor)
   var ledger = Ledger()
-  add_visits(edit ledger, 4, ["a", "b"], ["a", "b"], even)
-  add_visits(edit ledger, 4, ["b", "a"], [], even)
-  add_visits(edit ledger, 4, ["a"], [], even)
-  add_visits(edit ledger, 4, ["b"], [], even)
+  add_visits(edit ledger, even, 4, ["a", "b"], clicks(["a", "b"]))
+  add_visits(edit ledger, even, 4, ["b", "a"])
+  add_visits(edit ledger, even, 4, ["a"])
+  add_visits(edit ledger, even, 4, ["b"])
   expect rounded(estimate_of(ledger, only(["a", "b"])).reweighted) == "1.000000 ± 0.447214"
 }
 
 test "a position whose rewards never vary has no error, but leaves the totals theirs" {
   var ledger = Ledger()
-  add_visits(edit ledger, 2, ["a", "b"], ["a"])
-  add_visits(edit ledger, 2, ["a", "b"])
+  add_visits(edit ledger, prefers_abc(), 2, ["a", "b"], clicks(["a"]))
+  add_visits(edit ledger, prefers_abc(), 2, ["a", "b"])
   estimate = estimate_of(ledger, prefers_abc())
   expect means(at(estimate, 1)) == "0.000000, 0.000000, 0.000000"
   expect totals(estimate) == "0.500000 ± 0.288675, 0.500000 ± 0.288675, 0.500000 ± 0.288675"
@@ -149,11 +133,12 @@ test "a position whose rewards never vary has no error, but leaves the totals th
 
 test "one position with too little evidence withholds the totals' errors" {
   var ledger = Ledger()
-  add_visits(edit ledger, 2, ["a", "c"], ["a"])
-  add_visits(edit ledger, 2, ["a", "c"])
+  add_visits(edit ledger, prefers_abc(), 2, ["a", "c"], clicks(["a"]))
+  add_visits(edit ledger, prefers_abc(), 2, ["a", "c"])
 
   // The second position has no match, or just one, whose reward may be like the rest or not.
-  add_visits(edit ledger, each(0, 1), ["a", "b"], if each(true, false) { ["b"] } else { [] })
+  rewards = clicks(if each(true, false) { ["b"] } else { [] })
+  add_visits(edit ledger, prefers_abc(), each(0, 1), ["a", "b"], rewards)
   estimate = estimate_of(ledger, only(["a", "b"]))
   expect at(estimate, 0).normalized.standard_error is not none
   expect estimate.reweighted.standard_error is none and estimate.normalized.standard_error is none
@@ -162,8 +147,8 @@ test "one position with too little evidence withholds the totals' errors" {
 
 test "if every receipt earned the same, no total has an error, though each position has" {
   var ledger = Ledger()
-  add_visits(edit ledger, 2, ["a", "b"], ["a"])
-  add_visits(edit ledger, 2, ["a", "b"], ["b"])
+  add_visits(edit ledger, prefers_abc(), 2, ["a", "b"], clicks(["a"]))
+  add_visits(edit ledger, prefers_abc(), 2, ["a", "b"], clicks(["b"]))
   estimate = estimate_of(ledger, prefers_abc())
   expect means(at(estimate, each(0, 1)))
     == "0.500000 ± 0.288675, 0.500000 ± 0.288675, 0.500000 ± 0.288675"
@@ -213,7 +198,7 @@ test "an unnamed reward on several slots counts for whole lists, and fails by po
 
 test "the unnamed reward that was added first is named, even if it's 0" {
   var ledger = Ledger()
-  add_visits(edit ledger, 2, ["a", "b"])
+  add_visits(edit ledger, prefers_abc(), 2, ["a", "b"])
   ledger.add_reward(Reward { id: "z", receipt_id: "r1", value: 0.0 })
   ledger.add_reward(Reward { id: "y", receipt_id: "r0", value: 1.0 })
   expect odds.evaluate_by_position(ledger, _ => prefers_abc()) fails PositionError.unnamed_reward(
@@ -229,8 +214,7 @@ fn wide(eligible: Size, rule: Rule) -> Policy {
 }
 
 fn add_drawn(edit ledger: Ledger, id: Str, logger: Policy, slots: Int) {
-  var rng = random.new(slots)
-  ledger.add_receipt(odds.draw(Request { id, policy: logger, slots }, () => rng.next()))
+  ledger.add_receipt(drawn(Request { id, policy: logger, slots }, seed: slots))
 }
 
 fn outcome(logged: Rule, tried: Rule, eligible: Size, slots: Int) -> Text {
@@ -356,10 +340,10 @@ test "the total is biased if an action's reward depends on its neighbors" {
     (9, ["c", "a"]),
     (1, ["c", "b"]),
   ] {
-    add_visits(edit ledger, count, list.map(id => Text(id)))
+    add_visits(edit ledger, prefers_abc(), count, list.map(id => Text(id)))
   }
 
-  add_visits(edit ledger, 9, ["b", "a"], ["a"])
+  add_visits(edit ledger, prefers_abc(), 9, ["b", "a"], clicks(["a"]))
   expect odds.evaluate(ledger, _ => only(["c", "a"])) is :estimated(whole)
     and whole.reweighted.value == 0.0
   expect estimate_of(ledger, only(["c", "a"])).reweighted.value.to_fixed(6) == "0.500000"
