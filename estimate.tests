@@ -1,3 +1,5 @@
+import ./tests/helpers { is_near }
+
 // Its receipt has just one reward.
 fn sample_of(weight: F64, reward: F64) -> Sample {
   Sample { weight, reward, largest_reward: reward.abs() }
@@ -5,10 +7,6 @@ fn sample_of(weight: F64, reward: F64) -> Sample {
 
 fn summary(pairs: [(F64, F64)]) -> Estimate {
   summarize(pairs.map(((weight, reward)) => sample_of(weight, reward))) else panic("no weight")
-}
-
-fn is_near(actual: F64?, expected: F64) -> Bool {
-  actual is some(number) and (number - expected).abs() <= 1e-12 * expected.abs()
 }
 
 test "an example that was worked out by hand" {

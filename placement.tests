@@ -2,13 +2,12 @@ import math
 import random
 import ./lottery { Rule }
 import ./policy { Action, Policy }
+import ./tests/helpers { is_near }
 import ./tests/model { chance_in_place, large_policy, scored }
 
 fn chance_at(policy: Policy, id: Str, position: Size) -> F64 {
   chances_in_place(Pool(policy, position + 1), List.filled(position + 1, Text(id)))[position]
 }
-
-fn is_near(actual: F64, expected: F64) -> Bool { (actual - expected).abs() <= 1e-12 * expected }
 
 test "the chances of a logger that prefers a, then b, then c" {
   (id, first, second) = each(("a", 0.8, 0.18), ("b", 0.1, 0.73), ("c", 0.1, 0.09), ("d", 0.0, 0.0))

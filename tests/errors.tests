@@ -1,40 +1,9 @@
 // Standard errors that would claim more than a log shows.
-import odds { Estimate, Ledger, Mean, Policy, PositionEstimate, Request, Reward }
+import odds { Ledger, Mean, Request, Reward }
 import random
-import ./helpers { add_visits, always_b, b_one_in, is_far_off }
-
-fn whole_of(ledger: Ledger, target: Policy) -> Estimate {
-  :estimated(estimate) = odds.evaluate(ledger, _ => target) else panic("there's no estimate")
-  estimate
-}
-
-fn totals_of(ledger: Ledger, target: Policy) -> PositionEstimate {
-  :estimated(estimate) =
-    odds.evaluate_by_position(ledger, _ => target) else panic("there's no estimate")
-  estimate
-}
-
-fn at(totals: PositionEstimate, position: Size) -> Estimate {
-  :estimated(estimate) = totals.positions[position] else panic("the position has no evidence")
-  estimate
-}
-
-fn described(means: [Mean], places: Int = 4) -> Text {
-  means
-    .map(mean => {
-      error = mean.standard_error else return mean.value.to_fixed(places)
-      "{mean.value.to_fixed(places)} ± {error.to_fixed(places)}"
-    })
-    .join(", ")
-}
-
-// With one slot, whole lists, the position and the totals all have these three means.
-fn expect_means(ledger: Ledger, target: Policy, means: Str, places: Int = 4) {
-  whole = whole_of(ledger, target)
-  totals = totals_of(ledger, target)
-  expect described([whole.reweighted, whole.normalized, whole.logged], places) == means
-  expect described([totals.reweighted, totals.normalized, totals.logged], places) == means
-  expect at(totals, 0) == whole
+import ./helpers {
+  add_visits, always_b, b_one_in, estimate_of, expect_means, is_far_off, means, position_of,
+  rounded, total_means, totals_of,
 }
 
 // 100 visits. Half rate a at 4 and the rest at 5, but this many of the rest were shown b.
@@ -47,17 +16,33 @@ fn ratings(bs: Int, sign: F64 = 1.0) -> Ledger {
 }
 
 test "a log that missed a rare action leaves reweighted unsure by all that it's short" {
-  expect_means(ratings(0), b_one_in(10), "4.0909 ± 0.4091, 4.5000 ± 0.0503, 4.5000 ± 0.0503")
+  expect_means(
+    ratings(0),
+    b_one_in(10),
+    "4.0909 ± 0.4091, 4.5000 ± 0.0503, 4.5000 ± 0.0503",
+    places: 4,
+  )
   expect_means(
     ratings(0, -1.0),
     b_one_in(10),
     "-4.0909 ± 0.4091, -4.5000 ± 0.0503, -4.5000 ± 0.0503",
+    places: 4,
   )
 }
 
 test "where the two estimates agree, reweighted keeps its own error" {
-  expect_means(ratings(0), b_one_in(100), "4.5000 ± 0.0503, 4.5000 ± 0.0503, 4.5000 ± 0.0503")
-  expect_means(ratings(1), b_one_in(10), "4.5455 ± 0.4614, 4.5455 ± 0.0678, 4.5000 ± 0.0503")
+  expect_means(
+    ratings(0),
+    b_one_in(100),
+    "4.5000 ± 0.0503, 4.5000 ± 0.0503, 4.5000 ± 0.0503",
+    places: 4,
+  )
+  expect_means(
+    ratings(1),
+    b_one_in(10),
+    "4.5455 ± 0.4614, 4.5455 ± 0.0678, 4.5000 ± 0.0503",
+    places: 4,
+  )
 }
 
 test "positions that are all short make a total unsure by their sum" {
@@ -67,10 +52,12 @@ test "positions that are all short make a total unsure by their sum" {
   }
 
   totals = totals_of(ledger, b_one_in(10))
-  expect described([at(totals, each(0, 1)).reweighted]) == "4.0909 ± 0.4091"
-  expect described([totals.reweighted, totals.normalized]) == "8.1818 ± 0.8182, 9.0000 ± 0.0711"
-  whole = whole_of(ledger, b_one_in(10))
-  expect described([whole.reweighted, whole.normalized]) == "8.1818 ± 0.8182, 9.0000 ± 0.0711"
+  expect rounded([position_of(totals, each(0, 1)).reweighted], places: 4) == "4.0909 ± 0.4091"
+  expect rounded([totals.reweighted, totals.normalized], places: 4)
+    == "8.1818 ± 0.8182, 9.0000 ± 0.0711"
+  whole = estimate_of(ledger, b_one_in(10))
+  expect rounded([whole.reweighted, whole.normalized], places: 4)
+    == "8.1818 ± 0.8182, 9.0000 ± 0.0711"
 }
 
 // The totals agree, but each position is unsure by 0.4091.
@@ -81,11 +68,12 @@ test "a total is no surer than its positions, even if their distances cancel" {
   }
 
   totals = totals_of(ledger, b_one_in(10))
-  expect described([totals.reweighted, totals.normalized]) == "0.0000 ± 0.5785, 0.0000 ± 0.0711"
+  expect rounded([totals.reweighted, totals.normalized], places: 4)
+    == "0.0000 ± 0.5785, 0.0000 ± 0.0711"
 }
 
 test "an error that's missing stays missing, however far apart the estimates are" {
-  expect_means(ratings(0), b_one_in(2), "2.2727, 4.5000, 4.5000 ± 0.0503")
+  expect_means(ratings(0), b_one_in(2), "2.2727, 4.5000, 4.5000 ± 0.0503", places: 4)
 }
 
 // Both actions earn the same, so every policy's true reward is `level` a slot.
@@ -106,14 +94,14 @@ test "however far from 0 the rewards are, reweighted is seldom off by over five 
     }
 
     totals = totals_of(ledger, b_one_in(10))
-    means = [
-      (whole_of(ledger, b_one_in(10)).reweighted, level * F64(slots)),
+    figures = [
+      (estimate_of(ledger, b_one_in(10)).reweighted, level * F64(slots)),
       (totals.reweighted, level * F64(slots)),
-      (at(totals, slots - 1).reweighted, level),
+      (position_of(totals, slots - 1).reweighted, level),
     ]
 
-    if means.all(((mean, _)) => mean.standard_error is not none) { given += 1 }
-    if means.any(((mean, truth)) => is_far_off(mean, truth)) { misses += 1 }
+    if figures.all(((mean, _)) => mean.standard_error is not none) { given += 1 }
+    if figures.any(((mean, truth)) => is_far_off(mean, truth)) { misses += 1 }
   }
 
   expect misses <= 2 and given == 200
@@ -129,21 +117,21 @@ fn third_earning(values: [F64]) -> Ledger {
 
 test "sales that were refunded in full give no errors, like visits that earned nothing" {
   ledger = third_earning([19.99, 4.99, -24.98])
-  expect_means(ledger, always_b(), "0.0000, 0.0000, -0.0000")
-  expect_means(ledger, b_one_in(100), "-0.0000, -0.0000, -0.0000")
+  expect_means(ledger, always_b(), "0.0000, 0.0000, -0.0000", places: 4)
+  expect_means(ledger, b_one_in(100), "-0.0000, -0.0000, -0.0000", places: 4)
 }
 
 test "a refund that's a cent short still gives errors" {
-  means = "0.00000 ± 0.00408, 0.00000 ± 0.00408, 0.00333 ± 0.00333"
-  expect_means(third_earning([19.99, 4.99, -24.97]), always_b(), means, places: 5)
+  expected = "0.00000 ± 0.00408, 0.00000 ± 0.00408, 0.00333 ± 0.00333"
+  expect_means(third_earning([19.99, 4.99, -24.97]), always_b(), expected, places: 5)
 }
 
 test "a tiny reward still gives an error, even while a large one is waiting" {
   var ledger = third_earning([1e-20])
   ledger.add_reward_or_wait(Reward { id: "waiting", receipt_id: "lost", value: 100.0 })
   target = each(always_b(), b_one_in(100))
-  for logged in [whole_of(ledger, target).logged, totals_of(ledger, target).logged] {
-    expect described([logged], 23) == "0.00000000000000000000333 ± 0.00000000000000000000333"
+  for logged in [estimate_of(ledger, target).logged, totals_of(ledger, target).logged] {
+    expect rounded([logged], places: 23) == "0.00000000000000000000333 ± 0.00000000000000000000333"
   }
 }
 
@@ -159,8 +147,8 @@ fn Takings.rewards(self, action: Str, cent: F64) -> List<(Text, F64)> {
   (sales + [@sum() - sales.sum()]).map(cents => (Text(action), F64(cents) * cent))
 }
 
-fn expect_errors(means: [Mean], sums: [Int]) {
-  expect means.all(mean => (mean.standard_error is none) == (sums.min() == sums.max()))
+fn expect_errors(figures: [Mean], sums: [Int]) {
+  expect figures.all(mean => (mean.standard_error is none) == (sums.min() == sums.max()))
 }
 
 test "in any unit, there are errors just if the receipts' exact takings differ" (
@@ -178,15 +166,15 @@ test "in any unit, there are errors just if the receipts' exact takings differ" 
     )
   }
 
-  whole = whole_of(ledger, b_one_in(100))
+  whole = estimate_of(ledger, b_one_in(100))
   totals = totals_of(ledger, b_one_in(100))
   sums = visits.map(((a, b)) => a.sum() + b.sum())
-  expect_errors([whole.reweighted, whole.normalized, whole.logged], sums)
-  expect_errors([totals.reweighted, totals.normalized, totals.logged], sums)
+  expect_errors(means(whole), sums)
+  expect_errors(total_means(totals), sums)
   for position in 0..2 {
-    own = at(totals, position)
+    own = position_of(totals, position)
     own_sums = visits.map(((a, b)) => if position == 0 { a.sum() } else { b.sum() })
-    expect_errors([own.reweighted, own.normalized, own.logged], own_sums)
+    expect_errors(means(own), own_sums)
   }
 }
 
@@ -197,9 +185,9 @@ fn has_errors(totals: [F64], sale: F64) -> Bool {
     add_visits(edit ledger, b_one_in(100), 1, ["b"], [("b", value)])
   }
 
-  whole = whole_of(ledger, always_b())
+  whole = estimate_of(ledger, always_b())
   by_position = totals_of(ledger, always_b())
-  expect at(by_position, 0) == whole and by_position.logged == whole.logged
+  expect position_of(by_position, 0) == whole and by_position.logged == whole.logged
   whole.logged.standard_error is not none
 }
 
@@ -214,13 +202,13 @@ test has_errors {
 
 test "the largest reward may be a refund, and is never a sum or one that was refused" {
   var ledger = third_earning([-1e12, 0.5e12, 0.5e12, 1.0])
-  expect whole_of(ledger, b_one_in(100)).logged.standard_error is none
+  expect estimate_of(ledger, b_one_in(100)).logged.standard_error is none
 
   ledger = Ledger()
   ledger.add_reward_or_wait(Reward { id: "unseen", receipt_id: "r0", value: 1e20, action: "b" })
   add_visits(edit ledger, b_one_in(100), 1, ["a"], [("a", 0.5e12), ("a", 0.5e12)])
   add_visits(edit ledger, b_one_in(100), 1, ["a"], [("a", 0.5e12), ("a", 0.5e12), ("a", 1.0)])
-  expect whole_of(ledger, b_one_in(100)).logged.standard_error is not none
+  expect estimate_of(ledger, b_one_in(100)).logged.standard_error is not none
 }
 
 test "a position goes by its own rewards, and the totals by all of them" {
@@ -229,7 +217,7 @@ test "a position goes by its own rewards, and the totals by all of them" {
   add_visits(edit ledger, b_one_in(100), 1, ["a", "b"], [("a", 1.0)])
   add_visits(edit ledger, b_one_in(100), 1, ["a", "b"])
   totals = totals_of(ledger, b_one_in(100))
-  expect described([at(totals, 0).logged, at(totals, 1).logged]) == "0.3333, 0.3333 ± 0.3333"
-  expect described([totals.reweighted, totals.normalized, totals.logged])
-    == "0.6667, 0.6667, 0.6667"
+  expect rounded([position_of(totals, 0).logged, position_of(totals, 1).logged], places: 4)
+    == "0.3333, 0.3333 ± 0.3333"
+  expect rounded(total_means(totals), places: 4) == "0.6667, 0.6667, 0.6667"
 }

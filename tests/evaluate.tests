@@ -1,15 +1,10 @@
-import odds { Action, Estimate, EvaluationError, Floor, Gap, Ledger, Mean, Policy, Reward }
+import odds { Action, EvaluationError, Floor, Gap, Ledger, Mean, Policy, Reward }
 import random
 import ./helpers {
-  UnknownContext, always_b, b_one_in, click_log, ledger_of, no_floor, numbered, only, receipt_of,
-  rounded, seldom,
+  UnknownContext, always_b, b_one_in, click_log, estimate_of, ledger_of, means, no_floor, numbered,
+  only, receipt_of, rounded, seldom,
 }
 import ./model { Sketch, all_lists, can_draw_all, names, scored }
-
-fn estimate_of(ledger: Ledger, target: Policy) -> Estimate {
-  :estimated(estimate) = odds.evaluate(ledger, _ => target) else panic("there's no estimate")
-  estimate
-}
 
 test "a rare draw counts for more, and one with no reward counts as 0" {
   ledger = ledger_of(b_one_in(4), [("a", 1.0), ("a", 0.0), ("a", 0.0), ("b", 2.0)])
@@ -135,45 +130,41 @@ fn banner_ledger(b_rewards: [F64]) -> Ledger {
 
 test "three visits without a click don't pass for certainty" {
   estimate = estimate_of(banner_ledger([0.0, 0.0, 0.0]), always_b())
-  expect rounded(estimate.reweighted) == "0.000000 ± 0.173494"
-  expect rounded(estimate.normalized) == "0.000000 ± 0.173494"
-  expect rounded(estimate.logged) == "0.100000 ± 0.017349"
+  expect rounded([estimate.reweighted]) == "0.000000 ± 0.173494"
+  expect rounded([estimate.normalized]) == "0.000000 ± 0.173494"
+  expect rounded([estimate.logged]) == "0.100000 ± 0.017349"
   expect estimate.evidence.effective_size == 3.0
 }
 
 test "a tiny floor doesn't make three visits without a click look precise" {
   estimate = estimate_of(banner_ledger([0.0, 0.0, 0.0]), scored([0, 1], Floor(1, 1_000_000)))
   for mean in [estimate.reweighted, estimate.normalized] {
-    expect mean.value.to_fixed(9) == "0.000000101" and rounded(mean) == "0.000000 ± 0.173494"
+    expect mean.value.to_fixed(9) == "0.000000101" and rounded([mean]) == "0.000000 ± 0.173494"
   }
 }
 
 test "the logger's own errors aren't raised" {
   estimate = estimate_of(banner_ledger([0.0, 0.0, 0.0]), b_one_in(100))
-  for mean in [estimate.reweighted, estimate.normalized, estimate.logged] {
-    expect rounded(mean) == "0.100000 ± 0.017349"
-  }
+  for mean in means(estimate) { expect rounded([mean]) == "0.100000 ± 0.017349" }
 }
 
 test "three visits that all had a click don't pass for certainty" {
   estimate = estimate_of(banner_ledger([1.0, 1.0, 1.0]), always_b())
-  expect rounded(estimate.normalized) == "1.000000 ± 0.180949"
-  expect rounded(estimate.reweighted) == "1.000000 ± 0.575416"
+  expect rounded([estimate.normalized]) == "1.000000 ± 0.180949"
+  expect rounded([estimate.reweighted]) == "1.000000 ± 0.575416"
 }
 
 test "an error that's larger than the logger's on as few draws stays as it is" {
   estimate = estimate_of(banner_ledger([1.0, 0.0, 0.0]), always_b())
-  expect rounded(estimate.reweighted) == "0.333333 ± 0.333333"
-  expect rounded(estimate.normalized) == "0.333333 ± 0.272620"
+  expect rounded([estimate.reweighted]) == "0.333333 ± 0.333333"
+  expect rounded([estimate.normalized]) == "0.333333 ± 0.272620"
 }
 
 test "if every receipt earned the same, no mean has a standard error" {
   (reward, value) = each((0.0, "0.000000"), (0.1, "0.100000"))
   draws = List.filled(297, ("a", reward)) + List.filled(3, ("b", reward))
   estimate = estimate_of(ledger_of(b_one_in(100), draws), always_b())
-  for mean in [estimate.reweighted, estimate.normalized, estimate.logged] {
-    expect rounded(mean) == value
-  }
+  for mean in means(estimate) { expect rounded([mean]) == value }
 }
 
 test "it's a receipt's total that has to differ, and not its rewards" {
@@ -181,16 +172,14 @@ test "it's a receipt's total that has to differ, and not its rewards" {
   ledger.add_reward(Reward { id: "refund", receipt_id: "r0", value: -2.0 })
   ledger.add_reward(Reward { id: "nothing", receipt_id: "r1", value: -0.0 })
   estimate = estimate_of(ledger, b_one_in(4))
-  for mean in [estimate.reweighted, estimate.normalized, estimate.logged] {
-    expect mean == Mean { value: 0.0, standard_error: none }
-  }
+  for mean in means(estimate) { expect mean == Mean { value: 0.0, standard_error: none } }
 }
 
 test "one visit without a click gets no standard error, though the logger has one" {
   estimate = estimate_of(banner_ledger([0.0]), always_b())
   expect estimate.reweighted == Mean { value: 0.0, standard_error: none }
   expect estimate.normalized == Mean { value: 0.0, standard_error: none }
-  expect rounded(estimate.logged) == "0.100000 ± 0.017349"
+  expect rounded([estimate.logged]) == "0.100000 ± 0.017349"
 }
 
 test "a weight that's too small for a float is no evidence" {

@@ -1,7 +1,7 @@
 // A log that says little about a policy must never look as if it said a lot.
 import odds { Action, Estimate, Floor, Ledger, Policy, Request, Reward }
 import random { Rng }
-import ./helpers { click_log, is_far_off }
+import ./helpers { click_log, estimate_of, is_far_off }
 import ./model { large_policy }
 
 // Draws this many lists, and gives each a reward that's near its true worth.
@@ -32,7 +32,7 @@ test "a floor that's too small to matter adds no confidence" (seed: Int) {
   ledger = logged_by(logger, 1 + rng.below(size), 1 + rng.below(30), edit rng)
   strict = Policy { ..large_policy(size, edit rng), floor: Floor(0, 1) }
   loose = Policy { ..strict, floor: Floor(1, 1_000_000_000_000_000) }
-  :estimated(after) = odds.evaluate(ledger, _ => loose) else panic("every receipt matches")
+  after = estimate_of(ledger, loose)
   match odds.evaluate(ledger, _ => strict) {
     :estimated(before) => {
       expect (after.evidence.effective_size - before.evidence.effective_size).abs() < 1e-3
@@ -58,7 +58,7 @@ test "from a log too small to a large one, a standard error is seldom far too sm
   var rng = random.new(draws), given = 0, misses = 0
   for _ in 0..100 {
     ledger = logged_by(preferring(1, Floor(1, 100)), 1, draws, edit rng)
-    :estimated(estimate) = odds.evaluate(ledger, _ => target) else panic("every receipt matches")
+    estimate = estimate_of(ledger, target)
     if has_error(estimate) { given += 1 }
     if is_far_off(estimate.normalized, truth) or is_far_off(estimate.reweighted, truth) {
       misses += 1

@@ -1,6 +1,8 @@
 // Policies, ledgers and ways to read an answer that several test files share.
 import json
-import odds { Action, Floor, Ledger, Mean, Policy, Receipt, Request, Reward }
+import odds {
+  Action, Estimate, Floor, Ledger, Mean, Policy, PositionEstimate, Receipt, Request, Reward,
+}
 import random { Rng }
 import ./model { scored }
 
@@ -92,9 +94,54 @@ pub fn click_log(logger: Policy, visits: Int, edit rng: Rng, rate_of: fn(Str) ->
   ledger
 }
 
-pub fn rounded(mean: Mean) -> Text {
-  error = mean.standard_error else return mean.value.to_fixed(6)
-  "{mean.value.to_fixed(6)} ± {error.to_fixed(6)}"
+// The estimate by whole lists.
+pub fn estimate_of(ledger: Ledger, target: Policy) -> Estimate {
+  :estimated(estimate) = odds.evaluate(ledger, _ => target) else panic("there's no estimate")
+  estimate
+}
+
+// The estimate by position.
+pub fn totals_of(ledger: Ledger, target: Policy) -> PositionEstimate {
+  :estimated(totals) =
+    odds.evaluate_by_position(ledger, _ => target) else panic("there's no estimate")
+  totals
+}
+
+pub fn position_of(totals: PositionEstimate, at: Size) -> Estimate {
+  :estimated(estimate) = totals.positions[at] else panic("the position has no evidence")
+  estimate
+}
+
+pub fn means(estimate: Estimate) -> List<Mean> {
+  [estimate.reweighted, estimate.normalized, estimate.logged]
+}
+
+pub fn total_means(totals: PositionEstimate) -> List<Mean> {
+  [totals.reweighted, totals.normalized, totals.logged]
+}
+
+// Prints each value, followed by its standard error if it has one.
+pub fn rounded(figures: [Mean], places: Int = 6) -> Text {
+  figures
+    .map(mean => {
+      error = mean.standard_error else return mean.value.to_fixed(places)
+      "{mean.value.to_fixed(places)} ± {error.to_fixed(places)}"
+    })
+    .join(", ")
+}
+
+// With one slot, whole lists, the position and the totals all have these three means.
+pub fn expect_means(ledger: Ledger, target: Policy, expected: Str, places: Int = 6) {
+  whole = estimate_of(ledger, target)
+  totals = totals_of(ledger, target)
+  expect rounded(means(whole), places) == expected
+  expect rounded(total_means(totals), places) == expected
+  expect totals.positions == [:estimated(whole)]
+}
+
+// Whether there's a number, and it's right to one part in 10^12.
+pub fn is_near(actual: F64?, expected: F64) -> Bool {
+  actual is some(number) and (number - expected).abs() <= 1e-12 * expected.abs()
 }
 
 pub fn is_far_off(mean: Mean, truth: F64) -> Bool {

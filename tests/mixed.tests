@@ -114,7 +114,7 @@ fn total(values: [F64]) -> F64 {
 }
 
 // Terms may cancel, so the rounding that's allowed goes by how large they are.
-fn is_near(actual: F64, expected: F64, terms: [F64]) -> Bool {
+fn agrees(actual: F64, expected: F64, terms: [F64]) -> Bool {
   (actual - expected).abs() <= 1e-11 * total(terms.map(term => term.abs())) / F64(terms.size)
 }
 
@@ -128,11 +128,11 @@ fn error_of(residuals: [F64]) -> F64 {
 // of it and the textbook's.
 fn expect_mean(mean: Mean, terms: [F64], residual_of: fn(Int, F64) -> F64, least_error: F64?) {
   value = total(terms) / F64(terms.size)
-  expect is_near(mean.value, value, terms)
+  expect agrees(mean.value, value, terms)
   expect (mean.standard_error is none) == (least_error is none)
   if mean.standard_error is some(error) and least_error is some(least) {
     own = error_of(List.filled_by(terms.size, at => residual_of(at, value)))
-    expect if own >= least { is_near(error, own, terms) } else { is_near(error, least, [least]) }
+    expect if own >= least { agrees(error, own, terms) } else { agrees(error, least, [least]) }
   }
 }
 
@@ -154,7 +154,7 @@ fn expect_figures(estimate: Estimate, weights: [F64], rewards: [F64], are_alike:
   by_unseen = 1.0 / max(1.0 - mean_weight - 3.0 * (variance / size).sqrt(), 0.0).powi(2)
 
   // At a tie, rounding decides.
-  is_tied = is_near(by_spread / 2.0, 1.0, [1.0]) or is_near(by_spread / by_unseen, 1.0, [1.0])
+  is_tied = agrees(by_spread / 2.0, 1.0, [1.0]) or agrees(by_spread / by_unseen, 1.0, [1.0])
   has_evidence = if is_tied {
     estimate.normalized.standard_error is not none
   } else {
@@ -192,9 +192,9 @@ fn expect_figures(estimate: Estimate, weights: [F64], rewards: [F64], are_alike:
   expect evidence.receipts == weights.size and evidence.matching == matching
   expect evidence.rewarded == terms.count(term => term != 0.0)
   heaviest = weights.max_by(weight => weight) else panic("there's a visit")
-  expect is_near(evidence.effective_size / min(by_spread, by_unseen), 1.0, [1.0])
-  expect is_near(evidence.mean_weight / mean_weight, 1.0, [1.0])
-  expect is_near(evidence.largest_share * total(weights) / heaviest, 1.0, [1.0])
+  expect agrees(evidence.effective_size / min(by_spread, by_unseen), 1.0, [1.0])
+  expect agrees(evidence.mean_weight / mean_weight, 1.0, [1.0])
+  expect agrees(evidence.largest_share * total(weights) / heaviest, 1.0, [1.0])
   if is_tied { none } else { has_evidence }
 }
 
@@ -202,12 +202,12 @@ fn expect_figures(estimate: Estimate, weights: [F64], rewards: [F64], are_alike:
 // times their errors, it has the largest of three errors.
 fn expect_total(mean: Mean, terms: [F64], scale: [F64], errors: [F64], least_error: F64?) {
   value = total(terms) / F64(terms.size)
-  expect is_near(mean.value, value, scale)
+  expect agrees(mean.value, value, scale)
   expect (mean.standard_error is none) == (least_error is none)
   if mean.standard_error is some(error) and least_error is some(least) {
     own = error_of(terms.map(term => term - value))
     apart = total(errors.map(each => each * each)).sqrt()
-    expect is_near(error, max(own, max(least, apart)), scale + [least])
+    expect agrees(error, max(own, max(least, apart)), scale + [least])
   }
 }
 

@@ -1,12 +1,12 @@
 import json
 import odds {
-  Action, Estimate, EvaluationError, Floor, Gap, Ledger, Policy, PositionError, PositionEstimate,
-  Request, Reward, Rule,
+  Action, Estimate, EvaluationError, Floor, Gap, Ledger, Policy, PositionError, Request, Reward,
+  Rule,
 }
 import random
 import ./helpers {
-  UnknownContext, add_visits, clicks, drawn, no_floor, numbered, only, prefers_abc, receipt_of,
-  rounded, seldom,
+  UnknownContext, add_visits, clicks, drawn, means, no_floor, numbered, only, position_of,
+  prefers_abc, receipt_of, rounded, seldom, total_means, totals_of,
 }
 import ./model { Sketch, all_lists, can_draw_all, names, scored }
 
@@ -32,25 +32,6 @@ fn the_log() -> Ledger {
   ledger
 }
 
-fn estimate_of(ledger: Ledger, target: Policy) -> PositionEstimate {
-  :estimated(estimate) =
-    odds.evaluate_by_position(ledger, _ => target) else panic("there's no estimate")
-  estimate
-}
-
-fn at(whole: PositionEstimate, position: Size) -> Estimate {
-  :estimated(estimate) = whole.positions[position] else panic("the position has no evidence")
-  estimate
-}
-
-fn means(estimate: Estimate) -> Text {
-  [estimate.reweighted, estimate.normalized, estimate.logged].map(rounded).join(", ")
-}
-
-fn totals(estimate: PositionEstimate) -> Text {
-  [estimate.reweighted, estimate.normalized, estimate.logged].map(rounded).join(", ")
-}
-
 fn counts(estimate: Estimate) -> Text {
   evidence = estimate.evidence
   "{evidence.matching} of {evidence.receipts} match, {evidence.rewarded} rewarded, worth {evidence.effective_size.to_fixed(6)}"
@@ -59,21 +40,24 @@ fn counts(estimate: Estimate) -> Text {
 test "a list that matches once as a whole has evidence at each position" {
   expect odds.evaluate(the_log(), _ => only(["c", "b"])) is :estimated(whole)
     and whole.evidence.matching == 1
-    and means(whole) == "0.000000, 0.000000, 0.350000 ± 0.065713"
+    and rounded(means(whole)) == "0.000000, 0.000000, 0.350000 ± 0.065713"
 
-  estimate = estimate_of(the_log(), only(["c", "b"]))
-  expect estimate.positions.size == 2
-  expect means(at(estimate, 0)) == "0.300000 ± 0.171447, 0.300000 ± 0.145644, 0.230000 ± 0.042295"
-  expect counts(at(estimate, 0)) == "10 of 100 match, 3 rewarded, worth 10.000000"
-  expect means(at(estimate, 1)) == "0.164384 ± 0.044740, 0.164384 ± 0.043597, 0.120000 ± 0.032660"
-  expect counts(at(estimate, 1)) == "73 of 100 match, 12 rewarded, worth 73.000000"
-  expect totals(estimate) == "0.464384 ± 0.177188, 0.464384 ± 0.152477, 0.350000 ± 0.065713"
+  totals = totals_of(the_log(), only(["c", "b"]))
+  expect totals.positions.size == 2
+  expect rounded(means(position_of(totals, 0)))
+    == "0.300000 ± 0.171447, 0.300000 ± 0.145644, 0.230000 ± 0.042295"
+  expect counts(position_of(totals, 0)) == "10 of 100 match, 3 rewarded, worth 10.000000"
+  expect rounded(means(position_of(totals, 1)))
+    == "0.164384 ± 0.044740, 0.164384 ± 0.043597, 0.120000 ± 0.032660"
+  expect counts(position_of(totals, 1)) == "73 of 100 match, 12 rewarded, worth 73.000000"
+  expect rounded(total_means(totals))
+    == "0.464384 ± 0.177188, 0.464384 ± 0.152477, 0.350000 ± 0.065713"
 }
 
 test "clicks that go together make a total's error larger than its positions' would" {
-  expect totals(estimate_of(the_log(), only(["a", "b"])))
+  expect rounded(total_means(totals_of(the_log(), only(["a", "b"]))))
     == "0.414384 ± 0.084593, 0.414384 ± 0.081092, 0.350000 ± 0.065713"
-  expect totals(estimate_of(the_log(), prefers_abc()))
+  expect rounded(total_means(totals_of(the_log(), prefers_abc())))
     == "0.350000 ± 0.065713, 0.350000 ± 0.065713, 0.350000 ± 0.065713"
 }
 
@@ -82,7 +66,7 @@ test "a log that's delivered twice counts once" {
   var twice = the_log()
   for _, receipt in once.receipts { twice.add_receipt(receipt) }
   for _, reward in once.rewards { twice.add_reward(reward) }
-  expect estimate_of(twice, only(["c", "b"])) == estimate_of(once, only(["c", "b"]))
+  expect totals_of(twice, only(["c", "b"])) == totals_of(once, only(["c", "b"]))
 }
 
 // The log, and 100 receipts of one slot, whose rewards name no action.
@@ -99,14 +83,13 @@ fn mixed_log() -> Ledger {
 }
 
 test "a position is estimated from just the receipts that have it" {
-  estimate = estimate_of(mixed_log(), only(["c", "b"]))
-  first = at(estimate, 0)
+  totals = totals_of(mixed_log(), only(["c", "b"]))
+  first = position_of(totals, 0)
   expect counts(first) == "20 of 200 match, 8 rewarded, worth 20.000000"
   expect first.reweighted.value == 0.4 and first.normalized.value == 0.4
-  expect at(estimate, 1) == at(estimate_of(the_log(), only(["c", "b"])), 1)
-  expect [estimate.reweighted, estimate.normalized, estimate.logged].map(
-    mean => mean.value.to_fixed(6)
-  ) == ["0.482192", "0.482192", "0.200000"]
+  expect position_of(totals, 1) == position_of(totals_of(the_log(), only(["c", "b"])), 1)
+  expect total_means(totals).map(mean => mean.value.to_fixed(6))
+    == ["0.482192", "0.482192", "0.200000"]
 }
 
 // Every match has a weight of 2, so 4 receipts add 4 to the sum, and 12 add 0. Their sample
@@ -119,16 +102,17 @@ test "a total's error allows for a draw's list having had another length" {
   add_visits(edit ledger, even, 4, ["b", "a"])
   add_visits(edit ledger, even, 4, ["a"])
   add_visits(edit ledger, even, 4, ["b"])
-  expect rounded(estimate_of(ledger, only(["a", "b"])).reweighted) == "1.000000 ± 0.447214"
+  expect rounded([totals_of(ledger, only(["a", "b"])).reweighted]) == "1.000000 ± 0.447214"
 }
 
 test "a position whose rewards never vary has no error, but leaves the totals theirs" {
   var ledger = Ledger()
   add_visits(edit ledger, prefers_abc(), 2, ["a", "b"], clicks(["a"]))
   add_visits(edit ledger, prefers_abc(), 2, ["a", "b"])
-  estimate = estimate_of(ledger, prefers_abc())
-  expect means(at(estimate, 1)) == "0.000000, 0.000000, 0.000000"
-  expect totals(estimate) == "0.500000 ± 0.288675, 0.500000 ± 0.288675, 0.500000 ± 0.288675"
+  totals = totals_of(ledger, prefers_abc())
+  expect rounded(means(position_of(totals, 1))) == "0.000000, 0.000000, 0.000000"
+  expect rounded(total_means(totals))
+    == "0.500000 ± 0.288675, 0.500000 ± 0.288675, 0.500000 ± 0.288675"
 }
 
 test "one position with too little evidence withholds the totals' errors" {
@@ -139,29 +123,29 @@ test "one position with too little evidence withholds the totals' errors" {
   // The second position has no match, or just one, whose reward may be like the rest or not.
   rewards = clicks(if each(true, false) { ["b"] } else { [] })
   add_visits(edit ledger, prefers_abc(), each(0, 1), ["a", "b"], rewards)
-  estimate = estimate_of(ledger, only(["a", "b"]))
-  expect at(estimate, 0).normalized.standard_error is not none
-  expect estimate.reweighted.standard_error is none and estimate.normalized.standard_error is none
-  expect estimate.logged.standard_error is not none
+  totals = totals_of(ledger, only(["a", "b"]))
+  expect position_of(totals, 0).normalized.standard_error is not none
+  expect totals.reweighted.standard_error is none and totals.normalized.standard_error is none
+  expect totals.logged.standard_error is not none
 }
 
 test "if every receipt earned the same, no total has an error, though each position has" {
   var ledger = Ledger()
   add_visits(edit ledger, prefers_abc(), 2, ["a", "b"], clicks(["a"]))
   add_visits(edit ledger, prefers_abc(), 2, ["a", "b"], clicks(["b"]))
-  estimate = estimate_of(ledger, prefers_abc())
-  expect means(at(estimate, each(0, 1)))
+  totals = totals_of(ledger, prefers_abc())
+  expect rounded(means(position_of(totals, each(0, 1))))
     == "0.500000 ± 0.288675, 0.500000 ± 0.288675, 0.500000 ± 0.288675"
-  expect totals(estimate) == "1.000000, 1.000000, 1.000000"
+  expect rounded(total_means(totals)) == "1.000000, 1.000000, 1.000000"
 }
 
 test "a position may have no evidence, and the answer has none only if they all have none" {
   ledger = one_visit(["c", "a"], ["c", "a"])
-  estimate = estimate_of(ledger, only(["c", "b"]))
-  expect means(at(estimate, 0)) == "10.000000, 1.000000, 1.000000"
-  expect estimate.positions[1] == :no_evidence
-  expect totals(estimate) == "10.000000, 1.000000, 2.000000"
-  expect estimate_of(ledger, only(["b", "a"])).positions is [:no_evidence, :estimated(_)]
+  totals = totals_of(ledger, only(["c", "b"]))
+  expect rounded(means(position_of(totals, 0))) == "10.000000, 1.000000, 1.000000"
+  expect totals.positions[1] == :no_evidence
+  expect rounded(total_means(totals)) == "10.000000, 1.000000, 2.000000"
+  expect totals_of(ledger, only(["b", "a"])).positions is [:no_evidence, :estimated(_)]
   expect odds.evaluate_by_position(ledger, _ => only(["a", "b"])) == :no_evidence
   expect odds.evaluate_by_position(Ledger(), _ => prefers_abc()) == :no_evidence
 }
@@ -175,10 +159,10 @@ test "an unsupported policy has the gap that whole lists give" {
 
 test "a proportional policy may be the logger or the one that's tried" {
   proportional = scored([3, 1, 0], Floor(1, 10), :proportional)
-  as_logger = estimate_of(one_visit(["c", "b"], ["b"], proportional), only(["a", "b"]))
-  expect rounded(as_logger.reweighted) == "1.687764"
-  as_tried = estimate_of(one_visit(["a", "b"], ["b"]), proportional)
-  expect rounded(as_tried.reweighted) == "0.811644"
+  as_logger = totals_of(one_visit(["c", "b"], ["b"], proportional), only(["a", "b"]))
+  expect rounded([as_logger.reweighted]) == "1.687764"
+  as_tried = totals_of(one_visit(["a", "b"], ["b"]), proportional)
+  expect rounded([as_tried.reweighted]) == "0.811644"
 }
 
 test "an unnamed reward on several slots counts for whole lists, and fails by position" {
@@ -228,8 +212,8 @@ fn outcome(logged: Rule, tried: Rule, eligible: Size, slots: Int) -> Text {
     return "{id} is too costly"
   }
 
-  :estimated(estimate) = answer else panic("every receipt matches")
-  "{estimate.positions.count(position => position is :estimated(_))} positions"
+  :estimated(totals) = answer else panic("every receipt matches")
+  "{totals.positions.count(position => position is :estimated(_))} positions"
 }
 
 test outcome {
@@ -323,7 +307,7 @@ test "over all the draws that the logger could make, the total is the true rewar
 
       evaluation = odds.evaluate_by_position(ledger, _ => target)
       expect (evaluation is :unsupported(_)) == not is_supported
-      if evaluation is :estimated(estimate) { expected += chance * estimate.reweighted.value }
+      if evaluation is :estimated(totals) { expected += chance * totals.reweighted.value }
     }
 
     if is_supported { expect (expected - truth).abs() < 1e-9 }
@@ -346,7 +330,7 @@ test "the total is biased if an action's reward depends on its neighbors" {
   add_visits(edit ledger, prefers_abc(), 9, ["b", "a"], clicks(["a"]))
   expect odds.evaluate(ledger, _ => only(["c", "a"])) is :estimated(whole)
     and whole.reweighted.value == 0.0
-  expect estimate_of(ledger, only(["c", "a"])).reweighted.value.to_fixed(6) == "0.500000"
+  expect totals_of(ledger, only(["c", "a"])).reweighted.value.to_fixed(6) == "0.500000"
 }
 
 // The logger's chance at the last position is about 1e-201.
@@ -354,6 +338,6 @@ test "a weight is right at the limits of a floor and of the slots" {
   ids = numbered(12)
   var weight = 1.0
   for others in 1..=11 { weight *= F64(Int.max_value()) / F64(others) }
-  estimate = estimate_of(one_visit(ids, ["11"], seldom(ids, Floor(1, Int.max_value()))), only(ids))
-  expect (estimate.reweighted.value / weight - 1.0).abs() < 1e-12
+  totals = totals_of(one_visit(ids, ["11"], seldom(ids, Floor(1, Int.max_value()))), only(ids))
+  expect (totals.reweighted.value / weight - 1.0).abs() < 1e-12
 }

@@ -1,6 +1,6 @@
 // Rewards that come before their receipts.
-import odds { Ledger, LedgerError, Mean, PositionError, Receipt, Reward }
-import ./helpers { always_b, b_one_in, receipt_of, rounded }
+import odds { Ledger, LedgerError, PositionError, Receipt, Reward }
+import ./helpers { always_b, b_one_in, estimate_of, expect_means, receipt_of, rounded, totals_of }
 
 fn showing(id: Str, list: List<Text>) -> Receipt { receipt_of(id, b_one_in(10), list) }
 
@@ -12,17 +12,15 @@ fn w() -> Reward {
   Reward { id: "w", receipt_id: "r1", value: 1.0, action: "b" }
 }
 
-fn joined(means: [Mean]) -> Text { means.map(rounded).join(", ") }
+// Both evaluations give these means for always b, from this many receipts.
+fn expect_answers(ledger: Ledger, receipts: Int, expected: Str) {
+  expect estimate_of(ledger, always_b()).evidence.receipts == receipts
+  expect_means(ledger, always_b(), expected)
+}
 
-// Both evaluations give these `reweighted`, `normalized` and `logged` for always b.
-fn expect_answers(ledger: Ledger, receipts: Int, means: Str) {
-  expect odds.evaluate(ledger, _ => always_b()) is :estimated(whole)
-    and whole.evidence.receipts == receipts
-    and joined([whole.reweighted, whole.normalized, whole.logged]) == means
-  expect odds.evaluate_by_position(ledger, _ => always_b()) is :estimated(total)
-    and total.positions is [:estimated(only)]
-    and only.evidence.receipts == receipts
-    and joined([total.reweighted, total.normalized, total.logged]) == means
+fn expect_logged(ledger: Ledger, value: F64) {
+  expect estimate_of(ledger, b_one_in(10)).logged.value == value
+  expect totals_of(ledger, b_one_in(10)).logged.value == value
 }
 
 test "a reward waits, and counts once its receipt comes" {
@@ -110,7 +108,7 @@ test "rewards are listed as they came, and added when their receipts are" {
   ledger.add_receipt(showing("r2", ["a", "b"]))
   expect ledger.waiting().is_empty() and ledger.rewards.keys() == ["y", "x", "z"]
   expect odds.evaluate(ledger, _ => b_one_in(10)) is :estimated(whole)
-    and rounded(whole.logged) == "1.500000 ± 0.500000"
+    and rounded([whole.logged]) == "1.500000 ± 0.500000"
   expect odds.evaluate_by_position(ledger, _ => b_one_in(10)) fails PositionError.unnamed_reward(
     "y"
   )
@@ -158,13 +156,6 @@ test "a reward with a mistyped receipt is withdrawn, and its correction counts" 
 
   corrected = copy ledger
   expect ledger.withdraw(each("w", "never used", "r1")) is none and ledger == corrected
-}
-
-fn expect_logged(ledger: Ledger, value: F64) {
-  expect odds.evaluate(ledger, _ => b_one_in(10)) is :estimated(whole)
-    and whole.logged.value == value
-  expect odds.evaluate_by_position(ledger, _ => b_one_in(10)) is :estimated(total)
-    and total.logged.value == value
 }
 
 test "the others keep their order, and a withdrawn reward that's added again is new" {
