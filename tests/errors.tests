@@ -1,9 +1,9 @@
 // Standard errors that would claim more than a log shows.
-import odds { Ledger, Mean, Request, Reward }
+import odds { Ledger, Mean, Reward }
 import random
 import ./helpers {
-  add_visits, always_b, b_one_in, estimate_of, expect_means, is_far_off, means, position_of,
-  rounded, total_means, totals_of,
+  add_visits, always_b, b_one_in, estimate_of, expect_means, means, position_of, rounded,
+  total_means, totals_of,
 }
 
 // 100 visits. Half rate a at 4 and the rest at 5, but this many of the rest were shown b.
@@ -74,37 +74,6 @@ test "a total is no surer than its positions, even if their distances cancel" {
 
 test "an error that's missing stays missing, however far apart the estimates are" {
   expect_means(ratings(0), b_one_in(2), "2.2727, 4.5000, 4.5000 ± 0.0503", places: 4)
-}
-
-// Both actions earn the same, so every policy's true reward is `level` a slot.
-test "however far from 0 the rewards are, reweighted is seldom off by over five errors" {
-  set_time_limit(120s)
-  level = each(0.0, 4.5, -1000.0)
-  slots = each(1, 2)
-  var rng = random.new(3), given = 0, misses = 0
-  for _ in 0..200 {
-    var ledger = Ledger()
-    for n in 0..100 {
-      receipt = odds.draw(Request { id: "{n}", policy: b_one_in(100), slots }, () => rng.next())
-      ledger.add_receipt(receipt)
-      for action in receipt.shown {
-        value = level + if rng.chance(0.5) { 0.5 } else { -0.5 }
-        ledger.add_reward(Reward { id: "{n}/{action}", receipt_id: "{n}", value, action })
-      }
-    }
-
-    totals = totals_of(ledger, b_one_in(10))
-    figures = [
-      (estimate_of(ledger, b_one_in(10)).reweighted, level * F64(slots)),
-      (totals.reweighted, level * F64(slots)),
-      (position_of(totals, slots - 1).reweighted, level),
-    ]
-
-    if figures.all(((mean, _)) => mean.standard_error is not none) { given += 1 }
-    if figures.any(((mean, truth)) => is_far_off(mean, truth)) { misses += 1 }
-  }
-
-  expect misses <= 2 and given == 200
 }
 
 // Three visits show b, b and a, and only the third earns anything.

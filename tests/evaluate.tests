@@ -1,8 +1,8 @@
 import odds { Action, EvaluationError, Floor, Gap, Ledger, Mean, Policy, Reward }
 import random
 import ./helpers {
-  UnknownContext, always_b, b_one_in, click_log, estimate_of, ledger_of, means, no_floor, numbered,
-  only, receipt_of, rounded, seldom,
+  UnknownContext, always_b, b_one_in, estimate_of, ledger_of, means, no_floor, numbered, only,
+  receipt_of, rounded, seldom,
 }
 import ./model { Sketch, all_lists, can_draw_all, names, scored }
 
@@ -258,22 +258,4 @@ test "over all the draws that the logger could make, the estimate is the true re
 
     if is_supported { expect (expected - truth).abs() < 1e-9 }
   }
-}
-
-test "the truth is within two standard errors about 95 times in 100" {
-  logger = scored([3, 2, 1], Floor(1, 6))
-  target = scored([1, 2, 3], Floor(1, 10))
-  click_rates = Map.of_pairs([("a", 0.2), ("b", 0.4), ("c", 0.6)])
-  truth = 0.1 * 0.2 + 0.1 * 0.4 + 0.8 * 0.6
-  var rng = random.new(11), covered = [0, 0]
-  for _ in 0..200 {
-    ledger = click_log(logger, 300, edit rng, id => click_rates[id])
-    estimate = estimate_of(ledger, target)
-    for at, mean in [estimate.reweighted, estimate.normalized] {
-      error = mean.standard_error else panic("too few receipts matched")
-      if (mean.value - truth).abs() <= 2.0 * error { covered[at] += 1 }
-    }
-  }
-
-  expect covered.all(count => 180 <= count <= 198)
 }

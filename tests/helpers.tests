@@ -143,7 +143,3 @@ pub fn expect_means(ledger: Ledger, target: Policy, expected: Str, places: Int =
 pub fn is_near(actual: F64?, expected: F64) -> Bool {
   actual is some(number) and (number - expected).abs() <= 1e-12 * expected.abs()
 }
-
-pub fn is_far_off(mean: Mean, truth: F64) -> Bool {
-  mean.standard_error is some(error) and (mean.value - truth).abs() > 5.0 * error
-}

@@ -1,8 +1,9 @@
-// A log that says little about a policy must never look as if it said a lot.
-import odds { Action, Estimate, Floor, Ledger, Policy, Request, Reward }
+// Standard errors on simulated logs, where the truth is known. A log that says little about a
+// policy must never look as if it said a lot. Exact examples of the rules are in errors.tests.
+import odds { Action, Estimate, Floor, Ledger, Mean, Policy, Request, Reward }
 import random { Rng }
-import ./helpers { click_log, estimate_of, is_far_off }
-import ./model { large_policy }
+import ./helpers { b_one_in, click_log, estimate_of, position_of, totals_of }
+import ./model { large_policy, scored }
 
 // Draws this many lists, and gives each a reward that's near its true worth.
 fn logged_by(logger: Policy, slots: Int, draws: Int, edit rng: Rng) -> Ledger {
@@ -23,6 +24,10 @@ fn worth_of(id: Str) -> F64 {
 
 fn has_error(estimate: Estimate) -> Bool {
   estimate.reweighted.standard_error is not none or estimate.normalized.standard_error is not none
+}
+
+fn is_far_off(mean: Mean, truth: F64) -> Bool {
+  mean.standard_error is some(error) and (mean.value - truth).abs() > 5.0 * error
 }
 
 test "a floor that's too small to matter adds no confidence" (seed: Int) {
@@ -100,4 +105,53 @@ test "a standard error is more often too small for a rare action that's clicked 
   (usual_rate, rare_rate, misses_in_100) = each((0.03, 0.3, 2), (0.01, 0.2, 12), (0.002, 0.1, 25))
   (_, misses) = tally_click_logs(usual_rate, rare_rate)
   expect misses.ceil_div(3) == misses_in_100
+}
+
+test "the truth is within two standard errors about 95 times in 100" {
+  logger = scored([3, 2, 1], Floor(1, 6))
+  target = scored([1, 2, 3], Floor(1, 10))
+  click_rates = Map.of_pairs([("a", 0.2), ("b", 0.4), ("c", 0.6)])
+  truth = 0.1 * 0.2 + 0.1 * 0.4 + 0.8 * 0.6
+  var rng = random.new(11), covered = [0, 0]
+  for _ in 0..200 {
+    ledger = click_log(logger, 300, edit rng, id => click_rates[id])
+    estimate = estimate_of(ledger, target)
+    for at, mean in [estimate.reweighted, estimate.normalized] {
+      error = mean.standard_error else panic("too few receipts matched")
+      if (mean.value - truth).abs() <= 2.0 * error { covered[at] += 1 }
+    }
+  }
+
+  expect covered.all(count => 180 <= count <= 198)
+}
+
+// Both actions earn the same, so every policy's true reward is `level` a slot.
+test "however far from 0 the rewards are, reweighted is seldom off by over five errors" {
+  set_time_limit(120s)
+  level = each(0.0, 4.5, -1000.0)
+  slots = each(1, 2)
+  var rng = random.new(3), given = 0, misses = 0
+  for _ in 0..200 {
+    var ledger = Ledger()
+    for n in 0..100 {
+      receipt = odds.draw(Request { id: "{n}", policy: b_one_in(100), slots }, () => rng.next())
+      ledger.add_receipt(receipt)
+      for action in receipt.shown {
+        value = level + if rng.chance(0.5) { 0.5 } else { -0.5 }
+        ledger.add_reward(Reward { id: "{n}/{action}", receipt_id: "{n}", value, action })
+      }
+    }
+
+    totals = totals_of(ledger, b_one_in(10))
+    figures = [
+      (estimate_of(ledger, b_one_in(10)).reweighted, level * F64(slots)),
+      (totals.reweighted, level * F64(slots)),
+      (position_of(totals, slots - 1).reweighted, level),
+    ]
+
+    if figures.all(((mean, _)) => mean.standard_error is not none) { given += 1 }
+    if figures.any(((mean, truth)) => is_far_off(mean, truth)) { misses += 1 }
+  }
+
+  expect misses <= 2 and given == 200
 }
