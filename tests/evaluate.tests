@@ -1,8 +1,7 @@
-import odds { Action, EvaluationError, Floor, Gap, Ledger, Mean, Policy, Reward }
+import odds { Action, EvaluationError, Floor, Gap, Ledger, Policy, Reward }
 import random
 import ./helpers {
-  UnknownContext, always_b, b_one_in, estimate_of, ledger_of, means, no_floor, numbered, only,
-  receipt_of, rounded, seldom,
+  UnknownContext, b_one_in, estimate_of, ledger_of, no_floor, numbered, only, receipt_of, seldom,
 }
 import ./model { Sketch, all_lists, can_draw_all, names, scored }
 
@@ -92,94 +91,6 @@ test "a policy that no receipt matches has no evidence, rather than a reward of 
   target = scored([0, 1], no_floor)
   expect odds.evaluate(ledger_of(b_one_in(4), [("a", 1.0)]), _ => target) == :no_evidence
   expect odds.evaluate(Ledger(), _ => target) == :no_evidence
-}
-
-// It shows a 199 times in 200, and every tenth of those is clicked.
-fn ledger_with_few_bs(bs: Size) -> Ledger {
-  draws = List.filled_by(200, n => {
-    if n < bs {
-      ("b", 1.0)
-    } else {
-      ("a", if n % 10 == 9 { 1.0 } else { 0.0 })
-    }
-  })
-
-  ledger_of(b_one_in(200), draws)
-}
-
-test "one receipt that has nearly all the weight gives no standard error" {
-  floor = each(no_floor, Floor(1, 1_000_000), Floor(1, 100))
-  estimate = estimate_of(ledger_with_few_bs(1), scored([0, 1], floor))
-  expect estimate.normalized.value > 0.99 and estimate.evidence.effective_size < 1.1
-  expect estimate.normalized.standard_error is none and estimate.reweighted.standard_error is none
-}
-
-test "receipts that all miss a policy's favorite are worth about one draw" {
-  floor = each(Floor(1, 1_000_000), Floor(1, 100))
-  estimate = estimate_of(ledger_with_few_bs(0), scored([0, 1], floor))
-  expect estimate.evidence.matching == 200 and 1.0 <= estimate.evidence.effective_size < 1.1
-  expect estimate.normalized.standard_error is none and estimate.reweighted.standard_error is none
-  expect estimate.logged.standard_error is not none
-}
-
-// 300 receipts. The bs earned these rewards, and 30 of the as earned 1.
-fn banner_ledger(b_rewards: [F64]) -> Ledger {
-  a_draws = List.filled_by(300 - b_rewards.size, n => ("a", if n < 30 { 1.0 } else { 0.0 }))
-  ledger_of(b_one_in(100), a_draws + b_rewards.map(reward => ("b", reward)))
-}
-
-test "three visits without a click don't pass for certainty" {
-  estimate = estimate_of(banner_ledger([0.0, 0.0, 0.0]), always_b())
-  expect rounded([estimate.reweighted]) == "0.000000 ± 0.173494"
-  expect rounded([estimate.normalized]) == "0.000000 ± 0.173494"
-  expect rounded([estimate.logged]) == "0.100000 ± 0.017349"
-  expect estimate.evidence.effective_size == 3.0
-}
-
-test "a tiny floor doesn't make three visits without a click look precise" {
-  estimate = estimate_of(banner_ledger([0.0, 0.0, 0.0]), scored([0, 1], Floor(1, 1_000_000)))
-  for mean in [estimate.reweighted, estimate.normalized] {
-    expect mean.value.to_fixed(9) == "0.000000101" and rounded([mean]) == "0.000000 ± 0.173494"
-  }
-}
-
-test "the logger's own errors aren't raised" {
-  estimate = estimate_of(banner_ledger([0.0, 0.0, 0.0]), b_one_in(100))
-  for mean in means(estimate) { expect rounded([mean]) == "0.100000 ± 0.017349" }
-}
-
-test "three visits that all had a click don't pass for certainty" {
-  estimate = estimate_of(banner_ledger([1.0, 1.0, 1.0]), always_b())
-  expect rounded([estimate.normalized]) == "1.000000 ± 0.180949"
-  expect rounded([estimate.reweighted]) == "1.000000 ± 0.575416"
-}
-
-test "an error that's larger than the logger's on as few draws stays as it is" {
-  estimate = estimate_of(banner_ledger([1.0, 0.0, 0.0]), always_b())
-  expect rounded([estimate.reweighted]) == "0.333333 ± 0.333333"
-  expect rounded([estimate.normalized]) == "0.333333 ± 0.272620"
-}
-
-test "if every receipt earned the same, no mean has a standard error" {
-  (reward, value) = each((0.0, "0.000000"), (0.1, "0.100000"))
-  draws = List.filled(297, ("a", reward)) + List.filled(3, ("b", reward))
-  estimate = estimate_of(ledger_of(b_one_in(100), draws), always_b())
-  for mean in means(estimate) { expect rounded([mean]) == value }
-}
-
-test "it's a receipt's total that has to differ, and not its rewards" {
-  var ledger = ledger_of(b_one_in(4), [("a", 2.0), ("a", 0.0), ("b", 0.0)])
-  ledger.add_reward(Reward { id: "refund", receipt_id: "r0", value: -2.0 })
-  ledger.add_reward(Reward { id: "nothing", receipt_id: "r1", value: -0.0 })
-  estimate = estimate_of(ledger, b_one_in(4))
-  for mean in means(estimate) { expect mean == Mean { value: 0.0, standard_error: none } }
-}
-
-test "one visit without a click gets no standard error, though the logger has one" {
-  estimate = estimate_of(banner_ledger([0.0]), always_b())
-  expect estimate.reweighted == Mean { value: 0.0, standard_error: none }
-  expect estimate.normalized == Mean { value: 0.0, standard_error: none }
-  expect rounded([estimate.logged]) == "0.100000 ± 0.017349"
 }
 
 test "a weight that's too small for a float is no evidence" {

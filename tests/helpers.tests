@@ -79,6 +79,22 @@ pub fn add_visits(
 // A reward of 1 for each of these actions.
 pub fn clicks(actions: [Text]) -> List<(Text, F64)> { actions.map(action => (action, 1.0)) }
 
+// 100 lists of two. Each comes up exactly as often as `prefers_abc` draws it.
+pub fn log_of_pairs() -> Ledger {
+  var ledger = Ledger()
+  add_visits(edit ledger, prefers_abc(), 10, ["a", "b"], clicks(["a", "b"]))
+  add_visits(edit ledger, prefers_abc(), 10, ["a", "b"], clicks(["a"]))
+  add_visits(edit ledger, prefers_abc(), 2, ["a", "b"], clicks(["b"]))
+  add_visits(edit ledger, prefers_abc(), 50, ["a", "b"])
+  add_visits(edit ledger, prefers_abc(), 8, ["a", "c"])
+  add_visits(edit ledger, prefers_abc(), 9, ["b", "a"])
+  add_visits(edit ledger, prefers_abc(), 1, ["b", "c"])
+  add_visits(edit ledger, prefers_abc(), 3, ["c", "a"], clicks(["c"]))
+  add_visits(edit ledger, prefers_abc(), 6, ["c", "a"])
+  add_visits(edit ledger, prefers_abc(), 1, ["c", "b"])
+  ledger
+}
+
 // Draws one action for each visit, which is then clicked at its own rate.
 pub fn click_log(logger: Policy, visits: Int, edit rng: Rng, rate_of: fn(Str) -> F64) -> Ledger {
   var ledger = Ledger()

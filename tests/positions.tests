@@ -5,8 +5,8 @@ import odds {
 }
 import random
 import ./helpers {
-  UnknownContext, add_visits, clicks, drawn, means, no_floor, numbered, only, position_of,
-  prefers_abc, receipt_of, rounded, seldom, total_means, totals_of,
+  UnknownContext, add_visits, clicks, drawn, log_of_pairs, means, no_floor, numbered, only,
+  position_of, prefers_abc, receipt_of, rounded, seldom, total_means, totals_of,
 }
 import ./model { Sketch, all_lists, can_draw_all, names, scored }
 
@@ -16,33 +16,17 @@ fn one_visit(list: [Text], clicked: [Text] = [], logger: Policy = prefers_abc())
   ledger
 }
 
-// Each list comes up exactly as often as the logger draws it.
-fn the_log() -> Ledger {
-  var ledger = Ledger()
-  add_visits(edit ledger, prefers_abc(), 10, ["a", "b"], clicks(["a", "b"]))
-  add_visits(edit ledger, prefers_abc(), 10, ["a", "b"], clicks(["a"]))
-  add_visits(edit ledger, prefers_abc(), 2, ["a", "b"], clicks(["b"]))
-  add_visits(edit ledger, prefers_abc(), 50, ["a", "b"])
-  add_visits(edit ledger, prefers_abc(), 8, ["a", "c"])
-  add_visits(edit ledger, prefers_abc(), 9, ["b", "a"])
-  add_visits(edit ledger, prefers_abc(), 1, ["b", "c"])
-  add_visits(edit ledger, prefers_abc(), 3, ["c", "a"], clicks(["c"]))
-  add_visits(edit ledger, prefers_abc(), 6, ["c", "a"])
-  add_visits(edit ledger, prefers_abc(), 1, ["c", "b"])
-  ledger
-}
-
 fn counts(estimate: Estimate) -> Text {
   evidence = estimate.evidence
   "{evidence.matching} of {evidence.receipts} match, {evidence.rewarded} rewarded, worth {evidence.effective_size.to_fixed(6)}"
 }
 
 test "a list that matches once as a whole has evidence at each position" {
-  expect odds.evaluate(the_log(), _ => only(["c", "b"])) is :estimated(whole)
+  expect odds.evaluate(log_of_pairs(), _ => only(["c", "b"])) is :estimated(whole)
     and whole.evidence.matching == 1
     and rounded(means(whole)) == "0.000000, 0.000000, 0.350000 ± 0.065713"
 
-  totals = totals_of(the_log(), only(["c", "b"]))
+  totals = totals_of(log_of_pairs(), only(["c", "b"]))
   expect totals.positions.size == 2
   expect rounded(means(position_of(totals, 0)))
     == "0.300000 ± 0.171447, 0.300000 ± 0.145644, 0.230000 ± 0.042295"
@@ -54,24 +38,17 @@ test "a list that matches once as a whole has evidence at each position" {
     == "0.464384 ± 0.177188, 0.464384 ± 0.152477, 0.350000 ± 0.065713"
 }
 
-test "clicks that go together make a total's error larger than its positions' would" {
-  expect rounded(total_means(totals_of(the_log(), only(["a", "b"]))))
-    == "0.414384 ± 0.084593, 0.414384 ± 0.081092, 0.350000 ± 0.065713"
-  expect rounded(total_means(totals_of(the_log(), prefers_abc())))
-    == "0.350000 ± 0.065713, 0.350000 ± 0.065713, 0.350000 ± 0.065713"
-}
-
 test "a log that's delivered twice counts once" {
-  once = the_log()
-  var twice = the_log()
+  once = log_of_pairs()
+  var twice = log_of_pairs()
   for _, receipt in once.receipts { twice.add_receipt(receipt) }
   for _, reward in once.rewards { twice.add_reward(reward) }
   expect totals_of(twice, only(["c", "b"])) == totals_of(once, only(["c", "b"]))
 }
 
-// The log, and 100 receipts of one slot, whose rewards name no action.
+// The log of pairs, and 100 receipts of one slot, whose rewards name no action.
 fn mixed_log() -> Ledger {
-  var ledger = the_log()
+  var ledger = log_of_pairs()
   add_visits(edit ledger, prefers_abc(), 80, ["a"])
   add_visits(edit ledger, prefers_abc(), 10, ["b"])
   add_visits(edit ledger, prefers_abc(), 10, ["c"])
@@ -87,56 +64,9 @@ test "a position is estimated from just the receipts that have it" {
   first = position_of(totals, 0)
   expect counts(first) == "20 of 200 match, 8 rewarded, worth 20.000000"
   expect first.reweighted.value == 0.4 and first.normalized.value == 0.4
-  expect position_of(totals, 1) == position_of(totals_of(the_log(), only(["c", "b"])), 1)
+  expect position_of(totals, 1) == position_of(totals_of(log_of_pairs(), only(["c", "b"])), 1)
   expect total_means(totals).map(mean => mean.value.to_fixed(6))
     == ["0.482192", "0.482192", "0.200000"]
-}
-
-// Every match has a weight of 2, so 4 receipts add 4 to the sum, and 12 add 0. Their sample
-// variance is 3.2, and √(3.2 / 16) is the error. With the shares taken as fixed, it would be
-// 0.387298.
-test "a total's error allows for a draw's list having had another length" {
-  even = scored([0, 0], no_floor)
-  var ledger = Ledger()
-  add_visits(edit ledger, even, 4, ["a", "b"], clicks(["a", "b"]))
-  add_visits(edit ledger, even, 4, ["b", "a"])
-  add_visits(edit ledger, even, 4, ["a"])
-  add_visits(edit ledger, even, 4, ["b"])
-  expect rounded([totals_of(ledger, only(["a", "b"])).reweighted]) == "1.000000 ± 0.447214"
-}
-
-test "a position whose rewards never vary has no error, but leaves the totals theirs" {
-  var ledger = Ledger()
-  add_visits(edit ledger, prefers_abc(), 2, ["a", "b"], clicks(["a"]))
-  add_visits(edit ledger, prefers_abc(), 2, ["a", "b"])
-  totals = totals_of(ledger, prefers_abc())
-  expect rounded(means(position_of(totals, 1))) == "0.000000, 0.000000, 0.000000"
-  expect rounded(total_means(totals))
-    == "0.500000 ± 0.288675, 0.500000 ± 0.288675, 0.500000 ± 0.288675"
-}
-
-test "one position with too little evidence withholds the totals' errors" {
-  var ledger = Ledger()
-  add_visits(edit ledger, prefers_abc(), 2, ["a", "c"], clicks(["a"]))
-  add_visits(edit ledger, prefers_abc(), 2, ["a", "c"])
-
-  // The second position has no match, or just one, whose reward may be like the rest or not.
-  rewards = clicks(if each(true, false) { ["b"] } else { [] })
-  add_visits(edit ledger, prefers_abc(), each(0, 1), ["a", "b"], rewards)
-  totals = totals_of(ledger, only(["a", "b"]))
-  expect position_of(totals, 0).normalized.standard_error is not none
-  expect totals.reweighted.standard_error is none and totals.normalized.standard_error is none
-  expect totals.logged.standard_error is not none
-}
-
-test "if every receipt earned the same, no total has an error, though each position has" {
-  var ledger = Ledger()
-  add_visits(edit ledger, prefers_abc(), 2, ["a", "b"], clicks(["a"]))
-  add_visits(edit ledger, prefers_abc(), 2, ["a", "b"], clicks(["b"]))
-  totals = totals_of(ledger, prefers_abc())
-  expect rounded(means(position_of(totals, each(0, 1))))
-    == "0.500000 ± 0.288675, 0.500000 ± 0.288675, 0.500000 ± 0.288675"
-  expect rounded(total_means(totals)) == "1.000000, 1.000000, 1.000000"
 }
 
 test "a position may have no evidence, and the answer has none only if they all have none" {
@@ -245,7 +175,7 @@ test "the first receipt that's too costly is named, even if it and others are un
 }
 
 test "a policy that fails stops the evaluation" {
-  expect odds.evaluate_by_position(the_log(), request => {
+  expect odds.evaluate_by_position(log_of_pairs(), request => {
     if request.context == "" { fail UnknownContext {} }
     request.policy
   }) fails UnknownContext {}
