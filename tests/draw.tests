@@ -1,7 +1,7 @@
 import odds { Action, BitsNotRandom, Chance, Floor, Policy, PolicyError, Receipt, Request, Rule }
 import random
 import sha256
-import ./helpers { always_b, b_one_in }
+import ./helpers { always_b, b_one_in, draw_from }
 import ./model { Sketch, all_lists, is_chance_of, large_policy, scored }
 
 // Draws with bits that spell these numbers, one for each slot, and then end with these words.
@@ -111,9 +111,34 @@ test "a list that can't be filled is refused before any bits are used" {
   expect draw_with(request, [], []) fails PolicyError.too_few_actions(2, 3)
 }
 
+test "a policy's faults are reported in a fixed order, and no bits are asked for" {
+  var policy = scored([1, -1], Floor(2, 3), :proportional)
+  policy.actions.push(Action { id: "a", score: 1 })
+  var request = Request { id: "r", policy, slots: 4 }
+  expect draw_from(request, []) == ("the action a is listed twice", 0)
+
+  request.policy.actions.truncate(2)
+  expect draw_from(request, []) == ("2 eligible actions can't fill a list of 4", 0)
+
+  request.slots = 1
+  expect draw_from(request, []) == ("the floors of 2 eligible actions add up to more than 1", 0)
+
+  request.policy.floor = Floor(1, 2)
+  expect draw_from(request, [])
+    == ("the action b has a negative score, which can't be a proportion", 0)
+}
+
 test "stuck bits give no receipt" {
   request = Request { id: "r", policy: scored([1, 2], Floor(1, 3)) }
   expect odds.draw(request, () => u64.max_value()) fails BitsNotRandom {}
+}
+
+test "a draw gives up after 128 unusable tries in a row, and no sooner" {
+  request = Request { id: "r", policy: b_one_in(3) }
+  usable: List<u64> = [0, 4, 1, 2]
+  expect draw_from(request, List.filled(254, u64.max_value()) + usable) == ("b at 1/3", 258)
+  expect draw_from(request, List.filled(256, u64.max_value()) + usable)
+    == ("{BitsNotRandom {}}", 256)
 }
 
 test "a source that gives one word every time gives no receipt" {
@@ -163,13 +188,8 @@ test "a generator that's seeded with a visitor's hash is stable, and still explo
 }
 
 fn counted_draw(scores: [Int], floor: Floor, rule: Rule, slots: Int) -> Text {
-  var word: u64 = 0
-  receipt = odds.draw(Request { id: "r", policy: scored(scores, floor, rule), slots }, () => {
-    word += 1
-    word
-  })
-
-  "{receipt.shown.join(", ")} at {receipt.chance}"
+  request = Request { id: "r", policy: scored(scores, floor, rule), slots }
+  draw_from(request, List.filled_by(10, n => u64(n + 1))).0
 }
 
 // A stream has to keep its list from one release to the next. This one is 1, 2, 3 and so on.
@@ -178,6 +198,20 @@ test counted_draw {
   [1, 0], Floor(1, 30), :best, 1              => "a at 29/30"
   [1, 1, 1], Floor(0, 1), :best, 2            => "b, a at 1/6"
   [1, 3, 6, 2], Floor(1, 7), :proportional, 4 => "a, b, c, d at 2185/60368"
+}
+
+test "a stream's list depends on the order of the actions, and not on a word's lowest bit" {
+  var request = Request {
+    id: "r",
+    policy: scored([3, 1, 0], Floor(1, 10), :proportional),
+    slots: 2,
+  }
+
+  expect draw_from(request, [6, 30, 2, 6, 1, 2]) == ("c, a at 7/100", 6)
+  expect draw_from(request, [7, 31, 3, 7, 1, 2]) == ("c, a at 7/100", 6)
+
+  request.policy.actions.reverse()
+  expect draw_from(request, [6, 30, 2, 6, 1, 2]) == ("a, b at 9/16", 6)
 }
 
 data OutOfBits {}

@@ -46,6 +46,19 @@ pub fn drawn(request: Request, seed: Int = 1) -> Receipt {
   odds.draw(request, () => rng.next())
 }
 
+// Draws from a source that has just these words. Says how that ended, and how many it asked for.
+pub fn draw_from(request: Request, words: [u64]) -> (Text, Int) {
+  var asked = 0
+  receipt = odds.draw(request, () => {
+    asked += 1
+    words[asked - 1]
+  }) catch e {
+    return ("{e}", asked)
+  }
+
+  ("{receipt.shown.join(", ")} at {receipt.chance}", asked)
+}
+
 // One receipt for each draw of an action. Its reward names no action, and a 0 is left out.
 pub fn ledger_of(logger: Policy, draws: [(Str, F64)]) -> Ledger {
   var ledger = Ledger()

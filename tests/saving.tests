@@ -3,6 +3,7 @@ import codec
 import json
 import odds { Action, Chance, Floor, Policy, Receipt, Request, Reward }
 import random
+import ./helpers { draw_from }
 import ./model { Sketch, large_policy }
 
 // Logs outlive the code that wrote them, so this has to stay readable.
@@ -96,6 +97,18 @@ test "a strict read keeps the defaults, and withholds an excluded action" (seed:
   var rng = random.new(seed)
   receipt = odds.draw(request, () => rng.next())
   expect receipt.shown == ["b"] and "{receipt.chance}" == "1/1"
+}
+
+fn request_with_floor(numerator: Int, denominator: Int) -> Request {
+  floor = "\{\"numerator\":{numerator},\"denominator\":{denominator}}"
+  json.decode_strict<Request>(
+    `{"id":"r","policy":{"actions":[{"id":"a","score":1}],"floor":` + floor + "}}"
+  )
+}
+
+test "a strict read refuses a floor outside 0 to 1, and names it" {
+  expect request_with_floor(each(3, -1), 2) fails json.Error { path: "policy.floor", .. }
+  expect draw_from(request_with_floor(1, 1), [1, 2, 3, 4]) == ("a at 1/1", 4)
 }
 
 test "a chance with thousands of digits reads back" {
