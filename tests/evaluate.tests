@@ -1,4 +1,4 @@
-import odds { Action, EvaluationError, Floor, Gap, Ledger, Policy, Reward }
+import odds { Action, EvaluationError, Floor, Gap, Ledger, LedgerError, Policy, Reward }
 import random
 import ./helpers {
   UnknownContext, b_one_in, estimate_of, ledger_of, no_floor, numbered, only, receipt_of, seldom,
@@ -55,6 +55,23 @@ test "two draws that share an id are one receipt, which gets the rewards of both
   ledger.add_reward(Reward { id: "after a reload", receipt_id: "r0", value: 1.0 })
   estimate = estimate_of(ledger, b_one_in(4))
   expect estimate.evidence.receipts == 1 and estimate.logged.value == 2.0
+}
+
+test "a draw that differs under the same id is refused, and its rewards go to the first" {
+  logger = b_one_in(10)
+  var ledger = Ledger()
+  ledger.add_receipt(receipt_of("r1", logger, ["a"]))
+  for other in [
+    receipt_of("r1", logger, ["b"]),
+    receipt_of("r1", logger, ["a"], context: "reload"),
+  ] {
+    expect ledger.add_receipt(other) fails LedgerError.conflicting_receipt("r1")
+  }
+
+  named = Reward { id: "x", receipt_id: "r1", value: 1.0, action: "b" }
+  expect ledger.add_reward(named) fails LedgerError.action_not_shown("x")
+  ledger.add_reward(Reward { id: "y", receipt_id: "r1", value: 2.0 })
+  expect estimate_of(ledger, logger).logged.value == 2.0
 }
 
 test "all of a receipt's rewards count, however many there are" {

@@ -32,8 +32,8 @@ pub fn numbered(size: Size) -> List<Text> { List.filled_by(size, n => "{n}") }
 pub data UnknownContext {}
 
 // The receipt that a draw of this list would have had.
-pub fn receipt_of(id: Str, policy: Policy, list: List<Text>) -> Receipt {
-  request = json.encode(Request { id, policy, slots: list.size })
+pub fn receipt_of(id: Str, policy: Policy, list: List<Text>, context: Str = "") -> Receipt {
+  request = json.encode(Request { id, policy, slots: list.size, context })
   chance = policy.chance_of(list)
   json.decode<Receipt>(
     "\{\"request\":{request},\"shown\":{json.encode(list)},\"chance\":\"{chance}\"}"

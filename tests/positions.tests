@@ -5,8 +5,8 @@ import odds {
 }
 import random
 import ./helpers {
-  UnknownContext, add_visits, clicks, drawn, log_of_pairs, means, no_floor, numbered, only,
-  position_of, prefers_abc, receipt_of, rounded, seldom, total_means, totals_of,
+  UnknownContext, add_visits, b_one_in, clicks, drawn, log_of_pairs, means, no_floor, numbered,
+  only, position_of, prefers_abc, receipt_of, rounded, seldom, total_means, totals_of,
 }
 import ./model { Sketch, all_lists, can_draw_all, names, scored }
 
@@ -120,6 +120,42 @@ test "the unnamed reward that was added first is named, even if it's 0" {
   )
 }
 
+// It's refused for r2, and unsupported for any other. It notes each request that it's asked about.
+fn faulty_policy(request: Request, edit asked: List<Text>) -> Policy {
+  asked.push(request.id)
+  if request.id == "r2" { only(["a"]) } else { only(["c", "a"]) }
+}
+
+test "a refused policy is reported ahead of gaps, and an unnamed reward ahead of both" {
+  var ledger = Ledger(), asked = List<Text>()
+  for id in ["r1", "r2", "r3"] { ledger.add_receipt(receipt_of(id, b_one_in(10), ["a", "b"])) }
+  has_unnamed_reward = each(false, true)
+  if has_unnamed_reward {
+    ledger.add_reward(Reward { id: "u", receipt_id: "r3", value: 1.0 })
+  }
+
+  expect odds.evaluate(
+    ledger,
+    request => faulty_policy(request, edit asked),
+  ) fails EvaluationError.bad_policy("r2", :too_few_actions(1, 2))
+  expect asked == ["r1", "r2"]
+
+  asked.clear()
+  if has_unnamed_reward {
+    expect odds.evaluate_by_position(
+      ledger,
+      request => faulty_policy(request, edit asked),
+    ) fails PositionError.unnamed_reward("u")
+    expect asked.is_empty()
+  } else {
+    expect odds.evaluate_by_position(
+      ledger,
+      request => faulty_policy(request, edit asked),
+    ) fails EvaluationError.bad_policy("r2", :too_few_actions(1, 2))
+    expect asked == ["r1", "r2"]
+  }
+}
+
 // It has two excluded actions too.
 fn wide(eligible: Size, rule: Rule) -> Policy {
   actions =
@@ -154,6 +190,21 @@ test outcome {
   :proportional, :best, 447, 3 => "r is too costly"
   :best, :proportional, 446, 3 => "3 positions"
   :best, :proportional, 447, 3 => "r is too costly"
+}
+
+// Tries a proportional policy whose actions all score 1 on one receipt of its own.
+fn evaluate_even(size: Size, slots: Int) -> odds.PositionEvaluation {
+  actions = numbered(size).map(id => Action { id, score: 1 })
+  policy = Policy { actions, floor: no_floor, rule: :proportional }
+  var ledger = Ledger()
+  add_drawn(edit ledger, "r", policy, slots)
+  odds.evaluate_by_position(ledger, _ => policy)
+}
+
+test "a proportional policy may have as many actions as README.md says, and no more" {
+  (slots, most) = each((4, 84), (5, 39), (6, 26), (7, 21), (8, 19), (9, 17), (10, 17), (11, 16))
+  expect evaluate_even(most, slots) is :estimated(_)
+  expect evaluate_even(most + 1, slots) fails PositionError.too_costly("r")
 }
 
 test "the first receipt that's too costly is named, even if it and others are unsupported" {

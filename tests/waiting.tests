@@ -140,6 +140,29 @@ test "a ledger is the same whether a reward came early or late" {
   expect early == late
 }
 
+fn add_all(edit ledger: Ledger, receipts: [Receipt], rewards: [Reward]) {
+  for receipt in receipts { ledger.add_receipt(receipt) }
+  for reward in rewards { ledger.add_reward(reward) }
+}
+
+test "ledgers are equal whatever the order of delivery, unless one lists a refused reward" {
+  (first, second) = (showing("r1", ["a"]), showing("r2", ["b"]))
+  x = Reward { id: "x", receipt_id: "r1", value: 1.0 }
+  y = Reward { id: "y", receipt_id: "r2", value: 2.0 }
+  unseen = Reward { id: "u", receipt_id: "r1", value: 1.0, action: "b" }
+  var forward = Ledger(), backward = Ledger(), with_refusal = Ledger()
+  add_all(edit forward, [first, second], [x, y])
+  add_all(edit backward, [second, first], [y, x])
+  with_refusal.add_reward_or_wait(unseen)
+  add_all(edit with_refusal, [first, second], [x, y])
+
+  expect forward == backward
+  expect with_refusal != forward and with_refusal != backward and with_refusal.refused == [unseen]
+  for ledger in [forward, backward, with_refusal] {
+    expect rounded([estimate_of(ledger, b_one_in(10)).logged]) == "1.500000 ± 0.500000"
+  }
+}
+
 test "a reward with a mistyped receipt is withdrawn, and its correction counts" {
   mistyped = Reward { ..w(), receipt_id: "rl" }
   var ledger = Ledger()
