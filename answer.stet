@@ -1,8 +1,6 @@
 // What an evaluation has to answer. Nothing here is compiled.
 //
 // `targets` has the policy that's being tried on each of the ledger's receipts, in their order.
-import math
-import ./alike { is_largest }
 import ./chance { is_rounded }
 import ./estimate { Sample, summarize }
 import ./evaluation { Evaluation, Gap }
@@ -80,17 +78,8 @@ pub spec fn are_samples(samples: [Sample], ledger: Ledger, targets: [Policy]) ->
   receipts = ledger.receipts.values()
   samples.size == targets.size and targets.size <= receipts.size and every at, sample in samples {
     is_weight(sample.weight, receipts[at], targets[at])
-      and is_reward(sample.reward, receipts[at], ledger)
-      and is_largest(sample.largest_reward, ledger.earned_by(receipts[at].request.id))
+      and sample.earned.is_from(ledger.earned_by(receipts[at].request.id))
   }
-}
-
-spec fn is_reward(reward: F64, receipt: Receipt, ledger: Ledger) -> Bool {
-  opaque
-
-  earned = ledger.earned_by(receipt.request.id)
-  if earned.is_empty() { return reward == 0.0 }
-  math.exact_sum(earned) returns _ and identical(reward, math.exact_sum(earned))
 }
 
 // The target might start its list this way, and the logger never could.

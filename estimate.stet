@@ -1,11 +1,10 @@
 // Turns reweighted rewards into estimates, with measures of how far to trust them.
 import math { exact_sum }
-import ./alike { are_alike, are_all_near, largest_of }
+import ./earnings { Earnings, are_alike, are_all_near, largest_of }
 
 // What one receipt says about a policy. The weight is the policy's chance of showing the same list,
-// divided by the chance on the receipt. The reward is a sum, and `largest_reward` is the largest of
-// its terms, ignoring signs.
-pub data Sample { weight: Weight, reward: F64, largest_reward: F64 }
+// divided by the chance on the receipt.
+pub data Sample { weight: Weight, earned: Earnings }
 pub type Weight = F64 where it >= 0.0
 
 // A mean reward per draw. The standard error takes the draws to be independent, and is at least
@@ -46,21 +45,21 @@ pub fn summarize(samples: [Sample]) -> Estimate? {
     estimate.evidence.receipts == samples.size
       and estimate.evidence.matching == samples.count(sample => sample.weight > 0.0)
       and estimate.evidence.rewarded
-        == samples.count(sample => sample.weight > 0.0 and sample.reward != 0.0)
+        == samples.count(sample => sample.weight > 0.0 and sample.earned.sum != 0.0)
   }
 
   // Every sample counts in full. None is capped, trimmed or left out.
   claim if result is some(estimate) {
     identical(
       estimate.reweighted.value,
-      exact_sum(samples.map(sample => sample.weight * sample.reward)) / F64(samples.size),
+      exact_sum(samples.map(sample => sample.weight * sample.earned.sum)) / F64(samples.size),
     )
   }
 
   claim if result is some(estimate) {
     identical(
       estimate.logged.value,
-      exact_sum(samples.map(sample => sample.reward)) / F64(samples.size),
+      exact_sum(samples.map(sample => sample.earned.sum)) / F64(samples.size),
     )
   }
 
@@ -71,26 +70,16 @@ pub fn summarize(samples: [Sample]) -> Estimate? {
   }
 
   claim if result is some(estimate) { estimate.reweighted.reaches(estimate.normalized) }
-
-  // There's an error to go by exactly when some two rewards differ by more than rounding.
   claim if result is some(estimate) {
-    largest = largest_of(samples.map(sample => sample.largest_reward))
-    if largest.is_finite() {
-      (estimate.logged.standard_error is none)
-        == are_all_near(samples.map(sample => sample.reward), largest)
-    }
+    estimate.logged.has_error_just_if_varied(samples.map(sample => sample.earned))
   }
 
   Weighing { matching, heaviest, weights, total, effective_size, is_enough } = try weigh(samples)
-
-  // A standard error can't see how rewards vary if these are all the same.
-  rewards = samples.map(sample => sample.reward)
-  rewards_vary = not are_alike(rewards, largest_of(samples.map(sample => sample.largest_reward)))
-  has_error = rewards_vary and is_enough
-  logged = mean(rewards, rewards_vary)
-  reweighted = mean(samples.map(sample => sample.weight * sample.reward), has_error)
+  logged = logged_mean(samples.map(sample => sample.earned))
+  has_error = logged.standard_error is not none and is_enough
+  reweighted = mean(samples.map(sample => sample.weight * sample.earned.sum), has_error)
   normalized =
-    weighted_mean(matching.map(sample => sample.reward), weights, samples.size, has_error)
+    weighted_mean(matching.map(sample => sample.earned.sum), weights, samples.size, has_error)
 
   // The few receipts that matter may agree by luck, so the whole log sets the least error.
   least_error =
@@ -102,12 +91,22 @@ pub fn summarize(samples: [Sample]) -> Estimate? {
     evidence: Evidence {
       receipts: samples.size,
       matching: matching.size,
-      rewarded: matching.count(sample => sample.reward != 0.0),
+      rewarded: matching.count(sample => sample.earned.sum != 0.0),
       effective_size,
       mean_weight: total / F64(samples.size) * heaviest,
       largest_share: 1.0 / total,
     },
   }
+}
+
+// What the logger itself earned. A standard error can't see how rewards vary if these are all the
+// same.
+pub fn logged_mean(earnings: [Earnings]) -> Mean {
+  claim identical(result.value, exact_sum(earnings.map(each => each.sum)) / F64(earnings.size))
+  claim result.has_error_just_if_varied(earnings)
+
+  sums = earnings.map(each => each.sum)
+  mean(sums, not are_alike(sums, largest_of(earnings.map(each => each.largest_reward))))
 }
 
 // Whether the samples' weights would allow a standard error, however their rewards vary.
@@ -155,7 +154,7 @@ fn unseen_share(samples: [Sample]) -> F64 {
   if shortfall > 0.0 { shortfall } else { 0.0 }
 }
 
-pub fn mean(values: [F64], has_error: Bool) -> Mean {
+fn mean(values: [F64], has_error: Bool) -> Mean {
   claim identical(result.value, exact_sum(values) / F64(values.size))
   claim (result.standard_error is not none) == has_error
 
@@ -214,6 +213,13 @@ internal fn Mean.is_finite(self) -> Bool {
 
 spec fn Mean.fits(self) -> Bool {
   @value.is_finite() and (@standard_error else 0.0).is_finite()
+}
+
+// There's an error to go by exactly when some two sums differ by more than rounding.
+internal spec fn Mean.has_error_just_if_varied(self, earnings: [Earnings]) -> Bool {
+  largest = largest_of(earnings.map(each => each.largest_reward))
+  not largest.is_finite()
+    or (@standard_error is none) == are_all_near(earnings.map(each => each.sum), largest)
 }
 
 // Whether the other's value is within one standard error, if there is one. A figure that isn't a

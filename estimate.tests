@@ -2,7 +2,7 @@ import ./tests/helpers { is_near }
 
 // Its receipt has just one reward.
 fn sample_of(weight: F64, reward: F64) -> Sample {
-  Sample { weight, reward, largest_reward: reward.abs() }
+  Sample { weight, earned: Earnings.of([reward]) }
 }
 
 fn summary(pairs: [(F64, F64)]) -> Estimate {
@@ -113,10 +113,10 @@ test "the evidence is never overstated" (pairs: List<(u32, i16)>) {
   evidence = estimate.evidence
   expect 1.0 <= evidence.effective_size <= F64(evidence.matching) * (1.0 + 1e-12)
   expect samples.any(
-    sample => sample.weight > 0.0 and sample.reward >= estimate.normalized.value - 1e-9
+    sample => sample.weight > 0.0 and sample.earned.sum >= estimate.normalized.value - 1e-9
   )
   expect samples.any(
-    sample => sample.weight > 0.0 and sample.reward <= estimate.normalized.value + 1e-9
+    sample => sample.weight > 0.0 and sample.earned.sum <= estimate.normalized.value + 1e-9
   )
 }
 
@@ -152,8 +152,9 @@ test "no mean is more precise than the rewards' spread allows on so few draws" (
   estimate = summarize(samples) else return
 
   // The variance is half the mean square of the difference between two receipts.
-  squares =
-    exact_sum(samples.flat_map(one => samples.map(other => (one.reward - other.reward).powi(2))))
+  squares = exact_sum(
+    samples.flat_map(one => samples.map(other => (one.earned.sum - other.earned.sum).powi(2)))
+  )
   size = F64(samples.size)
   worth = estimate.evidence.effective_size
   for (each, draws) in [

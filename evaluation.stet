@@ -1,8 +1,7 @@
 // Replays a ledger under another policy.
-import math
-import ./alike { largest_of }
 import ./answer { are_gaps, are_samples, are_targets, is_answer, is_gap, is_too_large, is_weight }
 import ./chance { ratio_is_exact }
+import ./earnings { Earnings }
 import ./estimate { Estimate, Sample, Weight, summarize }
 import ./ledger { Ledger }
 import ./policy { Policy, PolicyError }
@@ -65,7 +64,7 @@ pub fn evaluate<E>(ledger: Ledger, policy_for: fn(Request) -> Policy fails E) ->
   }
 
   spec receipts = ledger.receipts.values()
-  earnings = ledger.earnings()
+  by_receipt = ledger.values_by_receipt()
   var samples = List<Sample>(), gaps = List<Gap>()
   spec var asked: [Policy] = []
   for id, receipt in ledger.receipts {
@@ -84,9 +83,7 @@ pub fn evaluate<E>(ledger: Ledger, policy_for: fn(Request) -> Policy fails E) ->
     match finding {
       :gap(list) => gaps.push(Gap { receipt_id: id, list })
       :weight(weight) => {
-        values = earnings.get(id) else []
-        reward = if values.is_empty() { 0.0 } else { math.exact_sum(values) }
-        samples.push(Sample { weight, reward, largest_reward: largest_of(values) })
+        samples.push(Sample { weight, earned: Earnings.of(by_receipt.get(id) else []) })
       }
     }
 

@@ -277,15 +277,15 @@ pub fn Ledger.waiting(self) -> List<Reward> {
 }
 
 // Returns the values of each receipt's rewards, by the receipt's id. One that has none is left out.
-internal fn Ledger.earnings(self) -> Map<Str, List<F64>> {
+internal fn Ledger.values_by_receipt(self) -> Map<Str, List<F64>> {
   claim every id: Text { identical(result.get(id) else [], @earned_by(id)) }
 
-  var earnings = Map<Str, List<F64>>()
+  var values = Map<Str, List<F64>>()
   for _, reward in @rewards {
-    earnings.get_or_insert(reward.receipt_id, []).push(reward.value)
+    values.get_or_insert(reward.receipt_id, []).push(reward.value)
   }
 
-  earnings
+  values
 }
 
 pub spec fn Ledger.earned_by(self, id: Str) -> [F64] {

@@ -20,7 +20,8 @@ test "a repeat changes nothing, but a second reward is added" {
   expect ledger == ledger_with_click()
 
   ledger.add_reward(Reward { id: "another click", receipt_id: "r1", value: 1.0 })
-  expect ledger.earnings().get("r1") == [1.0, 1.0] and not ledger.earnings().has("r2")
+  expect ledger.values_by_receipt().get("r1") == [1.0, 1.0]
+    and not ledger.values_by_receipt().has("r2")
 }
 
 fn refusal(id: Str, receipt_id: Str, value: F64) -> Text {

@@ -2,8 +2,6 @@
 //
 // `targets` has the policy that's being tried on each of the ledger's receipts, in their order.
 // This doesn't say what the weights are, which tests compare with a model.
-import math
-import ./alike { is_largest }
 import ./answer { are_gaps }
 import ./ledger { Ledger, Reward }
 import ./placement { is_over_limit }
@@ -63,20 +61,11 @@ spec fn are_rows(rows: [Row], ledger: Ledger) -> Bool {
 pub spec fn is_row(row: Row, receipt: Receipt, ledger: Ledger) -> Bool {
   opaque
 
-  is_sum(row.earned, ledger.earned_by(receipt.request.id))
-    and is_largest(row.largest_reward, ledger.earned_by(receipt.request.id))
+  row.earned.is_from(ledger.earned_by(receipt.request.id))
     and row.samples.size == receipt.shown.size
     and every position, sample in row.samples {
-      is_sum(sample.reward, earned_at(ledger, receipt.request.id, position))
-        and is_largest(sample.largest_reward, earned_at(ledger, receipt.request.id, position))
+      sample.earned.is_from(earned_at(ledger, receipt.request.id, position))
     }
-}
-
-pub spec fn is_sum(sum: F64, values: [F64]) -> Bool {
-  opaque
-
-  if values.is_empty() { return sum == 0.0 }
-  math.exact_sum(values) returns _ and identical(sum, math.exact_sum(values))
 }
 
 pub spec fn earned_at(ledger: Ledger, id: Str, position: Int) -> [F64] {

@@ -1,15 +1,14 @@
 // Replays a ledger under another policy, one position at a time.
-import math
-import ./alike { largest_of }
 import ./answer { are_gaps, are_targets, is_gap }
+import ./earnings { Earnings }
 import ./estimate { Sample, Weight }
 import ./evaluation { EvaluationError, Gap }
 import ./ledger { Ledger, Reward }
 import ./placement { chances_in_place, is_too_costly, max_sets, max_slots }
 import ./policy { Policy, PolicyError, Pool, start_is_possible }
 import ./position_answer {
-  are_allowed, counts_at, earned_at, is_answer, is_costly, is_row, is_sum, is_too_large,
-  is_unplaced, values_at,
+  are_allowed, counts_at, earned_at, is_answer, is_costly, is_row, is_too_large, is_unplaced,
+  values_at,
 }
 import ./receipt { Receipt, Request }
 import ./support { find_gap }
@@ -69,8 +68,8 @@ pub fn evaluate<E>(ledger: Ledger, policy_for: fn(Request) -> Policy fails E) ->
   }
 
   spec receipts = ledger.receipts.values()
-  by_position = earnings_by_position(ledger)
-  by_receipt = ledger.earnings()
+  by_position = values_by_position(ledger)
+  by_receipt = ledger.values_by_receipt()
   var rows = List<Row>(), gaps = List<Gap>()
   spec var asked: [Policy] = []
   for id, receipt in ledger.receipts {
@@ -88,12 +87,10 @@ pub fn evaluate<E>(ledger: Ledger, policy_for: fn(Request) -> Policy fails E) ->
       :gap(list) => gaps.push(Gap { receipt_id: id, list })
       :weights(weights) => {
         samples = List.filled_by(weights.size, at => {
-          here = by_position.get((id, at)) else []
-          Sample { weight: weights[at], reward: sum_of(here), largest_reward: largest_of(here) }
+          Sample { weight: weights[at], earned: Earnings.of(by_position.get((id, at)) else []) }
         })
 
-        values = by_receipt.get(id) else []
-        rows.push(Row { samples, earned: sum_of(values), largest_reward: largest_of(values) })
+        rows.push(Row { samples, earned: Earnings.of(by_receipt.get(id) else []) })
       }
     }
 
@@ -107,7 +104,7 @@ pub fn evaluate<E>(ledger: Ledger, policy_for: fn(Request) -> Policy fails E) ->
 }
 
 // Returns the values of the rewards, by their receipt's id and their action's position there.
-fn earnings_by_position(ledger: Ledger) -> Map<(Str, Size), List<F64>> fails PositionError {
+fn values_by_position(ledger: Ledger) -> Map<(Str, Size), List<F64>> fails PositionError {
   claim succeeds == every _, reward in ledger.rewards { not is_unplaced(reward, ledger) }
   claim if fails {
     fails PositionError.unnamed_reward(id)
@@ -123,14 +120,14 @@ fn earnings_by_position(ledger: Ledger) -> Map<(Str, Size), List<F64>> fails Pos
     }
   }
 
-  var earnings = Map<(Str, Size), List<F64>>()
+  var values = Map<(Str, Size), List<F64>>()
   spec var done: [Reward] = []
   for id, reward in ledger.rewards {
     invariant done.size + _rest.size() == ledger.rewards.size
     invariant identical(done, ledger.rewards.values()[..done.size])
     invariant every key: Text {
       every at: Size {
-        identical(earnings.get((key, at)) else [], values_at(done, ledger, key, at))
+        identical(values.get((key, at)) else [], values_at(done, ledger, key, at))
       }
     }
 
@@ -147,17 +144,11 @@ fn earnings_by_position(ledger: Ledger) -> Map<(Str, Size), List<F64>> fails Pos
       }
     }
 
-    earnings.get_or_insert((reward.receipt_id, position), []).push(reward.value)
+    values.get_or_insert((reward.receipt_id, position), []).push(reward.value)
     spec done += [reward]
   }
 
-  earnings
-}
-
-fn sum_of(values: [F64]) -> F64 {
-  claim is_sum(result, values)
-
-  if values.is_empty() { 0.0 } else { math.exact_sum(values) }
+  values
 }
 
 type Finding = too_costly | gap(List<Text>) | weights(List<Weight>)

@@ -1,11 +1,12 @@
 // Estimates each position of a list by itself, and adds the positions up.
 import math { exact_sum }
-import ./alike { are_alike, are_all_near, largest_of }
-import ./estimate { Estimate, Mean, Sample, is_enough_for_error, mean, standard_error, summarize }
+import ./earnings { Earnings }
+import ./estimate {
+  Estimate, Mean, Sample, is_enough_for_error, logged_mean, standard_error, summarize,
+}
 
-// What one receipt says about a policy: a sample for each of its positions, all that it earned,
-// and the largest of its rewards, ignoring signs.
-pub data Row { samples: List<Sample>, earned: F64, largest_reward: F64 }
+// What one receipt says about a policy: a sample for each of its positions, and all that it earned.
+pub data Row { samples: List<Sample>, earned: Earnings }
 
 pub type Position =
   // It's over just the receipts whose lists have this position.
@@ -43,7 +44,7 @@ pub fn summarize_rows(rows: [Row]) -> PositionEstimate? {
   }
 
   claim if result is some(estimate) {
-    identical(estimate.logged.value, exact_sum(rows.map(row => row.earned)) / F64(rows.size))
+    identical(estimate.logged.value, exact_sum(rows.map(row => row.earned.sum)) / F64(rows.size))
   }
 
   // No total is more precise than the logger's own mean, or has an error while a part is unknown.
@@ -59,10 +60,7 @@ pub fn summarize_rows(rows: [Row]) -> PositionEstimate? {
   }
 
   claim if result is some(estimate) {
-    largest = largest_of(rows.map(row => row.largest_reward))
-    if largest.is_finite() {
-      (estimate.logged.standard_error is none) == are_all_near(rows.map(row => row.earned), largest)
-    }
+    estimate.logged.has_error_just_if_varied(rows.map(row => row.earned))
   }
 
   longest = try rows.map(row => row.samples.size).max()
@@ -75,9 +73,7 @@ pub fn summarize_rows(rows: [Row]) -> PositionEstimate? {
   })
 
   if positions.all(position => position is :no_evidence) { return none }
-  earnings = rows.map(row => row.earned)
-  earnings_vary = not are_alike(earnings, largest_of(rows.map(row => row.largest_reward)))
-  logged = mean(earnings, earnings_vary)
+  logged = logged_mean(rows.map(row => row.earned))
   least_error = if is_enough_everywhere(rows, longest) { logged.standard_error } else { none }
   normalized = total(rows, positions, :normalized, least_error)
   PositionEstimate {
@@ -151,11 +147,11 @@ fn total(rows: [Row], positions: [Position], estimator: Estimator, least_error: 
 // position or not, and the value by its sample there.
 fn Estimator.pull(self, sample: Sample?, estimate: Estimate, share: F64, draws: F64) -> F64 {
   value = @mean_in(estimate).value
-  some(Sample { weight, reward, .. }) = sample else return -share * value / draws
+  some(Sample { weight, earned }) = sample else return -share * value / draws
   on_value = match self {
-    :reweighted => (weight * reward - value) / draws
+    :reweighted => (weight * earned.sum - value) / draws
     :normalized if weight == 0.0 => 0.0
-    :normalized => (reward - value) * (weight / estimate.evidence.mean_weight / draws)
+    :normalized => (earned.sum - value) * (weight / estimate.evidence.mean_weight / draws)
   }
 
   (1.0 - share) * value / draws + on_value

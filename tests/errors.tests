@@ -1,7 +1,6 @@
 // Exact examples of the rules for standard errors, by whole lists and by position, with a section
 // for each rule. How often errors cover the truth is in errors_simulated.tests.
 import odds { Floor, Ledger, Mean, Reward }
-import random
 import ./helpers {
   add_visits, always_b, b_one_in, clicks, estimate_of, expect_means, ledger_of, log_of_pairs, means,
   no_floor, only, position_of, prefers_abc, rounded, total_means, totals_of,

@@ -1,5 +1,4 @@
 import odds { Action, EvaluationError, Floor, Gap, Ledger, LedgerError, Policy, Reward }
-import random
 import ./helpers {
   UnknownContext, b_one_in, estimate_of, ledger_of, no_floor, numbered, only, receipt_of, seldom,
 }

@@ -3,7 +3,6 @@ import odds {
   Action, Estimate, EvaluationError, Floor, Gap, Ledger, Policy, PositionError, Request, Reward,
   Rule,
 }
-import random
 import ./helpers {
   UnknownContext, add_visits, b_one_in, clicks, drawn, log_of_pairs, means, no_floor, numbered,
   only, position_of, prefers_abc, receipt_of, rounded, seldom, total_means, totals_of,
