@@ -29,7 +29,7 @@ pub spec fn is_answer(answer: Evaluation, ledger: Ledger, targets: [Policy]) -> 
     :estimated(estimate) => are_gaps([], receipts, targets) and any samples: [Sample] {
       are_samples(samples, ledger, targets)
         and summarize(samples) returns _
-        and identical(summarize(samples), some(estimate))
+        and identical(summarize(samples)?.estimate, some(estimate))
         and estimate.is_finite()
     }
   }
@@ -41,7 +41,7 @@ pub spec fn is_too_large(ledger: Ledger, targets: [Policy]) -> Bool {
   are_accepted(receipts, targets) and are_gaps([], receipts, targets) and any samples: [Sample] {
     are_samples(samples, ledger, targets)
       and summarize(samples) returns _
-      and summarize(samples) is some(estimate)
+      and summarize(samples)?.estimate is some(estimate)
       and not estimate.is_finite()
   }
 }

@@ -5,12 +5,13 @@ fn sample_of(weight: F64, reward: F64) -> Sample {
   Sample { weight, earned: Earnings.of([reward]) }
 }
 
-fn summary(pairs: [(F64, F64)]) -> Estimate {
-  summarize(pairs.map(((weight, reward)) => sample_of(weight, reward))) else panic("no weight")
+fn estimate_from(pairs: [(F64, F64)]) -> Estimate {
+  summarize(pairs.map(((weight, reward)) => sample_of(weight, reward)))?.estimate
+    else panic("no weight")
 }
 
 test "an example that was worked out by hand" {
-  estimate = summary([(2.0, 1.0), (0.0, 5.0), (0.5, 4.0), (2.5, 0.0)])
+  estimate = estimate_from([(2.0, 1.0), (0.0, 5.0), (0.5, 4.0), (2.5, 0.0)])
 
   // The rewards' sample variance is 17/3, and the receipts are worth 25/10.5 draws. That gives a
   // larger error than either estimate's own.
@@ -30,7 +31,7 @@ test "an example that was worked out by hand" {
 }
 
 test "an example by hand in which the heavy receipts vary most, and keep their own errors" {
-  estimate = summary([(2.0, 4.0), (2.0, 0.0), (1.0, 2.0), (0.0, 2.0)])
+  estimate = estimate_from([(2.0, 4.0), (2.0, 0.0), (1.0, 2.0), (0.0, 2.0)])
 
   // The terms are 8, 0, 2 and 0, whose sample variance is 43/3.
   expect estimate.reweighted.value == 2.5
@@ -47,21 +48,21 @@ test "with no weight there's no estimate" {
 }
 
 test "one matching receipt gives no standard error, rather than a perfect one" {
-  estimate = summary([(3.0, 2.0), (0.0, 1.0), (0.0, 1.0)])
+  estimate = estimate_from([(3.0, 2.0), (0.0, 1.0), (0.0, 1.0)])
   expect estimate.reweighted == Mean { value: 2.0, standard_error: none }
   expect estimate.normalized == Mean { value: 2.0, standard_error: none }
   expect estimate.evidence.effective_size == 1.0
-  expect summary([(1.0, 2.0)]).logged.standard_error is none
+  expect estimate_from([(1.0, 2.0)]).logged.standard_error is none
 }
 
 test "weights whose squares don't fit in a float still give sound figures" {
-  heavy = summary([(1e200, 1.0), (1e200, 3.0)])
+  heavy = estimate_from([(1e200, 1.0), (1e200, 3.0)])
   expect heavy.is_finite() and heavy.evidence.effective_size == 2.0
   expect is_near(heavy.reweighted.standard_error, 2e200)
-  expect is_near(summary([(1e200, -1.0), (1e200, 2.0)]).reweighted.standard_error, 1.5e200)
+  expect is_near(estimate_from([(1e200, -1.0), (1e200, 2.0)]).reweighted.standard_error, 1.5e200)
   expect heavy.normalized.value == 2.0 and is_near(heavy.normalized.standard_error, 1.0)
 
-  light = summary([(1e-200, 1.0), (1e-200, 3.0)])
+  light = estimate_from([(1e-200, 1.0), (1e-200, 3.0)])
   expect light.is_finite() and light.evidence.effective_size == 1.0
   expect light.reweighted == Mean { value: 2e-200, standard_error: none }
   expect light.normalized == Mean { value: 2.0, standard_error: none }
@@ -69,27 +70,27 @@ test "weights whose squares don't fit in a float still give sound figures" {
 
 test "rewards whose squares don't fit in a float still get their standard errors" {
   unit = each(1e-200, 1e200)
-  estimate = summary([(1.0, unit), (1.0, 3.0 * unit)])
+  estimate = estimate_from([(1.0, unit), (1.0, 3.0 * unit)])
   expect is_near(estimate.reweighted.standard_error, unit)
   expect is_near(estimate.normalized.standard_error, unit)
 }
 
 test "the least error fits in a float whenever the logger's does" {
   unit = each(1e-200, F64.max_value())
-  estimate = summary([(2.0, 0.0), (2.0, 0.0), (0.0, unit), (0.0, -unit)])
+  estimate = estimate_from([(2.0, 0.0), (2.0, 0.0), (0.0, unit), (0.0, -unit)])
   expect estimate.is_finite() and is_near(estimate.normalized.standard_error, unit / 3.0.sqrt())
 }
 
 // The last reward is too far from the mean for a float, and its share of the weight rounds to 0.
 test "the least error doesn't hide one that overflowed" {
-  estimate = summary([(1.0, 0.8e308), (1.0, 0.8e308), (5e-324, -1.7e308)])
+  estimate = estimate_from([(1.0, 0.8e308), (1.0, 0.8e308), (5e-324, -1.7e308)])
   expect estimate.normalized.standard_error is some(error) and error.is_nan()
   expect not estimate.is_finite()
 }
 
 // Returns the effective size of 100 receipts that have this weight, and whether they get an error.
 fn worth(weight: F64) -> (F64, Bool) {
-  estimate = summary(List.filled_by(100, n => (weight, F64(n % 2))))
+  estimate = estimate_from(List.filled_by(100, n => (weight, F64(n % 2))))
   (estimate.evidence.effective_size, estimate.normalized.standard_error is not none)
 }
 
@@ -104,12 +105,12 @@ test "a shortfall of weight only counts beyond three standard errors" {
 }
 
 test "a small reward isn't lost beside large ones that cancel" {
-  expect summary([(1.0, 1e20), (1.0, 3.0), (1.0, -1e20)]).reweighted.value == 1.0
+  expect estimate_from([(1.0, 1e20), (1.0, 3.0), (1.0, -1e20)]).reweighted.value == 1.0
 }
 
 test "the evidence is never overstated" (pairs: List<(u32, i16)>) {
   samples = pairs.map(((weight, reward)) => sample_of(F64(weight) / 7.0, F64(reward)))
-  estimate = summarize(samples) else return
+  estimate = summarize(samples)?.estimate else return
   evidence = estimate.evidence
   expect 1.0 <= evidence.effective_size <= F64(evidence.matching) * (1.0 + 1e-12)
   expect samples.any(
@@ -122,10 +123,11 @@ test "the evidence is never overstated" (pairs: List<(u32, i16)>) {
 
 test "no one receipt moves the normalized mean by many standard errors" (pairs: List<(u8, i8)>) {
   samples = pairs.map(((halvings, reward)) => sample_of(4.0 * 0.5.powi(halvings % 40), F64(reward)))
-  estimate = (summarize(samples) else return).normalized
+  estimate = (summarize(samples)?.estimate else return).normalized
   error = estimate.standard_error else return
   for at in 0..samples.size {
-    without = summarize(samples[..at] + samples[at + 1..]) else panic("there's another receipt")
+    without =
+      summarize(samples[..at] + samples[at + 1..])?.estimate else panic("there's another receipt")
     expect (without.normalized.value - estimate.value).abs() <= 4.0 * error + 1e-9
   }
 }
@@ -149,7 +151,7 @@ test "no mean is more precise than the rewards' spread allows on so few draws" (
   visits: List<(Heft, Outcome)>,
 ) {
   samples = visits.map(((heft, outcome)) => sample_of(heft.weight, outcome.reward))
-  estimate = summarize(samples) else return
+  estimate = summarize(samples)?.estimate else return
 
   // The variance is half the mean square of the difference between two receipts.
   squares = exact_sum(

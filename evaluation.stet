@@ -91,7 +91,7 @@ pub fn evaluate<E>(ledger: Ledger, policy_for: fn(Request) -> Policy fails E) ->
   }
 
   if not gaps.is_empty() { return :unsupported(gaps) }
-  estimate = summarize(samples) else return :no_evidence
+  estimate = summarize(samples)?.estimate else return :no_evidence
   if not estimate.is_finite() { fail EvaluationError.too_large }
   :estimated(estimate)
 }

@@ -14,6 +14,7 @@ import ./evaluation
 import ./floor
 import ./ledger
 import ./lottery
+import ./mean
 import ./policy
 import ./position_answer { is_costly, is_unplaced }
 import ./positions
@@ -31,7 +32,7 @@ pub type Floor = floor.Floor
 pub type Gap = evaluation.Gap
 pub type Ledger = ledger.Ledger
 pub type LedgerError = ledger.LedgerError
-pub type Mean = estimate.Mean
+pub type Mean = mean.Mean
 pub type Policy = policy.Policy
 pub type PolicyError = policy.PolicyError
 pub type Position = totals.Position

@@ -1,9 +1,9 @@
 // Estimates each position of a list by itself, and adds the positions up.
 import math { exact_sum }
 import ./earnings { Earnings }
-import ./estimate {
-  Estimate, Mean, Sample, is_enough_for_error, logged_mean, standard_error, summarize,
-}
+import ./estimate { Estimate, Sample, summarize }
+import ./mean { Mean, RawMean }
+import ./standard_errors { RawTotal, logged_mean, total_means }
 
 // What one receipt says about a policy: a sample for each of its positions, and all that it earned.
 pub data Row { samples: List<Sample>, earned: Earnings }
@@ -39,7 +39,7 @@ pub fn summarize_rows(rows: [Row]) -> PositionEstimate? {
 
   claim if result is some(estimate) {
     every at, position in estimate.positions {
-      identical(position.estimate(), summarize(column(rows, at)))
+      identical(position.estimate(), summarize(column(rows, at))?.estimate)
     }
   }
 
@@ -64,24 +64,21 @@ pub fn summarize_rows(rows: [Row]) -> PositionEstimate? {
   }
 
   longest = try rows.map(row => row.samples.size).max()
-  positions = List.filled_by(longest, at => {
-    if summarize(column(rows, at)) is some(estimate) {
-      Position.estimated(estimate)
-    } else {
-      :no_evidence
-    }
+  summaries = List.filled_by(longest, at => summarize(column(rows, at)))
+  if summaries.all(summary => summary is none) { return none }
+  positions = summaries.map(each => {
+    if each is some(summary) { Position.estimated(summary.estimate) } else { :no_evidence }
   })
 
-  if positions.all(position => position is :no_evidence) { return none }
   logged = logged_mean(rows.map(row => row.earned))
-  least_error = if is_enough_everywhere(rows, longest) { logged.standard_error } else { none }
-  normalized = total(rows, positions, :normalized, least_error)
-  PositionEstimate {
-    reweighted: total(rows, positions, :reweighted, least_error).with_error_reaching(normalized),
-    normalized,
+  (reweighted, normalized) = total_means(
+    total(rows, positions, :reweighted),
+    total(rows, positions, :normalized),
     logged,
-    positions,
-  }
+    summaries.map(summary => summary?.worth),
+  )
+
+  PositionEstimate { reweighted, normalized, logged, positions }
 }
 
 // Returns the samples of the rows that have this position.
@@ -89,18 +86,6 @@ fn column(rows: [Row], at: Size) -> List<Sample> {
   claim identical(result, rows.filter(row => at < row.samples.size).map(row => row.samples[at]))
 
   rows.filter_map(row => row.samples.get(at))
-}
-
-fn is_enough_everywhere(rows: [Row], positions: Size) -> Bool {
-  claim if result {
-    every at in 0..positions { column(rows, at).any(sample => sample.weight != 0.0) }
-  }
-
-  for at in 0..positions {
-    if not is_enough_for_error(column(rows, at)) { return false }
-  }
-
-  true
 }
 
 type Estimator = reweighted | normalized
@@ -112,23 +97,16 @@ fn Estimator.mean_in(self, estimate: Estimate) -> Mean {
   }
 }
 
-// Adds up one estimator's means. The total has an error just if there's a least one.
-fn total(rows: [Row], positions: [Position], estimator: Estimator, least_error: F64?) -> Mean {
-  claim (result.standard_error is none) == (least_error is none)
-  claim if result.standard_error is some(error) and least_error is some(least) {
-    not (error < least)
-  }
-
+// Adds up one estimator's means, each times its position's share of the rows.
+fn total(rows: [Row], positions: [Position], estimator: Estimator) -> RawTotal {
   draws = F64(rows.size)
-  var parts = List<F64>(), error_if_independent = 0.0, pulls = List.filled(rows.size, 0.0)
+  var parts = List<F64>(), position_errors = List<F64>(), pulls = List.filled(rows.size, 0.0)
   for at, position in positions {
     :estimated(estimate) = position else continue
     own = estimator.mean_in(estimate)
     share = F64(estimate.evidence.receipts) / draws
     parts.push(share * own.value)
-    if own.standard_error is some(error) {
-      error_if_independent = error_if_independent.hypot(share * error)
-    }
+    if own.standard_error is some(error) { position_errors.push(share * error) }
 
     // One visitor's clicks go together, so a row's pulls are added up before they're squared.
     for index, row in rows {
@@ -136,11 +114,7 @@ fn total(rows: [Row], positions: [Position], estimator: Estimator, least_error: 
     }
   }
 
-  value = exact_sum(parts)
-  if least_error is none { return Mean { value, standard_error: none } }
-  Mean { value, standard_error: standard_error(pulls, rows.size) }
-    .with_error_at_least(least_error)
-    .with_error_at_least(error_if_independent)
+  RawTotal { sum: RawMean { value: exact_sum(parts), pulls, draws: rows.size }, position_errors }
 }
 
 // Returns how far one row moves a position's share × value. It moves the share by having that
