@@ -70,13 +70,6 @@ test "two draws can't share an id" {
   expect "{LedgerError.conflicting_receipt("r1")}" == "a different receipt already has the id r1"
 }
 
-test "a reward is saved as JSON" {
-  reward = Reward { id: "sale", receipt_id: "r1", value: 2.5 }
-  expect json.encode(reward) == `{"id":"sale","receipt_id":"r1","value":2.5}`
-  expect json.encode(Reward { ..reward, action: "a" })
-    == `{"id":"sale","receipt_id":"r1","value":2.5,"action":"a"}`
-}
-
 // With so few ids, repeats and conflicts are common.
 type Name = x | y | z
 type ActionName = a | b

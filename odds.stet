@@ -19,6 +19,7 @@ import ./policy
 import ./position_answer { is_costly, is_unplaced }
 import ./positions
 import ./receipt
+import ./reward
 import ./totals
 
 pub type Action = policy.Action
@@ -41,7 +42,7 @@ pub type PositionEstimate = totals.PositionEstimate
 pub type PositionEvaluation = positions.PositionEvaluation
 pub type Receipt = receipt.Receipt
 pub type Request = receipt.Request
-pub type Reward = ledger.Reward
+pub type Reward = reward.Reward
 pub type Rule = lottery.Rule
 pub type Slots = receipt.Slots
 

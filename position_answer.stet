@@ -3,11 +3,12 @@
 // `targets` has the policy that's being tried on each of the ledger's receipts, in their order.
 // This doesn't say what the weights are, which tests compare with a model.
 import ./answer { are_gaps }
-import ./ledger { Ledger, Reward }
+import ./ledger { Ledger }
 import ./placement { is_over_limit }
 import ./policy { Policy }
 import ./positions { PositionEvaluation }
 import ./receipt { Receipt }
+import ./reward { Reward }
 import ./totals { Row, summarize_rows }
 
 pub spec fn is_answer(answer: PositionEvaluation, ledger: Ledger, targets: [Policy]) -> Bool {

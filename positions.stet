@@ -3,7 +3,7 @@ import ./answer { are_gaps, are_targets, is_gap }
 import ./earnings { Earnings }
 import ./estimate { Sample, Weight }
 import ./evaluation { EvaluationError, Gap }
-import ./ledger { Ledger, Reward }
+import ./ledger { Ledger }
 import ./placement { chances_in_place, is_too_costly, max_sets, max_slots }
 import ./policy { Policy, PolicyError, Pool, start_is_possible }
 import ./position_answer {
@@ -11,6 +11,7 @@ import ./position_answer {
   values_at,
 }
 import ./receipt { Receipt, Request }
+import ./reward { Reward }
 import ./support { find_gap }
 import ./tiers { supports }
 import ./totals { PositionEstimate, Row, summarize_rows }

@@ -1,6 +1,7 @@
 // Holds the rewards that came before their receipts. Adding one, withdrawing one and releasing a
 // receipt's don't have to look at the others.
-import ./ledger { Reward }
+import ./ledger
+import ./reward { Reward }
 
 // A removal moves the last reward into the gap, so each has a numbered turn to keep its order.
 type Place { receipt_id: Text, at: Size, turn: Int }

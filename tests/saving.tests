@@ -120,6 +120,13 @@ test "a chance with thousands of digits reads back" {
   expect json.decode<Receipt>(json.encode(receipt)) == receipt
 }
 
+test "a reward is saved as JSON" {
+  reward = Reward { id: "sale", receipt_id: "r1", value: 2.5 }
+  expect json.encode(reward) == `{"id":"sale","receipt_id":"r1","value":2.5}`
+  expect json.encode(Reward { ..reward, action: "a" })
+    == `{"id":"sale","receipt_id":"r1","value":2.5,"action":"a"}`
+}
+
 test "a saved reward is read, from JSON or from bytes" {
   reward = Reward { id: "sale", receipt_id: "r1", value: 2.5 }
   expect json.decode<Reward>(`{"id":"sale","receipt_id":"r1","value":2.5}`) == reward
