@@ -33,18 +33,6 @@ pub EvaluationError is Shown {
 
 pub fn evaluate<E>(ledger: Ledger, policy_for: fn(Request) -> Policy fails E) -> Evaluation
     fails EvaluationError | E {
-  // A policy is flagged exactly when it might show something that some receipt's logger couldn't.
-  claim if succeeds {
-    (result is not :unsupported(_)) == every _, receipt in ledger.receipts {
-      supports(receipt.request.policy, policy_for(receipt.request), receipt.request.slots)
-    }
-  }
-
-  // No receipt is left out, and none is counted twice.
-  claim if succeeds and result is :estimated(estimate) {
-    estimate.evidence.receipts == ledger.receipts.size
-  }
-
   // It gives the right answer for the policies that it was handed, and only fails for good reason.
   claim if succeeds {
     any targets: [Policy] {

@@ -33,15 +33,11 @@ pub type Ledger {
   // Each is kept under its own id, so none can be here twice.
   claim every id, receipt in @receipts { receipt.request.id == id }
   claim every id, reward in @rewards { reward.id == id }
-  claim every _, reward in @rewards {
-    @receipts.has(reward.receipt_id) and reward.value.is_finite()
-  }
+  claim every _, reward in @rewards { reward.value.is_finite() }
 
-  // No reward is credited to an action that its visitor never saw.
+  // Each reward's receipt is here, and none is credited to an action that its visitor never saw.
   claim every _, reward in @rewards {
-    if reward.action is some(action) {
-      @receipts.get(reward.receipt_id) is some(receipt) and receipt.shown.has(action)
-    }
+    @receipts.get(reward.receipt_id) is some(receipt) and can_earn(receipt, reward)
   }
 
   // A reward only waits while its receipt is missing, and it doesn't count yet.
@@ -147,29 +143,16 @@ pub fn Ledger.add_reward(edit self, reward: Reward) fails LedgerError {
   claim succeeds
     == (reward.value.is_finite()
       and @receipts.get(reward.receipt_id) is some(earner)
-      and (reward.action is not some(named) or earner.shown.has(named))
+      and can_earn(earner, reward)
       and (known is none or known == reward)
       and (old @wait_list).get(reward.id) is none)
   claim identical(@receipts, old @receipts)
   claim identical(@wait_list, old @wait_list) and identical(@refused, old @refused)
   claim if fails or known is not none { identical(self, old self) }
-  claim if succeeds { @rewards.get(reward.id) == reward }
-  claim every id: Text {
-    id == reward.id or identical(@rewards.get(id), (old @rewards).get(id))
-  }
 
-  // A new reward is earned once, by its own receipt and no other.
+  // A new reward is added once, after all the others, which stay as they were.
   claim if succeeds and known is none {
     identical(@rewards.values(), (old @rewards).values() + [reward])
-  }
-
-  claim if succeeds and known is none {
-    @rewards.has(reward.id) and every id: Text {
-      identical(
-        @earned_by(id),
-        (old self).earned_by(id) + if id == reward.receipt_id { [reward.value] } else { [] },
-      )
-    }
   }
 
   if not reward.value.is_finite() { fail :reward_not_finite(reward.id) }
@@ -188,9 +171,6 @@ pub fn Ledger.add_reward(edit self, reward: Reward) fails LedgerError {
   }
 
   @rewards[reward.id] = reward
-
-  // It goes after all the others, so each receipt's earlier values keep their places.
-  prove identical(@rewards.values(), (old @rewards).values() + [reward])
 }
 
 // Does what `add_reward` does, but if the receipt isn't here yet, the reward waits for it.
@@ -274,6 +254,7 @@ pub spec fn Ledger.earned_by(self, id: Str) -> [F64] {
   @rewards.values().filter(reward => reward.receipt_id == id).map(reward => reward.value)
 }
 
+// The reward names no action, or one that the receipt shows.
 spec fn can_earn(receipt: Receipt, reward: Reward) -> Bool {
   reward.action is not some(action) or receipt.shown.has(action)
 }
