@@ -22,6 +22,15 @@ pub fn check_not_stuck<E>(next_bits: fn() -> u64 fails E) fails BitsNotRandom | 
   if next_bits() == first { fail BitsNotRandom {} }
 }
 
+// Of the 2^128 pairs of words that a draw could end with, just 2^64 are refused. Nothing calls
+// this, and it's only here for its claim.
+pub fn only_a_repeat_is_refused(first: u64, second: u64) {
+  claim fails == (first == second)
+
+  var is_first = true
+  check_not_stuck(() => if replace(edit is_first, false) { first } else { second })
+}
+
 // Returns a ticket from 0 to total - 1. Each try takes two words of 64 bits.
 pub fn random_ticket<E>(total: i128, next_bits: fn() -> u64 fails E) -> i128
     fails BitsNotRandom | E {

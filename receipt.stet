@@ -104,6 +104,14 @@ spec fn was_drawn(
   }
 }
 
+// Whatever the request and the word, a source that never changes gets no receipt. Nothing calls
+// this, and it's only here for its claim.
+pub fn a_stuck_source_is_refused(request: Request, word: u64) {
+  claim fails
+
+  _ = draw(request, () => word)
+}
+
 // The chance is written as text, such as "3/20", since many JSON readers would round a long number.
 pub data SavedReceipt is Json, Bytes { request: Request, shown: List<Text>, chance: Text }
 
