@@ -19,7 +19,7 @@ pub spec fn are_targets<E>(
   }
 }
 
-pub spec fn is_answer(answer: Evaluation, ledger: Ledger, targets: [Policy]) -> Bool {
+pub spec fn is_list_answer(answer: Evaluation, ledger: Ledger, targets: [Policy]) -> Bool {
   receipts = ledger.receipts.values()
   are_accepted(receipts, targets) and match answer {
     :unsupported(gaps) => not gaps.is_empty() and are_gaps(gaps, receipts, targets)
@@ -36,7 +36,7 @@ pub spec fn is_answer(answer: Evaluation, ledger: Ledger, targets: [Policy]) -> 
 }
 
 // There would be an estimate, but one of its figures doesn't fit in a float.
-pub spec fn is_too_large(ledger: Ledger, targets: [Policy]) -> Bool {
+pub spec fn is_list_overflow(ledger: Ledger, targets: [Policy]) -> Bool {
   receipts = ledger.receipts.values()
   are_accepted(receipts, targets) and are_gaps([], receipts, targets) and any samples: [Sample] {
     are_samples(samples, ledger, targets)

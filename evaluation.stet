@@ -1,5 +1,7 @@
 // Replays a ledger under another policy.
-import ./answer { are_gaps, are_samples, are_targets, is_answer, is_gap, is_too_large, is_weight }
+import ./answer {
+  are_gaps, are_samples, are_targets, is_gap, is_list_answer, is_list_overflow, is_weight,
+}
 import ./chance { ratio_is_exact }
 import ./earnings { Earnings }
 import ./estimate { Estimate, Sample, Weight, summarize }
@@ -31,18 +33,20 @@ pub EvaluationError is Shown {
   }
 }
 
-pub fn evaluate<E>(ledger: Ledger, policy_for: fn(Request) -> Policy fails E) -> Evaluation
-    fails EvaluationError | E {
+pub fn replay_whole_lists<E>(
+  ledger: Ledger,
+  policy_for: fn(Request) -> Policy fails E,
+) -> Evaluation fails EvaluationError | E {
   // It gives the right answer for the policies that it was handed, and only fails for good reason.
   claim if succeeds {
     any targets: [Policy] {
-      are_targets(targets, ledger, policy_for) and is_answer(result, ledger, targets)
+      are_targets(targets, ledger, policy_for) and is_list_answer(result, ledger, targets)
     }
   }
 
   claim if fails EvaluationError.too_large {
     any targets: [Policy] {
-      are_targets(targets, ledger, policy_for) and is_too_large(ledger, targets)
+      are_targets(targets, ledger, policy_for) and is_list_overflow(ledger, targets)
     }
   }
 
@@ -67,7 +71,10 @@ pub fn evaluate<E>(ledger: Ledger, policy_for: fn(Request) -> Policy fails E) ->
 
     prove receipt == receipts[asked.size] and receipt.request.id == id
     target = policy_for(receipt.request)
-    finding = examine(receipt, target) catch reason { fail EvaluationError.bad_policy(id, reason) }
+    finding = weigh_list(receipt, target) catch reason {
+      fail EvaluationError.bad_policy(id, reason)
+    }
+
     match finding {
       :gap(list) => gaps.push(Gap { receipt_id: id, list })
       :weight(weight) => {
@@ -84,9 +91,9 @@ pub fn evaluate<E>(ledger: Ledger, policy_for: fn(Request) -> Policy fails E) ->
   :estimated(estimate)
 }
 
-type Finding = gap(List<Text>) | weight(Weight)
+type ListFinding = gap(List<Text>) | weight(Weight)
 
-fn examine(receipt: Receipt, target: Policy) -> Finding fails PolicyError {
+fn weigh_list(receipt: Receipt, target: Policy) -> ListFinding fails PolicyError {
   claim succeeds == target.can_fill(receipt.request.slots)
   claim if succeeds {
     (result is :weight(_)) == supports(receipt.request.policy, target, receipt.request.slots)

@@ -6,18 +6,18 @@ pub module
 // No scores, floor or saved receipt may overflow a sum or index out of range.
 must only panic explicitly
 
-import ./answer { are_targets, is_answer, is_too_large }
+import ./answer { are_targets, is_list_answer, is_list_overflow }
 import ./bits
 import ./chance
 import ./estimate
-import ./evaluation
+import ./evaluation { replay_whole_lists }
 import ./floor
 import ./ledger
 import ./lottery
 import ./mean
 import ./policy
-import ./position_answer { is_costly, is_unplaced }
-import ./positions
+import ./position_answer { is_costly, is_position_answer, is_position_overflow, is_unplaced }
+import ./positions { replay_by_position }
 import ./receipt
 import ./reward
 import ./totals
@@ -74,13 +74,13 @@ pub fn evaluate<E>(log: Ledger, policy_for: fn(Request) -> Policy fails E) -> Ev
     fails EvaluationError | E {
   claim if succeeds {
     any targets: [Policy] {
-      are_targets(targets, log, policy_for) and is_answer(result, log, targets)
+      are_targets(targets, log, policy_for) and is_list_answer(result, log, targets)
     }
   }
 
   claim if fails EvaluationError.too_large {
     any targets: [Policy] {
-      are_targets(targets, log, policy_for) and is_too_large(log, targets)
+      are_targets(targets, log, policy_for) and is_list_overflow(log, targets)
     }
   }
 
@@ -88,7 +88,7 @@ pub fn evaluate<E>(log: Ledger, policy_for: fn(Request) -> Policy fails E) -> Ev
     log.receipts.get(id) is some(kept) and not policy_for(kept.request).can_fill(kept.request.slots)
   }
 
-  evaluation.evaluate(log, policy_for)
+  replay_whole_lists(log, policy_for)
 }
 
 // Estimates the same as `evaluate`, but matches each position of a list by itself, so it needs far
@@ -101,7 +101,7 @@ pub fn evaluate_by_position<E>(
 ) -> PositionEvaluation fails EvaluationError | PositionError | E {
   claim if succeeds {
     any targets: [Policy] {
-      are_targets(targets, log, policy_for) and position_answer.is_answer(result, log, targets)
+      are_targets(targets, log, policy_for) and is_position_answer(result, log, targets)
     }
   }
 
@@ -119,7 +119,7 @@ pub fn evaluate_by_position<E>(
 
   claim if fails EvaluationError.too_large {
     any targets: [Policy] {
-      are_targets(targets, log, policy_for) and position_answer.is_too_large(log, targets)
+      are_targets(targets, log, policy_for) and is_position_overflow(log, targets)
     }
   }
 
@@ -127,5 +127,5 @@ pub fn evaluate_by_position<E>(
     log.receipts.get(id) is some(kept) and not policy_for(kept.request).can_fill(kept.request.slots)
   }
 
-  positions.evaluate(log, policy_for)
+  replay_by_position(log, policy_for)
 }

@@ -11,7 +11,11 @@ import ./receipt { Receipt }
 import ./reward { Reward }
 import ./totals { Row, summarize_rows }
 
-pub spec fn is_answer(answer: PositionEvaluation, ledger: Ledger, targets: [Policy]) -> Bool {
+pub spec fn is_position_answer(
+  answer: PositionEvaluation,
+  ledger: Ledger,
+  targets: [Policy],
+) -> Bool {
   receipts = ledger.receipts.values()
   targets.size == receipts.size and are_allowed(receipts, targets) and match answer {
     :unsupported(gaps) => not gaps.is_empty() and are_gaps(gaps, receipts, targets)
@@ -28,7 +32,7 @@ pub spec fn is_answer(answer: PositionEvaluation, ledger: Ledger, targets: [Poli
 }
 
 // There would be an estimate, but one of its figures doesn't fit in a float.
-pub spec fn is_too_large(ledger: Ledger, targets: [Policy]) -> Bool {
+pub spec fn is_position_overflow(ledger: Ledger, targets: [Policy]) -> Bool {
   receipts = ledger.receipts.values()
   are_allowed(receipts, targets) and are_gaps([], receipts, targets) and any rows: [Row] {
     are_rows(rows, ledger)

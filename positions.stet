@@ -7,8 +7,8 @@ import ./ledger { Ledger }
 import ./placement { chances_in_place, is_too_costly, max_sets, max_slots }
 import ./policy { Policy, PolicyError, Pool, start_is_possible }
 import ./position_answer {
-  are_allowed, counts_at, earned_at, is_answer, is_costly, is_row, is_too_large, is_unplaced,
-  values_at,
+  are_allowed, counts_at, earned_at, is_costly, is_position_answer, is_position_overflow, is_row,
+  is_unplaced, values_at,
 }
 import ./receipt { Receipt, Request }
 import ./reward { Reward }
@@ -37,11 +37,13 @@ pub PositionError is Shown {
   }
 }
 
-pub fn evaluate<E>(ledger: Ledger, policy_for: fn(Request) -> Policy fails E) -> PositionEvaluation
-    fails EvaluationError | PositionError | E {
+pub fn replay_by_position<E>(
+  ledger: Ledger,
+  policy_for: fn(Request) -> Policy fails E,
+) -> PositionEvaluation fails EvaluationError | PositionError | E {
   claim if succeeds {
     any targets: [Policy] {
-      are_targets(targets, ledger, policy_for) and is_answer(result, ledger, targets)
+      are_targets(targets, ledger, policy_for) and is_position_answer(result, ledger, targets)
     }
   }
 
@@ -59,7 +61,7 @@ pub fn evaluate<E>(ledger: Ledger, policy_for: fn(Request) -> Policy fails E) ->
 
   claim if fails EvaluationError.too_large {
     any targets: [Policy] {
-      are_targets(targets, ledger, policy_for) and is_too_large(ledger, targets)
+      are_targets(targets, ledger, policy_for) and is_position_overflow(ledger, targets)
     }
   }
 
@@ -82,7 +84,10 @@ pub fn evaluate<E>(ledger: Ledger, policy_for: fn(Request) -> Policy fails E) ->
 
     prove receipt == receipts[asked.size] and receipt.request.id == id
     target = policy_for(receipt.request)
-    finding = examine(receipt, target) catch reason { fail EvaluationError.bad_policy(id, reason) }
+    finding = weigh_positions(receipt, target) catch reason {
+      fail EvaluationError.bad_policy(id, reason)
+    }
+
     match finding {
       :too_costly => fail PositionError.too_costly(id)
       :gap(list) => gaps.push(Gap { receipt_id: id, list })
@@ -152,9 +157,9 @@ fn values_by_position(ledger: Ledger) -> Map<(Str, Size), List<F64>> fails Posit
   values
 }
 
-type Finding = too_costly | gap(List<Text>) | weights(List<Weight>)
+type PositionFinding = too_costly | gap(List<Text>) | weights(List<Weight>)
 
-fn examine(receipt: Receipt, target: Policy) -> Finding fails PolicyError {
+fn weigh_positions(receipt: Receipt, target: Policy) -> PositionFinding fails PolicyError {
   claim succeeds == target.can_fill(receipt.request.slots)
   claim if succeeds { (result is :too_costly) == is_costly(receipt, target) }
   claim if succeeds and result is :gap(list) {
