@@ -1,23 +1,13 @@
-// What an evaluation has to answer. Nothing here is compiled.
+// What an evaluation of whole lists has to answer. Nothing here is compiled.
 //
 // `targets` has the policy that's being tried on each of the ledger's receipts, in their order.
 import ./chance { is_rounded }
 import ./estimate { Sample, summarize }
-import ./evaluation { Evaluation, Gap }
+import ./evaluation { Evaluation }
 import ./ledger { Ledger }
 import ./policy { Policy }
-import ./receipt { Receipt, Request }
-import ./tiers { supports }
-
-pub spec fn are_targets<E>(
-  targets: [Policy],
-  ledger: Ledger,
-  policy_for: fn(Request) -> Policy fails E,
-) -> Bool {
-  targets.size == ledger.receipts.size and every at, receipt in ledger.receipts.values() {
-    policy_for(receipt.request) returns target and target == targets[at]
-  }
-}
+import ./receipt { Receipt }
+import ./targets_spec { are_gaps }
 
 pub spec fn is_list_answer(answer: Evaluation, ledger: Ledger, targets: [Policy]) -> Bool {
   receipts = ledger.receipts.values()
@@ -51,27 +41,6 @@ spec fn are_accepted(receipts: [Receipt], targets: [Policy]) -> Bool {
     and every at, target in targets { target.can_fill(receipts[at].request.slots) }
 }
 
-// There's one real gap for each receipt whose logger doesn't support its target, in order, and no
-// other.
-pub spec fn are_gaps(gaps: [Gap], receipts: [Receipt], targets: [Policy]) -> Bool {
-  claim if result {
-    targets.size <= receipts.size
-      and gaps.is_empty() == every at, target in targets {
-        supports(receipts[at].request.policy, target, receipts[at].request.slots)
-      }
-  }
-
-  target = targets.last() else return gaps.is_empty()
-  earlier = targets[..targets.size - 1]
-  if targets.size > receipts.size { return false }
-  request = receipts[earlier.size].request
-  if supports(request.policy, target, request.slots) { return are_gaps(gaps, receipts, earlier) }
-  gap = gaps.last() else return false
-  gap.receipt_id == request.id
-    and is_gap(gap.list, request, target)
-    and are_gaps(gaps[..gaps.size - 1], receipts, earlier)
-}
-
 // Each receipt has one sample, with its own weight, and the sum and the largest of all its own
 // rewards.
 pub spec fn are_samples(samples: [Sample], ledger: Ledger, targets: [Policy]) -> Bool {
@@ -80,15 +49,6 @@ pub spec fn are_samples(samples: [Sample], ledger: Ledger, targets: [Policy]) ->
     is_weight(sample.weight, receipts[at], targets[at])
       and sample.earned.is_from(ledger.earned_by(receipts[at].request.id))
   }
-}
-
-// The target might start its list this way, and the logger never could.
-pub spec fn is_gap(list: [Text], request: Request, target: Policy) -> Bool {
-  opaque
-
-  list.size <= request.slots
-    and target.winning_ways(list) != 0
-    and request.policy.winning_ways(list) == 0
 }
 
 // The target's exact chance of the list that was shown, divided by the logger's, and rounded once.

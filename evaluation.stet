@@ -1,14 +1,14 @@
-// Replays a ledger under another policy.
-import ./answer {
-  are_gaps, are_samples, are_targets, is_gap, is_list_answer, is_list_overflow, is_weight,
-}
+// Replays a ledger under another policy, matching each list as a whole.
+import ./answer { are_samples, is_list_answer, is_list_overflow, is_weight }
 import ./chance { ratio_is_exact }
 import ./earnings { Earnings }
 import ./estimate { Estimate, Sample, Weight, summarize }
+import ./failures { EvaluationError }
 import ./ledger { Ledger }
 import ./policy { Policy, PolicyError }
 import ./receipt { Receipt, Request }
-import ./support { find_gap }
+import ./support { Gap, find_gap }
+import ./targets_spec { are_gaps, are_targets, is_gap }
 import ./tiers { supports }
 
 pub type Evaluation =
@@ -17,21 +17,6 @@ pub type Evaluation =
   | unsupported(List<Gap>)
   // The logger could have shown whatever the policy would, but it never happened to.
   | no_evidence
-
-// For this receipt's request, the policy might start its list this way, and the logger never could.
-pub data Gap { receipt_id: Text, list: List<Text> }
-
-pub type EvaluationError = bad_policy(receipt_id: Text, reason: PolicyError) | too_large
-
-pub EvaluationError is Shown {
-  fn text(self) -> Text {
-    match self {
-      :bad_policy(receipt_id, reason) =>
-        "the policy for the receipt {receipt_id} is refused: {reason}"
-      :too_large => "a weight or a sum of rewards is too large for an F64"
-    }
-  }
-}
 
 pub fn replay_whole_lists<E>(
   ledger: Ledger,

@@ -6,11 +6,12 @@ pub module
 // No scores, floor or saved receipt may overflow a sum or index out of range.
 must only panic explicitly
 
-import ./answer { are_targets, is_list_answer, is_list_overflow }
+import ./answer { is_list_answer, is_list_overflow }
 import ./bits
 import ./chance
 import ./estimate
 import ./evaluation { replay_whole_lists }
+import ./failures
 import ./floor
 import ./ledger
 import ./lottery
@@ -20,6 +21,8 @@ import ./position_answer { is_costly, is_position_answer, is_position_overflow, 
 import ./positions { replay_by_position }
 import ./receipt
 import ./reward
+import ./support
+import ./targets_spec { are_targets }
 import ./totals
 
 pub type Action = policy.Action
@@ -27,17 +30,17 @@ pub type BitsNotRandom = bits.BitsNotRandom
 pub type Chance = chance.Chance
 pub type Estimate = estimate.Estimate
 pub type Evaluation = evaluation.Evaluation
-pub type EvaluationError = evaluation.EvaluationError
+pub type EvaluationError = failures.EvaluationError
 pub type Evidence = estimate.Evidence
 pub type Floor = floor.Floor
-pub type Gap = evaluation.Gap
+pub type Gap = support.Gap
 pub type Ledger = ledger.Ledger
 pub type LedgerError = ledger.LedgerError
 pub type Mean = mean.Mean
 pub type Policy = policy.Policy
 pub type PolicyError = policy.PolicyError
 pub type Position = totals.Position
-pub type PositionError = positions.PositionError
+pub type PositionError = failures.PositionError
 pub type PositionEstimate = totals.PositionEstimate
 pub type PositionEvaluation = positions.PositionEvaluation
 pub type Receipt = receipt.Receipt

@@ -2,13 +2,13 @@
 //
 // `targets` has the policy that's being tried on each of the ledger's receipts, in their order.
 // This doesn't say what the weights are, which tests compare with a model.
-import ./answer { are_gaps }
 import ./ledger { Ledger }
 import ./placement { is_over_limit }
 import ./policy { Policy }
 import ./positions { PositionEvaluation }
 import ./receipt { Receipt }
 import ./reward { Reward }
+import ./targets_spec { are_gaps }
 import ./totals { Row, summarize_rows }
 
 pub spec fn is_position_answer(

@@ -1,10 +1,9 @@
 // Replays a ledger under another policy, one position at a time.
-import ./answer { are_gaps, are_targets, is_gap }
 import ./earnings { Earnings }
 import ./estimate { Sample, Weight }
-import ./evaluation { EvaluationError, Gap }
+import ./failures { EvaluationError, PositionError }
 import ./ledger { Ledger }
-import ./placement { chances_in_place, is_too_costly, max_sets, max_slots }
+import ./placement { chances_in_place, is_too_costly }
 import ./policy { Policy, PolicyError, Pool, start_is_possible }
 import ./position_answer {
   are_allowed, counts_at, earned_at, is_costly, is_position_answer, is_position_overflow, is_row,
@@ -12,7 +11,8 @@ import ./position_answer {
 }
 import ./receipt { Receipt, Request }
 import ./reward { Reward }
-import ./support { find_gap }
+import ./support { Gap, find_gap }
+import ./targets_spec { are_gaps, are_targets, is_gap }
 import ./tiers { supports }
 import ./totals { PositionEstimate, Row, summarize_rows }
 
@@ -22,20 +22,6 @@ pub type PositionEvaluation =
   | unsupported(List<Gap>)
   // At no position does any receipt show an action that the policy might have put there.
   | no_evidence
-
-// Why a ledger can't be evaluated by position, though it could be by whole lists.
-pub type PositionError = unnamed_reward(reward_id: Text) | too_costly(receipt_id: Text)
-
-pub PositionError is Shown {
-  fn text(self) -> Text {
-    match self {
-      :unnamed_reward(id) => "the reward {id} names no action, and its receipt shows several"
-      :too_costly(id) =>
-        "the receipt {id} is too costly to evaluate by position: it has over {max_slots} slots, "
-          + "or a proportional policy with over {max_sets.with_commas()} sets of earlier actions"
-    }
-  }
-}
 
 pub fn replay_by_position<E>(
   ledger: Ledger,

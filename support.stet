@@ -5,6 +5,9 @@ import ./tiers {
   is_safe_so_far, one_list_is_enough, one_more_id, possible_can_follow, stays_safe, supports,
 }
 
+// For this receipt's request, the policy might start its list this way, and the logger never could.
+pub data Gap { receipt_id: Text, list: List<Text> }
+
 // Returns the start of a list that the target could draw and the logger couldn't, if there is one.
 //
 // It's enough to follow one of the target's lists. Every policy can draw any action that's left in
