@@ -6,30 +6,32 @@ pub module
 // No scores, floor or saved receipt may overflow a sum or index out of range.
 must only panic explicitly
 
-import ./answer { is_list_answer, is_list_overflow }
 import ./bits
 import ./chance
-import ./estimate
-import ./evaluation { replay_whole_lists }
-import ./failures
+import ./evaluation/by_position { replay_by_position }
+import ./evaluation/by_position_spec {
+  is_costly, is_position_answer, is_position_overflow, is_unplaced,
+}
+import ./evaluation/by_position_totals
+import ./evaluation/estimate
+import ./evaluation/failures
+import ./evaluation/mean
+import ./evaluation/support
+import ./evaluation/targets_spec { are_targets }
+import ./evaluation/whole_lists { replay_whole_lists }
+import ./evaluation/whole_lists_spec { is_list_answer, is_list_overflow }
 import ./floor
 import ./ledger
 import ./lottery
-import ./mean
 import ./policy
-import ./position_answer { is_costly, is_position_answer, is_position_overflow, is_unplaced }
-import ./positions { replay_by_position }
 import ./receipt
 import ./reward
-import ./support
-import ./targets_spec { are_targets }
-import ./totals
 
 pub type Action = policy.Action
 pub type BitsNotRandom = bits.BitsNotRandom
 pub type Chance = chance.Chance
 pub type Estimate = estimate.Estimate
-pub type Evaluation = evaluation.Evaluation
+pub type Evaluation = whole_lists.Evaluation
 pub type EvaluationError = failures.EvaluationError
 pub type Evidence = estimate.Evidence
 pub type Floor = floor.Floor
@@ -39,10 +41,10 @@ pub type LedgerError = ledger.LedgerError
 pub type Mean = mean.Mean
 pub type Policy = policy.Policy
 pub type PolicyError = policy.PolicyError
-pub type Position = totals.Position
+pub type Position = by_position_totals.Position
 pub type PositionError = failures.PositionError
-pub type PositionEstimate = totals.PositionEstimate
-pub type PositionEvaluation = positions.PositionEvaluation
+pub type PositionEstimate = by_position_totals.PositionEstimate
+pub type PositionEvaluation = by_position.PositionEvaluation
 pub type Receipt = receipt.Receipt
 pub type Request = receipt.Request
 pub type Reward = reward.Reward

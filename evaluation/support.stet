@@ -1,7 +1,7 @@
 // Finds out whether a policy might show a list that the logger never could. Receipts say nothing
 // about such a list, so an estimate would quietly count it as earning 0.
-import ./policy { Policy, PolicyError, Pool }
-import ./tiers {
+import ../policy { Policy, PolicyError, Pool }
+import ./support_proof {
   is_safe_so_far, one_list_is_enough, one_more_id, possible_can_follow, stays_safe, supports,
 }
 

@@ -1,4 +1,4 @@
-import ./tests/helpers { is_near }
+import ../tests/helpers { is_near }
 
 // Its receipt has just one reward.
 fn sample_of(weight: F64, reward: F64) -> Sample {

@@ -1,9 +1,9 @@
 import math
 import random
-import ./lottery { Rule }
-import ./policy { Action, Policy }
-import ./tests/helpers { is_near }
-import ./tests/model { chance_in_place, large_policy, scored }
+import ../lottery { Rule }
+import ../policy { Action, Policy }
+import ../tests/helpers { is_near }
+import ../tests/model { chance_in_place, large_policy, scored }
 
 fn chance_at(policy: Policy, id: Str, position: Size) -> F64 {
   chances_in_place(Pool(policy, position + 1), List.filled(position + 1, Text(id)))[position]

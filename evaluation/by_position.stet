@@ -1,20 +1,20 @@
 // Replays a ledger under another policy, one position at a time.
-import ./earnings { Earnings }
-import ./estimate { Sample, Weight }
-import ./failures { EvaluationError, PositionError }
-import ./ledger { Ledger }
-import ./placement { chances_in_place, is_too_costly }
-import ./policy { Policy, PolicyError, Pool, start_is_possible }
-import ./position_answer {
+import ../ledger { Ledger }
+import ../policy { Policy, PolicyError, Pool, start_is_possible }
+import ../receipt { Receipt, Request }
+import ../reward { Reward }
+import ./by_position_chances { chances_in_place, is_too_costly }
+import ./by_position_spec {
   are_allowed, counts_at, earned_at, is_costly, is_position_answer, is_position_overflow, is_row,
   is_unplaced, values_at,
 }
-import ./receipt { Receipt, Request }
-import ./reward { Reward }
+import ./by_position_totals { PositionEstimate, Row, summarize_rows }
+import ./earnings { Earnings }
+import ./estimate { Sample, Weight }
+import ./failures { EvaluationError, PositionError }
 import ./support { Gap, find_gap }
+import ./support_proof { supports }
 import ./targets_spec { are_gaps, are_targets, is_gap }
-import ./tiers { supports }
-import ./totals { PositionEstimate, Row, summarize_rows }
 
 pub type PositionEvaluation =
   | estimated(PositionEstimate)

@@ -1,13 +1,13 @@
 // What an evaluation of whole lists has to answer. Nothing here is compiled.
 //
 // `targets` has the policy that's being tried on each of the ledger's receipts, in their order.
-import ./chance { is_rounded }
+import ../chance { is_rounded }
+import ../ledger { Ledger }
+import ../policy { Policy }
+import ../receipt { Receipt }
 import ./estimate { Sample, summarize }
-import ./evaluation { Evaluation }
-import ./ledger { Ledger }
-import ./policy { Policy }
-import ./receipt { Receipt }
 import ./targets_spec { are_gaps }
+import ./whole_lists { Evaluation }
 
 pub spec fn is_list_answer(answer: Evaluation, ledger: Ledger, targets: [Policy]) -> Bool {
   receipts = ledger.receipts.values()

@@ -3,9 +3,9 @@
 // The ways are far too many to list, so those that leave the same situation are taken together.
 // Whatever is subtracted is a whole number, and floats are only added, multiplied and divided. So
 // nothing cancels, and a chance is off by at most a rounding for each term in its sums.
-import ./floor { Floor }
-import ./lottery { Rule }
-import ./policy { Pool }
+import ../floor { Floor }
+import ../lottery { Rule }
+import ../policy { Pool }
 
 pub const max_slots = 12
 pub const max_sets = 100_000

@@ -1,7 +1,7 @@
-import ./floor { Floor }
-import ./lottery { Rule }
-import ./tests/helpers { no_floor }
-import ./tests/model { Sketch, all_lists, can_draw, can_draw_all, scored }
+import ../floor { Floor }
+import ../lottery { Rule }
+import ../tests/helpers { no_floor }
+import ../tests/model { Sketch, all_lists, can_draw, can_draw_all, scored }
 
 test "a logger with a floor supports any policy over its eligible actions" {
   logger = scored([9, 5, 1], Floor(1, 1_000_000))

@@ -1,10 +1,10 @@
 // What both evaluations have to say of their targets, which are the policies that are being tried
 // on the ledger's receipts, one for each, in order. Nothing here is compiled.
-import ./ledger { Ledger }
-import ./policy { Policy }
-import ./receipt { Receipt, Request }
+import ../ledger { Ledger }
+import ../policy { Policy }
+import ../receipt { Receipt, Request }
 import ./support { Gap }
-import ./tiers { supports }
+import ./support_proof { supports }
 
 pub spec fn are_targets<E>(
   targets: [Policy],

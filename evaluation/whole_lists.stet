@@ -1,15 +1,15 @@
 // Replays a ledger under another policy, matching each list as a whole.
-import ./answer { are_samples, is_list_answer, is_list_overflow, is_weight }
-import ./chance { ratio_is_exact }
+import ../chance { ratio_is_exact }
+import ../ledger { Ledger }
+import ../policy { Policy, PolicyError }
+import ../receipt { Receipt, Request }
 import ./earnings { Earnings }
 import ./estimate { Estimate, Sample, Weight, summarize }
 import ./failures { EvaluationError }
-import ./ledger { Ledger }
-import ./policy { Policy, PolicyError }
-import ./receipt { Receipt, Request }
 import ./support { Gap, find_gap }
+import ./support_proof { supports }
 import ./targets_spec { are_gaps, are_targets, is_gap }
-import ./tiers { supports }
+import ./whole_lists_spec { are_samples, is_list_answer, is_list_overflow, is_weight }
 
 pub type Evaluation =
   | estimated(Estimate)

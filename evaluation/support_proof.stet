@@ -2,8 +2,8 @@
 //
 // Every policy sorts its actions into tiers, and can draw just those that are in the highest tier
 // that's left. Which lists it can draw depends on nothing else.
-import ./lottery { some_score_has_merit, tickets_due }
-import ./policy { Action, Policy, Pool, has_no_repeats, scores_of, what_is_left }
+import ../lottery { some_score_has_merit, tickets_due }
+import ../policy { Action, Policy, Pool, has_no_repeats, scores_of, what_is_left }
 
 // Whether the logger has some chance of every list, up to this size, that the target has a chance
 // of.

@@ -2,14 +2,14 @@
 //
 // `targets` has the policy that's being tried on each of the ledger's receipts, in their order.
 // This doesn't say what the weights are, which tests compare with a model.
-import ./ledger { Ledger }
-import ./placement { is_over_limit }
-import ./policy { Policy }
-import ./positions { PositionEvaluation }
-import ./receipt { Receipt }
-import ./reward { Reward }
+import ../ledger { Ledger }
+import ../policy { Policy }
+import ../receipt { Receipt }
+import ../reward { Reward }
+import ./by_position { PositionEvaluation }
+import ./by_position_chances { is_over_limit }
+import ./by_position_totals { Row, summarize_rows }
 import ./targets_spec { are_gaps }
-import ./totals { Row, summarize_rows }
 
 pub spec fn is_position_answer(
   answer: PositionEvaluation,

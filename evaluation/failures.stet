@@ -1,6 +1,6 @@
 // Why an evaluation may fail.
-import ./placement { max_sets, max_slots }
-import ./policy { PolicyError }
+import ../policy { PolicyError }
+import ./by_position_chances { max_sets, max_slots }
 
 pub type EvaluationError = bad_policy(receipt_id: Text, reason: PolicyError) | too_large
 
