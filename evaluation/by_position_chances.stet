@@ -20,6 +20,9 @@ pub fn is_too_costly(pool: Pool, slots: Int) -> Bool {
   var sets: i128 = 0, of_this_size: i128 = 1
   for size in 0..slots {
     invariant sets == sets_smaller_than(size, pool.actions.size) and 0 <= sets <= max_sets
+
+    // The count before this one was at most max_sets, or we'd have returned, and it was multiplied
+    // by at most a list's size, which is at most 2^56. So adding this one can't overflow an i128.
     invariant of_this_size == choose(pool.actions.size, size) and of_this_size <= max_sets << 56
 
     sets += of_this_size
@@ -49,54 +52,57 @@ pub fn chances_in_place(pool: Pool, list: [Text]) -> List<F64> {
 }
 
 // The actions that are left, by how they compare with one of them. `tied` counts that one too.
-data Field { better: Size, tied: Size, worse: Size }
+data Rivals { better: Size, tied: Size, worse: Size }
 
+// When the best wins, it only matters how many better, tied and worse actions have gone, and not
+// which ones.
 fn chance_if_best_wins(scores: [Int], floor: Floor, score: Int, position: Size) -> F64 {
-  at_first = Field {
+  at_first = Rivals {
     better: scores.count(other => other > score),
     tied: scores.count(other => other == score),
     worse: scores.count(other => other < score),
   }
 
-  // The chance of each field that still has the action.
-  var fields = Map.of_pairs([(at_first, 1.0)])
+  // The chance that the action is still undrawn, with each count of rivals.
+  var undrawn = Map.of_pairs([(at_first, 1.0)])
   for earlier in 0..position {
-    split = Split(floor, scores.size - earlier)
-    var next = Map<Field, F64>()
-    for field, chance in fields {
-      if field.better > 0 {
-        step = split.floor * F64(field.better) + split.spare
-        next.get_or_insert(Field { ..field, better: field.better - 1 }, 0.0) += chance * step
+    budget = ChanceBudget(floor, scores.size - earlier)
+    var next = Map<Rivals, F64>()
+    for rivals, chance in undrawn {
+      if rivals.better > 0 {
+        step = budget.floor * F64(rivals.better) + budget.spare
+        next.get_or_insert(Rivals { ..rivals, better: rivals.better - 1 }, 0.0) += chance * step
       }
 
-      if field.tied > 1 {
-        step = field.chance_for_tied(split) * F64(field.tied - 1)
-        next.get_or_insert(Field { ..field, tied: field.tied - 1 }, 0.0) += chance * step
+      if rivals.tied > 1 {
+        step = rivals.chance_for_tied(budget) * F64(rivals.tied - 1)
+        next.get_or_insert(Rivals { ..rivals, tied: rivals.tied - 1 }, 0.0) += chance * step
       }
 
-      if field.worse > 0 {
-        step = split.floor * F64(field.worse)
-        next.get_or_insert(Field { ..field, worse: field.worse - 1 }, 0.0) += chance * step
+      if rivals.worse > 0 {
+        step = budget.floor * F64(rivals.worse)
+        next.get_or_insert(Rivals { ..rivals, worse: rivals.worse - 1 }, 0.0) += chance * step
       }
     }
 
-    fields = next
+    undrawn = next
   }
 
-  split = Split(floor, scores.size - position)
+  budget = ChanceBudget(floor, scores.size - position)
   var total = 0.0
-  for field, chance in fields { total += chance * field.chance_for_tied(split) }
+  for rivals, chance in undrawn { total += chance * rivals.chance_for_tied(budget) }
   total
 }
 
 // Returns each tied action's chance of coming next.
-fn Field.chance_for_tied(self, split: Split) -> F64 {
-  if @better > 0 { split.floor } else { split.floor + split.spare / F64(@tied) }
+fn Rivals.chance_for_tied(self, budget: ChanceBudget) -> F64 {
+  if @better > 0 { budget.floor } else { budget.floor + budget.spare / F64(@tied) }
 }
 
 // The lists that start with one set of actions, in any order.
 data Start { chance: F64, scores_left: Int }
 
+// `wanted` has the score of the action that was shown at each position, or none if it's ineligible.
 fn chances_if_proportional(scores: [Int], floor: Floor, wanted: [Int?]) -> List<F64> {
   proved require (every score in scores { score >= 0 }) and scores.sum() <= Int.max_value()
   claim result.size == wanted.size
@@ -105,25 +111,29 @@ fn chances_if_proportional(scores: [Int], floor: Floor, wanted: [Int?]) -> List<
   var starts = Map.of_pairs([(List<Size>(), Start { chance: 1.0, scores_left: scores.sum() })])
   var chances = List<F64>()
   for position, score in wanted {
-    split = Split(floor, scores.size - position)
+    budget = ChanceBudget(floor, scores.size - position)
     var total = 0.0
+
+    // This finds the first action with that score, which may not be the one that was shown. The
+    // floor and the rule go only by scores, so the two have the same chance at every position.
     if score is some(own) and scores.find(own) is some(index) {
       for drawn, start in starts {
-        if not drawn.has(index) { total += start.chance_then(own, split) }
+        if not drawn.has(index) { total += start.chance_then(own, budget) }
       }
     }
 
     chances.push(total)
-    if position + 1 < wanted.size { starts = one_longer(starts, scores, split) }
+    if position + 1 < wanted.size { starts = one_longer(starts, scores, budget) }
   }
 
   chances
 }
 
+// Returns the starts that have one more action. Keys stay sorted, so that a set's orders share one.
 fn one_longer(
   starts: Map<List<Size>, Start>,
   scores: [Int],
-  split: Split,
+  budget: ChanceBudget,
 ) -> Map<List<Size>, Start> {
   var longer = Map<List<Size>, Start>(), key = List<Size>()
   for drawn, start in starts {
@@ -134,7 +144,7 @@ fn one_longer(
       key.insert(drawn.count(other => other < index), index)
       scores_left = start.scores_left.checked_sub(score) else panic("a score is part of the sum")
       edit next = longer.get_or_insert(key, Start { chance: 0.0, scores_left })
-      next.chance += start.chance_then(score, split)
+      next.chance += start.chance_then(score, budget)
     }
   }
 
@@ -142,23 +152,24 @@ fn one_longer(
 }
 
 // Returns the chance of this start, followed by an action that has this score.
-fn Start.chance_then(self, score: Int, split: Split) -> F64 {
-  part = if @scores_left == 0 { 1.0 / split.actions } else { F64(score) / F64(@scores_left) }
-  @chance * (split.floor + split.spare * part)
+fn Start.chance_then(self, score: Int, budget: ChanceBudget) -> F64 {
+  part = if @scores_left == 0 { 1.0 / budget.actions } else { F64(score) / F64(@scores_left) }
+  @chance * (budget.floor + budget.spare * part)
 }
 
 // At one position, how many actions are left, the floor of each, and what the rule shares out.
-data Split { actions: F64, floor: F64, spare: F64 }
+data ChanceBudget { actions: F64, floor: F64, spare: F64 }
 
-fn Split.new(floor: Floor, actions: Int) -> Split {
+fn ChanceBudget.new(floor: Floor, actions: Int) -> ChanceBudget {
   spare = floor.denominator - i128(actions) * floor.numerator
-  Split {
+  ChanceBudget {
     actions: F64(actions),
     floor: F64(floor.numerator) / F64(floor.denominator),
     spare: F64(spare) / F64(floor.denominator),
   }
 }
 
+// The limits are written out again, so that a slip in the constants would break the proof.
 pub spec fn is_over_limit(rule: Rule, eligible: Int, slots: Int) -> Bool {
   slots > 12 or (rule == :proportional and sets_smaller_than(slots, eligible) > 100_000)
 }
