@@ -1,9 +1,16 @@
 # odds
-Draws actions or short ranked lists with exploration floors, records their exact chances, and uses
-those records to estimate how a different policy would have done. It uses no ports: you bring the
-random bits and keep the logs.
+A site that sometimes shows a random option can later find out how an idea that it never launched
+would have done, provided it kept the odds. This Stet package keeps them.
 
-Add it to a Stet project with `stet add PATH/TO/THIS/FOLDER you/odds`, and then:
+You give it a *policy*: some scored actions, and a *floor*, which is the least chance that each one
+gets. It draws an action or a short ranked list, and gives you a *receipt* with the exact chance of
+that draw. Later you give it the receipts, the *rewards* that they earned and another policy, and it
+estimates what that policy would have earned. The policy that made the draws is called the *logger*.
+The package uses no ports, so you bring the random bits and keep the logs.
+
+## A first example
+Add the package to a Stet project with `stet add PATH/TO/THIS/FOLDER you/odds`. Then put this in
+src/main.stet, and run `stet run`.
 
 ```stet
 import json
@@ -38,9 +45,10 @@ fn main() {
   always_blue = Policy { actions: [Action { id: "blue", score: 1 }], floor: Floor(0, 1) }
   match odds.evaluate(ledger, _request => always_blue) {
     :estimated(estimate) => {
-      rate = estimate.normalized.value.to_fixed(2)
+      rate = estimate.normalized.value.to_fixed(3)
+      error = estimate.normalized.standard_error.map(error => error.to_fixed(3)) else "unknown"
       worth = estimate.evidence.effective_size.to_fixed(0)
-      Console.print("{rate} clicks a visit, on evidence worth {worth} visits")  // About 0.30 and 1000.
+      Console.print("{rate} ± {error} clicks a visit, on evidence worth {worth} visits")
     }
     :unsupported(gaps) => Console.print("the logger could never show {gaps[0].list}")
     :no_evidence => Console.print("no receipt matches yet")
@@ -48,41 +56,49 @@ fn main() {
 }
 ```
 
-demo/main.stet goes further, with both ways to evaluate ranked lists, a policy that depends on the
-visitor, and an idea that's flagged. Build it with `stet build demo/main.stet -o tmp/demo`, and run
-`tmp/demo`.
+It prints a line like `0.292 ± 0.014 clicks a visit, on evidence worth 1050 visits`. The true rate is
+0.30. The visits are random, so each run differs, and about 19 in 20 give from 0.27 to 0.33.
+
+The demo goes further, with ranked lists, a policy that depends on the visitor, and an idea that
+can't be evaluated. Run it with `stet run demo/main.stet` in this folder.
 
 ## Drawing
 `draw(request, next_bits)` returns a `Receipt`, which has the `request`, the ids that are to be
-`shown`, and the exact `chance` of that list. A request has an `id` of its own, a `policy`, the
-number of `slots` to fill (1 by default), and any `context` that a later policy may want to read.
+`shown`, and the exact `chance` of that list. A request has an `id`, a `policy`, the number of
+`slots` to fill (1 by default), and any `context` that a later policy may want to read.
 
-Each of the n eligible actions gets the floor, and the policy's `rule` shares out the other 1 − n ×
-floor. A list is filled one position at a time, in that way, from the actions that are left.
+An action is *eligible* unless it's excluded. Each of the n eligible actions gets the floor, and the
+policy's `rule` shares out the other 1 − n × floor. A list is filled in that way one position at a
+time, from the actions that are left. `policy.chance_of(list)` gives a list's chance without drawing.
 
 | Rule | Who gets the rest | Scores 3, 1 and 0, with `Floor(1, 10)` |
 |-|-|-|
-| `:best`, the default | The highest score, and a tie splits it | 8/10, 1/10, 1/10 |
-| `:proportional` | Each score its part of their sum | 25/40, 11/40, 4/40 |
+| `:best`, the default | The highest score gets it, and a tie splits it. | 8/10, 1/10, 1/10 |
+| `:proportional` | Each score gets its part of their sum. | 25/40, 11/40, 4/40 |
 
-Scores are Ints, so scale a model's floats first, as to parts per million. `policy.chance_of(list)`
-gives any list's chance without drawing. A policy fails with a `PolicyError` if its floors add up to
-more than 1, it has too few eligible actions for the slots, it lists an id twice, or it has
-proportional scores that are negative or whose sum doesn't fit in an Int.
+Scores are Ints, so scale a model's floats first, for instance to parts per million. A policy is
+refused with a `PolicyError` if it lists an id twice, has too few eligible actions for the slots, has
+floors that add up to more than 1, or has proportional scores that are negative or whose sum doesn't
+fit in an Int. A `Floor` outside 0 to 1, or fewer than 1 slot, panics where your code makes it.
 
 **Every draw needs a new id, even for a reload or a retry.** If two draws have the same request and
-show the same list, a ledger can't tell the second receipt from a repeat. They silently become one
-receipt with both draws' rewards, so if you draw twice for each id, a click rate of 0.10 can come
-out near 0.19, with a small error. If they differ, the second is refused as a conflict, and its
-rewards go to the first, unless they name an action that the first doesn't show.
+show the same list, they silently become one receipt with the rewards of both. So if you draw twice
+for each id, a click rate of 0.10 can come out near 0.19, with a small error. If they differ, the
+second is refused as a conflict, and its rewards go to the first, unless they name an action that
+the first doesn't show.
 
+**Show what was drawn.** If you filter the list afterward, or draw again until you like it, the
+receipt's chance is no longer true. Exclude actions before the draw.
+
+### Random bits
 **`next_bits` has to give 64 fresh random bits each time.** A draw usually asks for two words a
 slot, and then two more. If those last two are the same, as they are from `() => hash`, it fails
 with `BitsNotRandom`. Random bits are refused less than once in 2⁶³ draws. **Other bad bits can
 pass,** such as a counter's, or those of a generator that starts from the same seed for everyone.
-Their receipts look sound, but the chances on them are untrue.
+Their receipts look sound, but the chances on them are untrue, and nothing can check that.
 
-To keep a visitor's choice stable, seed a generator with that visitor's hash:
+To keep a visitor's choice stable, seed a generator with that visitor's hash. One visitor's draws
+then aren't independent, so if visitors come back often, the standard errors can be too small.
 
 ```stet
 import random
@@ -106,82 +122,30 @@ fn main() {
 }
 ```
 
-One visitor's draws then aren't independent, so if visitors come back often, the standard errors can
-be too small.
-
-**Show what was drawn.** If you filter the list afterward, or draw again until you like it, the
-receipt's chance is no longer true. Exclude actions before the draw.
-
-**Read requests, policies and receipts with `json.decode_strict`.** A field that's left out takes its
-default, and plain `json.decode` skips one that it doesn't know. So with `"excluded": true`, where
-`is_excluded` was meant, it would let an action be shown that you meant to withhold.
-`json.decode_strict<Request>(text)` refuses that, and its error names the field.
-
+### Saving
 Receipts and rewards can be saved with `json` or `bytes`. A receipt isn't read back unless its
 chance agrees with its policy and its list. That isn't a checksum or a signature: it misses damage
 to the id or the context, and a list that's changed to another with the same chance.
 
-## Evaluating
-Put receipts in a `Ledger`, and then their rewards, or let early rewards wait (see below).
-Adding the same one again changes nothing, and a different one with the same id fails. A receipt's
-rewards add up, and **one with no reward counts as 0**, so add every receipt of a period, once its
-rewards have had time to arrive.
+**Read requests, policies, receipts and rewards with `json.decode_strict`,** which refuses a
+misspelled field and names it. Plain `json.decode` skips the field, and a missing one takes its
+default. So `"excluded": true`, where `is_excluded` was meant, would let that action be shown.
 
-A reward may name the `action` that earned it, and is refused if its receipt doesn't show that
-action. Rewards that were saved before they could name one read back, and name none. Releases from
+Rewards that were saved before they could name an action read back, and name none. Releases from
 before then can't read a reward's bytes as they're written now, so upgrade readers before writers.
 
-`evaluate(ledger, request => policy)` asks what your policy would have done with each request. Don't
-train that policy on the same rewards. The answer is one of these:
-- `:unsupported(gaps)`: the policy has some chance, however small, of a list that a receipt's logger
-  had no chance of. Each gap names such a receipt and how the list starts. Exclude those actions
-  from the policy, or log with a floor.
-- `:no_evidence`: it's supported, but no receipt has a list that it would show.
-- `:estimated(estimate)`, with the fields below. A receipt's *weight* is your policy's chance of its
-  list, divided by the chance on the receipt.
+## Collecting rewards
+Put receipts in a `Ledger`, which is kept in memory, and then their rewards. Adding the same one
+again changes nothing, and a different one with the same id is refused as a conflict. A reward may
+name the `action` that earned it, and is refused if its receipt doesn't show that action.
 
-| Field | What it is |
-|-|-|
-| `reweighted` | The mean of weight × reward (IPS). It's right on average, if `:no_evidence` is counted as 0. |
-| `normalized` | The same sum over the sum of the weights (SNIPS). It's usually steadier, but a little biased. |
-| `logged` | What the logger itself earned. |
-| `evidence.effective_size` | About how many draws by your policy the receipts are worth. It's low if a few have most of the weight, or if they miss much of what your policy would show. |
-| `evidence.receipts`, `.matching`, `.rewarded` | How many receipts there are, how many of them have any weight, and how many of those earned something. |
-| `evidence.mean_weight` | It should be near 1. If not, there are too few receipts, or some are missing. |
-| `evidence.largest_share` | The heaviest receipt's part of all the weight. |
+A receipt's rewards add up, and **one with no reward counts as 0.** So add every receipt of a period,
+once its rewards have had time to arrive.
 
-The first three are rewards per draw, each with a `value` and a `standard_error`. **If the error is
-none, don't rely on the value.** The receipts are then worth fewer than two draws, or miss too much
-of what your policy would show, or all earned the same total. In that last case the log shows nothing
-of how rewards vary, so none of the three has an error.
-
-Floats round, so totals are taken to be the same if the highest and the lowest differ by at most
-10⁻¹² times the largest reward that counts, ignoring its sign. Sales of 19.99 and 4.99 and a refund
-of 24.98 are then the same as nothing. A position goes by the rewards that count there. That only
-withholds errors, and changes no value or count.
-
-A few receipts can agree by luck. So an error on `reweighted` or `normalized` is at least what the
-logger itself would have on so few draws: `logged`'s error × √(`receipts` / `effective_size`). One
-that's already larger stays as it is. **That goes by how much the logger's rewards vary.** It can
-still be too small for a policy whose rewards vary more, and too large for one whose rewards vary
-less. Take most care if `effective_size` is under about 10, or few of the heavier receipts were
-rewarded.
-
-An error on `reweighted` is also at least the distance between its value and `normalized`'s, since
-weights that don't average 1 can put it far off even if the rewards hardly vary. **Both can still be
-wrong together,** as when the log missed a rare action that earns far more than the others.
-
-The errors take draws to be independent. `evaluate` ignores the action that a reward names. A list
-only matches as a whole and in order, so each extra slot needs far more receipts.
-
-A ledger is kept in memory. With 10 actions and 3 slots, a million receipts took 1 GB, about 3
-seconds to draw and 5 to evaluate. Memory grows with the number of actions, and time with actions ×
-slots. bench/main.stet measures other sizes.
-
-## Rewards that come early
+### Rewards that come early
 `add_reward` refuses a reward whose receipt isn't in the ledger. If the two come through separate
 queues, use `add_reward_or_wait`. It does the same if the receipt is there, and otherwise the reward
-waits for it:
+waits for it.
 
 ```stet
 import you/odds { Action, Floor, Ledger, Policy, Request, Reward }
@@ -210,49 +174,78 @@ fn main() {
 }
 ```
 
-A waiting reward isn't in `ledger.rewards`, and changes neither evaluation, but its id is taken. A
-repeat changes nothing, and a different reward with that id is a conflict, by either way of adding.
-A value that isn't finite is refused at once. `waiting()` lists them in the order in which they
-first came, and they never expire. When a receipt is added, its waiting rewards are added at that
-moment, in that order.
+A waiting reward isn't in `ledger.rewards` and changes no evaluation, but its id is taken, for both
+ways of adding. It never expires. `waiting()` lists these rewards in the order in which they first
+came. When a receipt is added, its waiting rewards are added at that moment, in that order.
 
-`withdraw(id)` takes a waiting reward out of the ledger, and returns it. Its id is then free, the
-others keep their order, and if it's added again, it's new. If nothing waits under that id, it
-returns none and changes nothing, so a reward that counts can't be withdrawn.
+`withdraw(id)` removes a waiting reward and returns it. The others keep their order, its id is free,
+and if it's added again, it's new. If nothing waits under that id, it returns none and changes
+nothing, so a reward that counts can't be withdrawn.
 
 **Rewards that still wait at the end of a period may mean that receipts were lost or ids mistyped.**
 They're in no estimate, so look into them before you rely on one.
 
-**Check `ledger.refused` too.** A waiting reward's action can't be checked until its receipt comes.
-If the receipt doesn't show it, the reward goes to that list and doesn't count, as it wouldn't have
-if it had come later. Its id is then free for a corrected reward. The receipt is still accepted, and
-its other rewards count.
+**Check `ledger.refused` too.** If a receipt turns out not to show a waiting reward's action, the
+reward goes to that list and doesn't count, and its id is free for a correction. The receipt is still
+accepted, and its other rewards count.
 
-A long wait list doesn't slow adding or withdrawing. 200,000 rewards and then their receipts took
-about 0.3 seconds and 200 MB, and withdrawing them instead took about 0.1. `waiting()` copies and
-sorts the whole list, so don't call it after every addition.
+## Evaluating
+There are two ways to evaluate a policy. With either, don't train it on the same rewards.
 
-## Evaluating by position
-`evaluate_by_position` takes the same inputs, and matches each position of a list by itself. Here,
-whole lists match about once in 100 logs, and each position about 100 times in every log:
+| Use | When |
+|-|-|
+| `evaluate` | Actions affect each other, a reward belongs to the whole list, or enough whole lists match. It assumes nothing about how a list earns its reward. |
+| `evaluate_by_position` | Whole lists seldom match, and what an action earns depends only on the request, the action and its position. |
+| Either | Every request has one slot. They then agree, apart from rounding. |
+
+### By whole lists
+`evaluate(ledger, request => policy)` asks what your policy would have done with each request. It
+ignores the action that a reward names. A list only matches as a whole and in order, so each extra
+slot needs far more receipts. It fails if your policy is refused or a figure overflows, and otherwise
+gives one of three answers.
+- `:unsupported(gaps)` means that the policy has some chance, however small, of a list that a
+  receipt's logger had no chance of. Each gap names such a receipt and how the list starts. Exclude
+  those actions from the policy, or log with a floor.
+- `:no_evidence` means that it's supported, but no receipt has a list that it would show.
+- `:estimated(estimate)` has the fields below. A receipt's *weight* is your policy's chance of its
+  list, divided by the chance on the receipt.
+
+The first three fields are rewards per draw, each with a `value` and a `standard_error`.
+
+| Field | What it is |
+|-|-|
+| `reweighted` | The mean of weight × reward (IPS). It's right on average, if `:no_evidence` is counted as 0. |
+| `normalized` | The same sum over the sum of the weights (SNIPS). It's usually steadier, but a little biased. |
+| `logged` | What the logger itself earned. |
+| `evidence.effective_size` | About how many draws by your policy the receipts are worth. It's low if a few have most of the weight, or if they miss much of what your policy would show. |
+| `evidence.receipts`, `.matching`, `.rewarded` | How many receipts there are, how many of them have any weight, and how many of those earned something. |
+| `evidence.mean_weight` | It should be near 1. If not, there are too few receipts, or some are missing. |
+| `evidence.largest_share` | The heaviest receipt's part of all the weight. |
+
+### By position
+`evaluate_by_position` takes the same inputs, and matches each position of a list by itself. In this
+example, whole lists match about once in 100 logs, and each position about 100 times in every log.
 
 ```stet
+import random
 import you/odds { Action, Floor, Ledger, Policy, Request, Reward }
 
 fn main() {
   // Show three items out of twenty. The launched ranker prefers low numbers.
   actions = List.filled_by(20, n => Action { id: "item-{n}", score: -n })
   launched = Policy { actions, floor: Floor(1, 100) }
-  var ledger = Ledger()
+
+  // The seed makes this example repeat. A real site needs fresh bits, as in the first example.
+  var rng = random.new(1), ledger = Ledger()
   for visit in 0..10_000 {
     id = "visit-{visit}"
     request = Request { id, policy: copy launched, slots: 3 }
-    receipt = odds.draw(request, () => Random.bytes(8).load_le64(0))
+    receipt = odds.draw(request, () => rng.next())
     ledger.add_receipt(copy receipt)
 
     // These visitors click on 30% of item-19s, and 5% of the others. A click names its action.
     for action in receipt.shown {
-      if Random.below(100) < (if action == "item-19" { 30 } else { 5 }) {
+      if rng.chance(if action == "item-19" { 0.30 } else { 0.05 }) {
         ledger.add_reward(Reward { id: "{id}/{action}", receipt_id: id, value: 1.0, action })
       }
     }
@@ -263,7 +256,9 @@ fn main() {
   ranker = Policy { actions: reversed, floor: Floor(0, 1) }
   match odds.evaluate_by_position(ledger, _request => ranker) {
     :estimated(estimate) => {
-      Console.print("{estimate.normalized.value.to_fixed(2)} clicks a visit")  // About 0.40.
+      rate = estimate.normalized.value.to_fixed(2)
+      error = estimate.normalized.standard_error.map(error => error.to_fixed(2)) else "unknown"
+      Console.print("{rate} ± {error} clicks a visit")
       for at, position in estimate.positions {
         match position {
           :estimated(own) => Console.print("position {at + 1}: {own.evidence.matching} receipts")
@@ -277,24 +272,30 @@ fn main() {
 }
 ```
 
+It prints this:
+
+```text
+0.42 ± 0.06 clicks a visit
+position 1: 106 receipts
+position 2: 99 receipts
+position 3: 107 receipts
+```
+
+The true rate is 0.40, but 100 receipts a position give only a rough estimate. With other seeds,
+about 19 runs in 20 give from 0.30 to 0.51.
+
 **It's biased if an action's reward depends on its neighbors,** as when similar items share clicks,
 or a visitor stops at the first good one. It credits each action with what it earned beside the
 logger's other choices, and not beside yours. More receipts don't cure that, and the errors don't
-show it.
-
-| Use | When |
-|-|-|
-| `evaluate_by_position` | Whole lists seldom match, and what an action earns depends only on the request, the action and its position. The `reweighted` total is then right on average, if no evidence is counted as 0. |
-| `evaluate` | Actions affect each other, a reward belongs to the whole list, or enough whole lists match. It assumes nothing about how a list earns its reward. |
-| Either | Every request has one slot. They agree, apart from rounding. |
-
-It has the same three answers, and flags the same policies with the same gaps. The answer is
-`:no_evidence` only if no position has any.
+show it. Otherwise the `reweighted` total is right on average, if no evidence is counted as 0.
 
 At each position, a receipt's weight is your policy's chance of putting the shown action there, over
 the logger's. Each chance covers every way of filling the earlier positions. Weights are right to
 one part in a billion, and are never sampled. The reward there is the sum of the receipt's rewards
 that name that action. With one slot, those that name none count too.
+
+It has the same three answers, and flags the same policies with the same gaps. The answer is
+`:no_evidence` only if no position has any.
 
 | Field | What it is |
 |-|-|
@@ -302,47 +303,100 @@ that name that action. With one slot, those that name none count too.
 | `reweighted`, `normalized` | Totals per draw: the sum of the positions' values, each times its *share*, the fraction of receipts that have that position. **A position with no evidence adds 0.** |
 | `logged` | What the logger itself earned per draw, as in `evaluate`. |
 
-A total's error takes a receipt as one draw, and adds up its effects on all the positions, since one
-visitor's clicks go together. It's at least `logged`'s error, and at least the root of the summed
-squares of share × error over the positions that have one. On `reweighted`, it's also at least the
-distance between the two totals. **If it's none, don't rely on the total.** Then some position has
-no evidence or too little for an error, or every receipt earned the same.
-
-It fails as `evaluate` does, for a refused policy or an overflow. It also fails, ahead of any answer,
-with a `PositionError`:
+It fails as `evaluate` does. It also fails with a `PositionError`, ahead of any answer, in two cases.
 - `:unnamed_reward(id)` names the first reward that has no action, on a receipt with several slots.
-  If you read rewards from JSON, use `json.decode_strict`, which refuses a misspelled `action`.
 - `:too_costly(id)` names the first receipt that has over 12 slots, or for which either policy is
-  proportional with over 100,000 sets of eligible actions smaller than the list, counting the empty
-  set. `draw` and `evaluate` have no such limits, and best-wins policies have none on actions.
+  proportional and has more eligible actions than this table allows. That keeps it to 100,000 sets of
+  actions smaller than the list, counting the empty set. `draw` and `evaluate` have no such limits,
+  and `:best` has none on actions.
 
 | Slots | 1 | 2 | 3 | 4 | 5 | 6 | 7 | 8 | 9 or 10 | 11 or 12 |
 |-|-|-|-|-|-|-|-|-|-|-|
 | Most eligible actions, if proportional | Any | 99,999 | 446 | 84 | 39 | 26 | 21 | 19 | 17 | 16 |
 
-10,000 best-wins receipts of 100 actions and 10 slots took about 1 second, and 10,000 proportional
-ones of 20 actions and 4 slots about 3. A million of 10 actions and 3 slots took 12 seconds and 1.3
-GB. A proportional policy's time grows with its sets × slots, and near the limit, one receipt takes
-up to about 70 ms. Nothing is cached, so that's over 10 minutes for 10,000.
+## Standard errors
+A standard error says about how far chance alone may have put a value from the truth. **If it's
+none, don't rely on the value.** Each starts as the textbook's error, which takes the draws to be
+independent. Five rules may then withhold it or raise it, but they never change a value. The first
+four apply to whole lists, and to each position by its own weights and rewards.
+
+1. **No mean has an error if every receipt earned the same total,** since the log then shows nothing
+   of how rewards vary. Floats round, so totals count as the same if they differ by at most 10⁻¹²
+   times the largest single reward that counts, whatever its sign or its receipt's weight. Sales of
+   19.99 and 4.99 and a refund of 24.98 are then the same as nothing.
+2. **`reweighted` and `normalized` have no error if the evidence is too thin.** That's so if
+   `effective_size` is under 2, or if the log missed too much of what your policy would show. The
+   part that it missed, u, is what `mean_weight` is short of 1 by, beyond three of its own standard
+   errors. `effective_size` is at most 1 / u², and if that lowers it, the log missed too much.
+3. **Their errors are at least what the logger's would be on so few draws,** because a few receipts
+   can agree by luck. That's `logged`'s error × √(`receipts` / `effective_size`).
+4. **`reweighted`'s error is at least its distance from `normalized`,** because weights that don't
+   average 1 can put it far off even if the rewards hardly vary.
+5. **A total by position is no surer than the logger or its own positions.** Its error takes a
+   receipt as one draw, and adds up its effects on all the positions and their shares, since one
+   visitor's clicks go together. It's at least `logged`'s error, and at least the root of the summed
+   squares of share × error over the positions that have one. Those errors count as raised, so the
+   `reweighted` total's can grow even where the two totals agree. Rule 4 applies to the totals too,
+   and so does rule 1, by all the rewards. They have no error if any position has no evidence or too
+   little for rule 2, but a position whose rewards never vary doesn't withhold it.
+
+**An error can still mislead.** Rule 3 goes by how much the logger's rewards vary, so it can be too
+small for a policy whose rewards vary more, and too large for one whose rewards vary less. Both
+estimates can be wrong together, as when the log missed a rare action that earns far more than the
+others. Take most care if `effective_size` is under about 10, or few of the heavier receipts were
+rewarded.
+
+These simulated logs showed b 1 time in 100, and were evaluated for a policy that favors b. They're
+only examples, and other logs can do worse.
+
+| Visits in a log | Rewards of a and b | Logs in 100 that miss by over five errors |
+|-|-|-|
+| 30 to 1,000 | 0.2 and 0.5, each with noise of up to ± 0.5 | At most 1 |
+| 1,000 | Clicks at 3% and 5%, 1% and 2%, or 5% and 1% | At most 1 |
+| 1,000 | Clicks at 3% and 30% | About 2 |
+| 1,000 | Clicks at 1% and 20% | About 12 |
+| 1,000 | Clicks at 0.2% and 10% | About 25 |
+
+## Time and memory
+These are rough figures from one machine. bench/main.stet measures other sizes under `:proportional`.
+
+| Job | Rule | Actions | Slots | Time | Memory |
+|-|-|-|-|-|-|
+| Draw a million receipts | `:proportional` | 10 | 3 | 3 s | 1 GB |
+| Evaluate them by whole lists | `:proportional` | 10 | 3 | 5 s | 1 GB |
+| Evaluate them by position | `:proportional` | 10 | 3 | 12 s | 1.3 GB |
+| Evaluate 10,000 by position | `:proportional` | 20 | 4 | 3 s | |
+| Evaluate 10,000 by position | `:best` | 100 | 10 | 1 s | |
+| Add 200,000 early rewards, and then their receipts | `:best` | 1 | 1 | 0.3 s | 200 MB |
+| Withdraw those rewards instead | No draw | | | 0.1 s | |
+
+A ledger's memory grows with the number of actions, and time grows with actions × slots. By position,
+a proportional policy's time grows with its sets × slots, and near the limit, one receipt takes up to
+about 70 ms. Nothing is cached, so that's over 10 minutes for 10,000.
+
+A long wait list doesn't slow adding or withdrawing. But `waiting()` copies and sorts the whole list,
+so don't call it after every addition.
 
 ## What's proved
-Drawing:
-- Every receipt, whether drawn or read back, holds exactly the chance that the rule above gives its
-  list, after floors and exclusions, and that chance isn't 0. `chance_of` is exact for every list.
+`stet prove --thorough` proves these rules. Where one rests on something that's only tested, it says
+so.
+
+### Draws
+- Every receipt, whether drawn or read back, holds exactly the chance that its policy gives its list,
+  and that chance isn't 0. `chance_of` is exact for every list.
 - A receipt's list fills its slots, has only eligible actions, and has none twice.
 - At each position, the chances add up to 1, and no eligible action that's left is below the floor.
-- Each position is filled by a fair lottery of its own. Each action holds exactly its share of the
-  tickets, and if your bits are random, no ticket is likelier than another. That each try uses fresh
-  bits of yours is only tested.
-- A source that gives the same word every time never gets a receipt. That the failure is then
-  `BitsNotRandom`, unless the policy is refused, is only tested.
+- Each position is filled by a lottery of its own, in which each action holds exactly its share of
+  the tickets. If your bits are random, no ticket is likelier than another.
 - A list is drawn once, and never thrown away for what it shows. `draw` fails with `BitsNotRandom`
-  only after 128 unusable tries in a row, or at the one check that follows the last ticket. That
-  check refuses two words just if they're equal. That they're fresh words of yours is only tested.
-- `draw` refuses a policy only for the reasons above, and always for those. Which reason it gives is
-  only tested.
+  only if 128 tries in a row give no ticket, or if the two words that it checks at the end are equal.
+  That each try and that check use fresh words of yours is only tested.
+- A source that gives the same word every time never gets a receipt. Which failure it gets is only
+  tested.
+- `draw` refuses a policy for the reasons under "Drawing", and for no others. Which reason it gives
+  is only tested.
 
-Saving and the ledger:
+### Saved records and the ledger
 - A saved receipt is accepted exactly when its policy could draw its list, and its chance is the
   text that `chance_of` gives. It keeps its request and its list. The whole trip through JSON or
   bytes is only tested.
@@ -350,107 +404,84 @@ Saving and the ledger:
 - A new reward is credited once, to its own receipt and no other. A repeat or a call that fails
   changes nothing, and nothing in `receipts` or `rewards` is ever dropped or replaced.
 - Each of `rewards` names no action, or one that its own receipt shows. A reward whose id is there or
-  is waiting is accepted only if it's the same, action and all.
-- `add_reward_or_wait` accepts an early reward if its value is finite and its id is free. A
-  correction to a waiting reward has the same id, so it's refused until you withdraw that one.
-- No early reward is lost once it's accepted, unless you withdraw it. It waits until its receipt is
-  added, and no longer. That receipt's waiting rewards then join `rewards` in the order in which they
-  came, except that any which name an action that it doesn't show join `refused`, and don't count.
-- `withdraw` returns the reward that's waiting under an id, which is then in none of the ledger's
-  lists, and that id is free. The others go on waiting in the same order, and nothing else changes.
-  If none is waiting under that id, it returns none, and nothing changes at all.
-- A receipt is never refused because of the rewards that wait for it.
-- A reward that starts to wait leaves `receipts` and `rewards` as they were. That both evaluations'
-  answers are then the same to the last digit is only tested.
-- `waiting()` lists every reward that's waiting, once, in the order in which they came, and no other.
+  is waiting is accepted only if it's the same in every field.
+- An early reward may wait if its value is finite and its id is free. It then leaves `receipts` and
+  `rewards` as they were. That it changes no digit of an evaluation is only tested.
+- No waiting reward is lost unless you withdraw it, and none gets a receipt refused. When a receipt
+  is added, its waiting rewards join `rewards` in the order in which they came, except that any which
+  name an action that it doesn't show join `refused`.
+- `waiting()` lists just the rewards that are waiting, once each, in the order in which they came.
+- `withdraw` returns the reward that's waiting under an id, or none. That reward is then in none of
+  the ledger's lists, its id is free, and nothing else changes, not even the others' order.
 
-Evaluating, with a function that gives the same policy whenever it's given the same request:
+### Both evaluations
+These hold if your function gives the same policy whenever it's given the same request.
 - A policy is flagged as unsupported exactly when, for some receipt, it might show a list that the
-  logger never could. There's one gap for each such receipt, in order, and each gap is real.
-- A receipt's weight is your policy's exact chance of its list over the logger's, rounded once to a
-  float. Its reward is the sum of all its own rewards, or 0 if it has none.
-- `reweighted.value` is the sum of weight × reward over every receipt, divided by their number, and
-  `logged.value` is the same without the weights. Nothing is capped or left out. The counts
-  `receipts`, `matching` and `rewarded` are right.
-- An error on `reweighted` or `normalized` is never under `logged`'s × √(`receipts` /
-  `effective_size`). None of the three has an error if every receipt earned the same total, to
-  within the limit above, and otherwise `logged` has one. That `logged`'s error and `effective_size`
-  are right, and when else the two estimates have no error, are only tested.
-- Where `reweighted` has an error, `normalized` is within one such error of it.
-- The answer is `:no_evidence` exactly when the policy is supported and every weight is 0.
-- Unless your function fails, `evaluate` fails just when `draw` would refuse one of its policies, or
-  when working out a mean or a standard error overflows. For a refused policy, it names a receipt
-  that was given one. That ordinary rewards and weights don't overflow is only tested.
+  logger never could. There's one gap for each such receipt, in order, and each gap is real. That
+  both evaluations put the same list in a gap is only tested.
+- A supported policy gets `:no_evidence` exactly when every weight is 0.
+- A receipt's reward is the sum of all its own rewards, or 0 if it has none. `logged.value` is the
+  mean of those over every receipt.
+- No mean has an error if every receipt earned the same total, as rule 1 says, and otherwise `logged`
+  has one.
+- An error on `reweighted` or `normalized` is never under what rules 3 and 4 ask, going by the
+  `logged` error and `effective_size` that are reported. A total's error is never under `logged`'s,
+  and there's none if a position has no evidence. Rule 2 and the rest of rule 5 are only tested.
 
-Evaluating by position, with such a function too. **Here the weights are only tested.** So it isn't
-proved that any `reweighted` or `normalized` figure is right, or that a log with matching receipts
-gets an estimate, and not `:no_evidence` or an overflow. This much is proved:
-- A policy is flagged by the same rule, with one real gap for each such receipt, in order. That a
-  gap's list is the very one that `evaluate` gives is only tested.
+### Whole lists
+- A receipt's weight is your policy's exact chance of its list over the logger's, rounded once.
+- `reweighted.value` is the mean of weight × reward over every receipt. Nothing is capped or left
+  out. The counts `receipts`, `matching` and `rewarded` are right.
+- Unless your function fails, `evaluate` fails just when `draw` would refuse one of its policies, or
+  when a mean or a standard error overflows. For a refused policy, it names a receipt that was given
+  one. That ordinary rewards and weights don't overflow is only tested.
+
+### Positions
+**Here the weights are only tested.** So it isn't proved that any `reweighted` or `normalized` figure
+is right, or that a log with matching receipts gets an estimate, and not `:no_evidence` or an
+overflow.
 - Each reward counts at exactly one position, where its own receipt showed its action. A receipt's
   reward at a position is the sum of those that count there, or 0 if there are none.
-- `positions` is as long as the longest list. Each position's figures come from the weights and
-  rewards of just the receipts that have it, by the same formulas as in `evaluate`.
-- A position has no evidence exactly when its weights are all 0. A supported policy's answer is
-  `:no_evidence` exactly when no position has any.
-- `logged.value` is as above. An error on a total is never under `logged`'s, and there's none if
-  every receipt earned the same total, to within the limit, or a position has no evidence. The
-  totals' values, and the rest of the rules for their errors, are only tested.
-- Where `reweighted` has an error, at a position or in total, `normalized` is within one such error.
+- `positions` is as long as the longest list. Each position's figures come from just the receipts
+  that have it, by the same formulas as in `evaluate`. It has no evidence exactly when its weights
+  are all 0.
 - There's never an answer if a reward names no action on a receipt with several slots, a receipt is
-  too costly or a policy is refused. The error names a reward or a receipt that has that fault. That
-  it names the first one, and which figures count as an overflow, are only tested.
+  too costly or a policy is refused. The failure names a reward or a receipt that has that fault.
+  That it names the first one, and which figures count as an overflow, are only tested.
 
+### What the proofs assume
 In this package's own code, no index is out of range and no integer overflows, whatever the scores
-and the floor. The count of rewards that have ever waited is taken to stay under 2⁶³. The proofs are
-about calls that return, so they don't show that a call never panics. They take the claims of Stet's
-libraries as given, and don't show that those round correctly: `big` rounds the weights above, and
-`math.exact_sum` the sums.
+and the floor, so long as fewer than 2⁶³ rewards have ever waited. The proofs are about calls that
+return, so they don't show that a call never panics. They take the claims of Stet's libraries as
+given, and don't show that `big` rounds the weights correctly, or `math.exact_sum` the sums. That
+reducing a fraction leaves no remainder, and that a weight isn't negative, are checked on every call.
 
 ## What's only tested
-- That the reweighted estimate is right on average. The proofs give its formula, and stop there. For
-  small policies, its average over every possible draw is a plain model's true reward.
-- `normalized`, the standard errors, `effective_size`, `mean_weight` and `largest_share`. They're
-  compared with a plain model, on ledgers that mix loggers, slots, rewards and policies. In a
-  simulation with plenty of receipts, the truth is within two standard errors about 95 times in 100.
-- That a log which is too small doesn't look sure of itself. No one receipt moves `normalized` by
-  over four standard errors, and a tiny floor on your policy adds no evidence.
-- How often an estimate misses the truth by over five standard errors, in simulated logs that show b
-  1 time in 100, when the policy favors b. These are examples, and other logs can do worse.
+`stet test --thorough --scripts` checks the things that are named above, and these too.
+- Averaged over every possible draw of small policies, `reweighted` is the true reward, both by
+  whole lists and by position. With one slot, the two evaluations agree.
+- `normalized`, the totals, the sizes of the standard errors, `effective_size`, `mean_weight` and
+  `largest_share` match a plain model, on ledgers that mix loggers, slots, rewards and policies.
+- With plenty of simulated receipts, the truth is within two errors about 95 times in 100. By
+  position, it has to be so in 85 of 100 logs of 10,000 lists of three items out of twenty, with
+  clicks at 1% to 8%. Two rankers got 98 and 94.
+- No one receipt moves `normalized` by over four errors, and a tiny floor on your policy adds no
+  evidence. The table under "Standard errors" comes from tests too.
+- `reweighted` misses by over five errors in at most 1 of 100 logs of 100 visits, going from a floor
+  of 1/100 to 1/10, when every action earns the same on average, whether that's 0, 4.5 or −1,000.
+- For up to 6 actions, each chance by position matches the sum over every list, to one part in 10¹².
+  For 12 slots, the chances add up to 1 by position and by action, and there are examples at the
+  extremes of scores and floors.
+- Bits become lists at the right rates. For small policies, every ticket is tried, and each list
+  comes up exactly as often as its receipt says. Longer lists are sampled.
+- A stream of bits keeps its list from one release to the next. Choices from the hashes of 30,000
+  visitors are stable, and explore at the floor's rate.
+- Your function is asked about each request once, in order.
+- Older rewards read back, `json.decode_strict` refuses misspelled fields, fractions are in lowest
+  terms, and a ledger gives the right failure.
+- A list of 1,500 is drawn, read back and evaluated without a long wait. Each log of 10,000 under
+  "Time and memory" has to take under a minute. The jobs with 200,000 rewards have to take under 10
+  seconds, in order, in reverse, or with one receipt for them all, and withdrawing them leaves a
+  ledger that equals a new one.
 
-  | Visits in a log | Rewards of a and b | Logs in 100 that miss |
-  |-|-|-|
-  | 30 to 1,000 | 0.2 and 0.5, each with noise of up to ± 0.5 | At most 1 |
-  | 1,000 | Clicks at 3% and 5%, 1% and 2%, or 5% and 1% | At most 1 |
-  | 1,000 | Clicks at 3% and 30% | About 2 |
-  | 1,000 | Clicks at 1% and 20% | About 12 |
-  | 1,000 | Clicks at 0.2% and 10% | About 25 |
-
-- That `reweighted` misses by over five errors in at most 1 of 100 logs of 100 visits, going from a
-  floor of 1/100 to 1/10, when every action earns the same on average, whether that's 0, 4.5 or
-  −1,000.
-- The weights by position. For policies of up to 6 actions, each chance is compared with the sum over
-  every list, to one part in 10¹². For 12 slots, the chances add up to 1 by position and by action,
-  and there are examples at the extremes of scores and floors.
-- That the `reweighted` total is right on average, over every possible draw of small policies, and
-  that both evaluations agree on one slot. The totals and their errors are compared with the model.
-- That on 100 simulated logs of 10,000 rows of three items out of twenty, with clicks at 1% to 8%,
-  the `normalized` total is within two errors of the truth at least 85 times. Two rankers got 98
-  and 94. And that each of the logs of 10,000 that are timed above takes under a minute.
-- That 200,000 waiting rewards and then their receipts are added in under 10 seconds, with the
-  receipts in order or in reverse, or with one receipt for them all. Withdrawing them, in order or
-  in reverse, takes under 10 seconds too, and leaves a ledger that equals a new one.
-- That a list of 1,500 is drawn, read back and evaluated without a long wait.
-- That your function is asked about each request once, in order.
-- That bits become lists at the right rates. For small policies, every ticket is tried, and each
-  list comes up exactly as often as its receipt says. Longer lists are sampled.
-- That a stream of bits keeps its list from one release to the next, and that choices from the
-  hashes of 30,000 visitors are stable and explore at the floor's rate.
-- That `json.decode_strict` refuses a misspelled field in a request, a policy, a receipt or a
-  reward.
-- That saved receipts and older rewards read back, that fractions are in lowest terms, and which
-  error a ledger gives.
-
-That reducing a fraction leaves no remainder, and that a weight isn't negative, are checked on every
-call. A `Floor` outside 0 to 1, or fewer than 1 slot, panics where it's made. Nothing can check that
-your bits are random.
+To work on the package itself, see AGENTS.md for where things are, and NOTES.md for its other rules.
