@@ -368,7 +368,7 @@ These are rough figures from one machine. bench/main.stet measures other sizes u
 | Evaluate 10,000 by position | `:proportional` | 20 | 4 | 3 s | |
 | Evaluate 10,000 by position | `:best` | 100 | 10 | 1 s | |
 | Add 200,000 early rewards, and then their receipts | `:best` | 1 | 1 | 0.3 s | 200 MB |
-| Withdraw those rewards instead | No draw | | | 0.1 s | |
+| Withdraw those rewards instead | None | | | 0.1 s | |
 
 A ledger's memory grows with the number of actions, and time grows with actions × slots. By position,
 a proportional policy's time grows with its sets × slots, and near the limit, one receipt takes up to
@@ -378,76 +378,39 @@ A long wait list doesn't slow adding or withdrawing. But `waiting()` copies and 
 so don't call it after every addition.
 
 ## What's proved
-`stet prove --thorough` proves these rules. Where one rests on something that's only tested, it says
-so.
-
 ### Draws
-- Every receipt, whether drawn or read back, holds exactly the chance that its policy gives its list,
-  and that chance isn't 0. `chance_of` is exact for every list.
-- A receipt's list fills its slots, has only eligible actions, and has none twice.
-- At each position, the chances add up to 1, and no eligible action that's left is below the floor.
-- Each position is filled by a lottery of its own, in which each action holds exactly its share of
-  the tickets. If your bits are random, no ticket is likelier than another.
-- A list is drawn once, and never thrown away for what it shows. `draw` fails with `BitsNotRandom`
-  only if 128 tries in a row give no ticket, or if the two words that it checks at the end are equal.
-  That each try and that check use fresh words of yours is only tested.
-- A source that gives the same word every time never gets a receipt. Which failure it gets is only
-  tested.
-- `draw` refuses a policy for the reasons under "Drawing", and for no others. Which reason it gives
-  is only tested.
+- Every receipt, drawn or read back, holds exactly its list's chance, which isn't 0. `chance_of` is
+  exact too. The list fills its slots with eligible actions, and has none twice.
+- Each position is filled by a lottery that's fair if its bits are random. Its chances add up to 1,
+  and no eligible action that's left is below the floor.
+- A list is never thrown away for what it shows. `BitsNotRandom` comes only after 128 unusable tries
+  in a row, or if the two words checked at the end are equal. A constant source never gets a receipt.
+- `draw` refuses a policy for the reasons under "Drawing", and for no others.
 
 ### Saved records and the ledger
-- A saved receipt is accepted exactly when its policy could draw its list, and its chance is the
-  text that `chance_of` gives. It keeps its request and its list. The whole trip through JSON or
-  bytes is only tested.
-- A reward with a finite value reads back unchanged, from JSON or from bytes.
-- A new reward is credited once, to its own receipt and no other. A repeat or a call that fails
-  changes nothing, and nothing in `receipts` or `rewards` is ever dropped or replaced.
-- Each of `rewards` names no action, or one that its own receipt shows. A reward whose id is there or
-  is waiting is accepted only if it's the same in every field.
-- An early reward may wait if its value is finite and its id is free. It then leaves `receipts` and
-  `rewards` as they were. That it changes no digit of an evaluation is only tested.
-- No waiting reward is lost unless you withdraw it, and none gets a receipt refused. When a receipt
-  is added, its waiting rewards join `rewards` in the order in which they came, except that any which
-  name an action that it doesn't show join `refused`.
-- `waiting()` lists just the rewards that are waiting, once each, in the order in which they came.
-- `withdraw` returns the reward that's waiting under an id, or none. That reward is then in none of
-  the ledger's lists, its id is free, and nothing else changes, not even the others' order.
+- A saved receipt is accepted exactly when its policy could draw its list at the chance that it
+  states. A reward with a finite value reads back unchanged, from JSON or bytes.
+- A reward is credited once, to its own receipt, and never to an action that wasn't shown. A repeat
+  or a call that fails changes nothing, and nothing in `receipts` or `rewards` is dropped or replaced.
+- A finite reward with a free id may wait, and is then never lost unless you withdraw it. The
+  ledger's lists change just as "Rewards that come early" says, in just that order.
 
-### Both evaluations
+### Evaluations
 These hold if your function gives the same policy whenever it's given the same request.
-- A policy is flagged as unsupported exactly when, for some receipt, it might show a list that the
-  logger never could. There's one gap for each such receipt, in order, and each gap is real. That
-  both evaluations put the same list in a gap is only tested.
-- A supported policy gets `:no_evidence` exactly when every weight is 0.
-- A receipt's reward is the sum of all its own rewards, or 0 if it has none. `logged.value` is the
-  mean of those over every receipt.
-- No mean has an error if every receipt earned the same total, as rule 1 says, and otherwise `logged`
-  has one.
-- An error on `reweighted` or `normalized` is never under what rules 3 and 4 ask, going by the
-  `logged` error and `effective_size` that are reported. A total's error is never under `logged`'s,
-  and there's none if a position has no evidence. Rule 2 and the rest of rule 5 are only tested.
-
-### Whole lists
-- A receipt's weight is your policy's exact chance of its list over the logger's, rounded once.
-- `reweighted.value` is the mean of weight × reward over every receipt. Nothing is capped or left
-  out. The counts `receipts`, `matching` and `rewarded` are right.
-- Unless your function fails, `evaluate` fails just when `draw` would refuse one of its policies, or
-  when a mean or a standard error overflows. For a refused policy, it names a receipt that was given
-  one. That ordinary rewards and weights don't overflow is only tested.
-
-### Positions
-**Here the weights are only tested.** So it isn't proved that any `reweighted` or `normalized` figure
-is right, or that a log with matching receipts gets an estimate, and not `:no_evidence` or an
-overflow.
-- Each reward counts at exactly one position, where its own receipt showed its action. A receipt's
-  reward at a position is the sum of those that count there, or 0 if there are none.
-- `positions` is as long as the longest list. Each position's figures come from just the receipts
-  that have it, by the same formulas as in `evaluate`. It has no evidence exactly when its weights
-  are all 0.
-- There's never an answer if a reward names no action on a receipt with several slots, a receipt is
-  too costly or a policy is refused. The failure names a reward or a receipt that has that fault.
-  That it names the first one, and which figures count as an overflow, are only tested.
+- A policy is flagged as unsupported exactly when it might show a list that some receipt's logger
+  never could. Each such receipt gets one real gap, in order. Otherwise, an answer or a position is
+  `:no_evidence` exactly when all its weights are 0.
+- Each receipt's reward is the sum of its own, and `logged.value` is the mean of those.
+- By whole lists, a weight is the exact ratio of the two chances, rounded once. `reweighted.value` is
+  the mean of weight × reward, with nothing capped or left out, and the three counts are right.
+- By position, each reward counts just where its receipt showed its action. Each position's figures
+  come from just the receipts that have it, by the same formulas as in `evaluate`.
+- `logged` has an error unless rule 1 withholds them all. No error is under what rules 3 and 4 ask,
+  going by the figures that are reported. A total's error is never under `logged`'s, and there's none
+  if a position has no evidence.
+- Unless your function fails, `evaluate` fails just for a refused policy, or a mean or an error that
+  overflows. `evaluate_by_position` never answers if a policy is refused, or if either case of
+  `PositionError` applies. A receipt or a reward that a failure names really has that fault.
 
 ### What the proofs assume
 In this package's own code, no index is out of range and no integer overflows, whatever the scores
@@ -457,31 +420,29 @@ given, and don't show that `big` rounds the weights correctly, or `math.exact_su
 reducing a fraction leaves no remainder, and that a weight isn't negative, are checked on every call.
 
 ## What's only tested
-`stet test --thorough --scripts` checks the things that are named above, and these too.
-- Averaged over every possible draw of small policies, `reweighted` is the true reward, both by
-  whole lists and by position. With one slot, the two evaluations agree.
-- `normalized`, the totals, the sizes of the standard errors, `effective_size`, `mean_weight` and
-  `largest_share` match a plain model, on ledgers that mix loggers, slots, rewards and policies.
-- With plenty of simulated receipts, the truth is within two errors about 95 times in 100. By
-  position, it has to be so in 85 of 100 logs of 10,000 lists of three items out of twenty, with
-  clicks at 1% to 8%. Two rankers got 98 and 94.
-- No one receipt moves `normalized` by over four errors, and a tiny floor on your policy adds no
-  evidence. The table under "Standard errors" comes from tests too.
-- `reweighted` misses by over five errors in at most 1 of 100 logs of 100 visits, going from a floor
-  of 1/100 to 1/10, when every action earns the same on average, whether that's 0, 4.5 or −1,000.
-- For up to 6 actions, each chance by position matches the sum over every list, to one part in 10¹².
-  For 12 slots, the chances add up to 1 by position and by action, and there are examples at the
-  extremes of scores and floors.
-- Bits become lists at the right rates. For small policies, every ticket is tried, and each list
-  comes up exactly as often as its receipt says. Longer lists are sampled.
-- A stream of bits keeps its list from one release to the next. Choices from the hashes of 30,000
-  visitors are stable, and explore at the floor's rate.
-- Your function is asked about each request once, in order.
-- Older rewards read back, `json.decode_strict` refuses misspelled fields, fractions are in lowest
-  terms, and a ledger gives the right failure.
-- A list of 1,500 is drawn, read back and evaluated without a long wait. Each log of 10,000 under
-  "Time and memory" has to take under a minute. The jobs with 200,000 rewards have to take under 10
-  seconds, in order, in reverse, or with one receipt for them all, and withdrawing them leaves a
-  ledger that equals a new one.
+**The weights by position are only tested.** So by position, it isn't proved that any `reweighted` or
+`normalized` figure is right, or that a log with matching receipts gets an estimate. For up to 6
+actions, tests compare each chance with the sum over every list, to one part in 10¹². They also try
+12 slots, and extreme scores and floors.
 
-To work on the package itself, see AGENTS.md for where things are, and NOTES.md for its other rules.
+These are only tested too.
+- Each try and the last check use fresh words of yours, and lists come up at the right rates. A
+  stream of bits keeps its list in every release, and choices from a hash are stable and still explore.
+- `reweighted` is right on average, which is tested over every possible draw of small policies.
+- `normalized`, the totals, the sizes of the errors, rule 2, the rest of rule 5, `effective_size`,
+  `mean_weight` and `largest_share` are right. They're compared with a plain model.
+- Errors are about the right size. With plenty of simulated receipts, the truth is within two errors
+  about 95 times in 100. By position, the test asks for 85, and two rankers got 98 and 94. Other tests
+  try small logs, tiny floors and rewards far from 0, and give the table under "Standard errors".
+- Both evaluations give the same gaps, agree on one slot, ignore waiting rewards, and ask your
+  function about each request once, in order.
+- A call reports the right failure, and the first one. Ordinary rewards and weights don't overflow,
+  and the right figures count as an overflow by position.
+- Receipts survive the whole trip through JSON or bytes, older rewards read back, strict reads refuse
+  misspelled fields, and fractions are in lowest terms.
+- A list of 1,500 is handled without a long wait. Of the jobs under "Time and memory", those on
+  10,000 receipts take under a minute, and those on 200,000 rewards under 10 seconds.
+
+## Working on the package
+Run `stet prove --thorough` for the proofs, and `stet test --thorough --scripts` for the tests.
+AGENTS.md says where things are, and NOTES.md has the smaller rules.
