@@ -64,6 +64,7 @@ pub fn total_means(
 
   if logged.standard_error is some(logged_error)
       and worths.all(each => each is some(worth) and worth.is_enough()) {
+    // Rule 5. A total is no surer than the logger's own mean, or than its positions.
     apart = distance(reweighted.sum, normalized.sum)
     return (
       with_error(reweighted.sum, at_least: [
@@ -84,8 +85,7 @@ fn distance(reweighted: RawMean, normalized: RawMean) -> F64 {
   (reweighted.value - normalized.value).abs()
 }
 
-// Rule 5. A total is no surer than the logger's own mean, or than its positions, whose errors may
-// have been raised.
+// The total's own error can't see that its positions' errors were raised, and this can.
 fn RawTotal.error_if_independent(self) -> F64 { root_of_squares(@position_errors) }
 
 fn without_error(raw: RawMean) -> Mean { Mean { value: raw.value, standard_error: none } }
