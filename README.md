@@ -388,8 +388,8 @@ so don't call it after every addition.
 - `draw` refuses a policy for the reasons under "Drawing", and for no others.
 
 ### Saved records and the ledger
-- A saved receipt is accepted exactly when its policy could draw its list at the chance that it
-  states. A reward with a finite value reads back unchanged, from JSON or bytes.
+- A saved receipt is accepted exactly when its policy could draw its list, and its chance is the text
+  that `chance_of` gives. A reward with a finite value reads back unchanged, from JSON or bytes.
 - A reward is credited once, to its own receipt, and never to an action that wasn't shown. A repeat
   or a call that fails changes nothing, and nothing in `receipts` or `rewards` is dropped or replaced.
 - A finite reward with a free id may wait, and is then never lost unless you withdraw it. The
