@@ -70,8 +70,10 @@ pub fn draw<E>(take request: Request, next_bits: fn() -> u64 fails E) -> Receipt
     // The pool and the chance are the policy's own for the list so far.
     invariant pool.follows(request.policy, shown) and request.policy.gives(shown, chance)
 
-    // Each winner so far held its position's ticket, so it had some chance.
+    // Each winner so far held its position's ticket.
     invariant was_drawn(request.policy, shown, Pool.lottery.calls, random_ticket.calls)
+
+    // So each had some chance, and so has the list.
     invariant chance.numerator.value() > 0
 
     lottery = pool.lottery()

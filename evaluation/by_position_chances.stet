@@ -22,7 +22,8 @@ pub fn is_too_costly(pool: Pool, slots: Int) -> Bool {
     invariant sets == sets_smaller_than(size, pool.actions.size) and 0 <= sets <= max_sets
 
     // The count before this one was at most max_sets, or we'd have returned, and it was multiplied
-    // by at most a list's size, which is at most 2^56. So adding this one can't overflow an i128.
+    // by at most the number of actions, and no Size is over 2^56. That bound shows the prover that
+    // adding this count to `sets` can't overflow.
     invariant of_this_size == choose(pool.actions.size, size) and of_this_size <= max_sets << 56
 
     sets += of_this_size
